@@ -1,0 +1,39 @@
+// Whole-pixel geometry. The origin is the screen's top left corner.
+
+pub type Pixels = Int where 0 <= it
+
+pub table Axis | dimension: Str {
+  x            | "width"
+  y            | "height"
+}
+
+// One value for each axis, so that a rule can be written once for both.
+pub data Both<T> { x: T, y: T }
+
+pub fn Both.on(self, axis: Axis) -> read T {
+  match axis {
+    :x => @x
+    :y => @y
+  }
+}
+
+// The pixels from `start` up to, but not including, `end()`.
+pub data Span { start: Int, size: Pixels }
+
+pub fn Span.end(self) -> Int { @start + @size }
+
+pub fn Span.contains(self, other: Span) -> Bool { @start <= other.start and other.end() <= @end() }
+
+pub type Rect = Both<Span>
+
+pub fn rect(x: Int, y: Int, width: Pixels, height: Pixels) -> Rect {
+  Both { x: Span { start: x, size: width }, y: Span { start: y, size: height } }
+}
+
+pub fn is_inside(inner: Rect, outer: Rect) -> Bool {
+  outer.x.contains(inner.x) and outer.y.contains(inner.y)
+}
+
+expect is_inside(rect(0, 0, 10, 10), rect(0, 0, 10, 10))
+expect not is_inside(rect(1, 0, 10, 10), rect(0, 0, 10, 10))
+expect not is_inside(rect(0, -1, 10, 10), rect(0, 0, 10, 10))
