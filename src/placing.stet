@@ -1,0 +1,113 @@
+// Gives every element of a scene its place on the screen.
+import ./geometry { Axis, Both, Pixels, Rect, Span }
+import ./sizing { Line, Node, Origin }
+import ./spacing { Item }
+import ./style { Style }
+
+pub data PlacedText { text: Text, rect: Rect }
+
+pub type Placed {
+  pub readonly origin: Origin,
+  pub readonly style: Style,
+  pub readonly rect: Rect,
+  pub readonly overflow: Both<Pixels>,  // How many more pixels the contents need.
+  pub readonly text: PlacedText?,
+  pub readonly flow: List<Placed>,
+}
+  // An overflow is exactly what the children, gaps and padding add up to beyond the container.
+  claim if @text is none {
+    @overflow.on(@origin.kind.direction) == max(
+      added_up(@flow, @style, @origin.kind.direction) - @rect.on(@origin.kind.direction).size,
+      0,
+    )
+  }
+
+  // Without an overflow, the children and the text are inside the padding.
+  claim every axis: Axis {
+    if @overflow.on(axis) == 0 {
+      every child in @flow { is_within_padding(child.rect, @rect, @style, axis) }
+    }
+  }
+  claim every axis: Axis {
+    if @overflow.on(axis) == 0 and @text is some(text) {
+      is_within_padding(text.rect, @rect, @style, axis)
+    }
+  }
+
+  // No child is on top of the one before it, or in the gap after it.
+  claim every at in 1..@flow.size {
+    starts_after(@flow[at].rect, @flow[at - 1].rect, @style.gap, @origin.kind.direction)
+  }
+
+spec fn added_up(flow: [Placed], style: Style, axis: Axis) -> Int {
+  padding = style.extents.on(axis).padding
+  flow.sum(child => child.rect.on(axis).size)
+    + style.gap * spacing.gap_count(flow.size)
+    + padding.before
+    + padding.after
+}
+
+spec fn is_within_padding(inner: Rect, outer: Rect, style: Style, axis: Axis) -> Bool {
+  padding = style.extents.on(axis).padding
+  inner.on(axis).start >= outer.on(axis).start + padding.before
+    and inner.on(axis).start + inner.on(axis).size + padding.after
+      <= outer.on(axis).start + outer.on(axis).size
+}
+
+spec fn starts_after(later: Rect, earlier: Rect, gap: Int, axis: Axis) -> Bool {
+  later.on(axis).start >= earlier.on(axis).start + earlier.on(axis).size + gap
+}
+
+// Places a node in `rect`, and its contents inside that.
+pub fn place(node: Node, rect: Rect) -> Placed {
+  claim result.rect == rect
+
+  if node.text is some(line) { return place_text(node, line, rect) }
+
+  xs = child_spans(node, rect, :x)
+  ys = child_spans(node, rect, :y)
+  var flow = List<Placed>()
+  for at, child in node.flow { flow.push(place(child, Both { x: xs[at], y: ys[at] })) }
+
+  contents = Both { x: node.flow_size(:x), y: node.flow_size(:y) }
+  overflow = overflow_of(contents, node.style, rect)
+  Placed { origin: node.origin, style: node.style, rect, overflow, text: none, flow }
+}
+
+fn place_text(node: Node, line: Line, rect: Rect) -> Placed {
+  ink = Both {
+    x: place_alone(node.style, rect, :x, Item { size: line.size.x }),
+    y: place_alone(node.style, rect, :y, Item { size: line.size.y }),
+  }
+
+  Placed {
+    origin: node.origin,
+    style: node.style,
+    rect,
+    overflow: overflow_of(line.size, node.style, rect),
+    text: PlacedText { text: line.text, rect: ink },
+    flow: [],
+  }
+}
+
+fn child_spans(node: Node, rect: Rect, axis: Axis) -> List<Span> {
+  items = node.flow.map(child => child.item(axis))
+  if axis != node.origin.kind.direction {
+    return items.map(item => place_alone(node.style, rect, axis, item))
+  }
+
+  extent = node.style.extents.on(axis)
+  spacing.line_up(rect.on(axis), extent.padding, node.style.gap, extent.align, items)
+}
+
+fn place_alone(style: Style, rect: Rect, axis: Axis, item: Item) -> Span {
+  extent = style.extents.on(axis)
+  spacing.place_alone(rect.on(axis), extent.padding, extent.align, item)
+}
+
+fn overflow_of(contents: Both<Pixels>, style: Style, rect: Rect) -> Both<Pixels> {
+  Both {
+    x: max(contents.x + style.extents.x.padding.total() - rect.x.size, 0),
+    y: max(contents.y + style.extents.y.padding.total() - rect.y.size, 0),
+  }
+}

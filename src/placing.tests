@@ -1,0 +1,47 @@
+import ./geometry { rect }
+import ./spacing { Padding }
+import ./style { Extent, Kind }
+
+fn node(kind: Kind, x: Extent, y: Extent, gap: Pixels = 0, children: [Node] = []) -> Node {
+  Node(Origin { kind, title: "", line: 1 }, Style { extents: Both { x, y }, gap }, none, children)
+}
+
+fn exactly(size: Pixels) -> Extent { Extent { least: size, most: size } }
+fn box(width: Pixels, height: Pixels) -> Node { node(:box, exactly(width), exactly(height)) }
+fn at_own_size(node: Node) -> Placed { place(node, rect(0, 0, node.size.x, node.size.y)) }
+
+const padded = Extent { padding: Padding { before: 2, after: 3 } }
+
+test "nested containers are sized from their contents" {
+  row = node(:row, padded, padded, 4, [box(10, 8), box(20, 6)])
+  bar = node(:box, Extent { fills: true }, exactly(1))
+  panel = at_own_size(node(:panel, padded, padded, 1, [row, bar]))
+  expect panel.rect == rect(0, 0, 44, 20)
+  expect panel.overflow == Both { x: 0, y: 0 }
+  expect panel.flow.map(child => child.rect) == [rect(2, 2, 39, 13), rect(2, 16, 39, 1)]
+  expect panel.flow[0].flow.map(child => child.rect) == [rect(4, 4, 10, 8), rect(18, 4, 20, 6)]
+}
+
+test "a container that's one pixel short overflows by one pixel" {
+  children = [box(10, 8), box(20, 6)]
+  expect at_own_size(node(:row, exactly(34), exactly(8), 4, children)).overflow
+    == Both { x: 0, y: 0 }
+  expect at_own_size(node(:row, exactly(33), exactly(8), 4, children)).overflow
+    == Both { x: 1, y: 0 }
+  expect at_own_size(node(:row, exactly(34), exactly(7), 4, children)).overflow
+    == Both { x: 0, y: 1 }
+}
+
+test "padding alone can overflow" {
+  expect at_own_size(node(:panel, Extent { ..padded, most: 4 }, padded)).overflow
+    == Both { x: 1, y: 0 }
+}
+
+test "text is aligned in its element, or overflows it" {
+  style = Style { extents: Both { x: Extent { ..padded, align: :end }, y: Extent {} } }
+  line = Line { text: "Faker", size: Both { x: 50, y: 20 } }
+  text = Node(Origin { kind: :text, title: "", line: 1 }, style, line, [])
+  expect text.size == Both { x: 55, y: 20 }
+  expect place(text, rect(0, 0, 100, 20)).text?.rect == rect(47, 0, 50, 20)
+  expect place(text, rect(0, 0, 54, 18)).overflow == Both { x: 1, y: 2 }
+}

@@ -1,0 +1,32 @@
+// What a layout says about one element's size and position.
+import ./geometry { Axis, Both, Pixels }
+import ./spacing { Align, Padding }
+
+// A panel or a box is a visible surface. Rows and columns only arrange their children.
+pub table Kind | direction: Axis | is_painted: Bool {
+  panel        | :y              | true
+  row          | :x              | false
+  column       | :y              | false
+  box          | :y              | true
+  text         | :y              | false
+  name         | :y              | false
+}
+
+// The rules for one axis. A fixed size has the same `least` and `most`.
+pub data Extent {
+  least: Pixels = 0,
+  most: Pixels? = none,
+  fills: Bool = false,
+  padding: Padding = Padding {},
+  align: Align = :start,
+}
+
+// The size that's nearest to `wanted`, of those that the element may have.
+pub fn Extent.allowed(self, wanted: Int) -> Pixels { max(min(wanted, @most else wanted), @least) }
+
+pub data Style { extents: Both<Extent> = Both { x: Extent {}, y: Extent {} }, gap: Pixels = 0 }
+
+expect Extent { least: 10, most: 20 }.allowed(-5) == 10
+expect Extent { least: 10, most: 20 }.allowed(15) == 15
+expect Extent { least: 10, most: 20 }.allowed(21) == 20
+expect Extent {}.allowed(5000) == 5000
