@@ -13,6 +13,7 @@ pub type Placed {
   pub readonly overflow: Both<Pixels>,  // How many more pixels the contents need.
   pub readonly text: PlacedText?,
   pub readonly flow: List<Placed>,
+  pub readonly anchored: List<Placed>,
 }
   // An overflow is exactly what the children, gaps and padding add up to beyond the container.
   claim if @text is none {
@@ -69,9 +70,19 @@ pub fn place(node: Node, rect: Rect) -> Placed {
   var flow = List<Placed>()
   for at, child in node.flow { flow.push(place(child, Both { x: xs[at], y: ys[at] })) }
 
+  var anchored = List<Placed>()
+  for child in node.anchored { anchored.push(place_anchored(child, rect)) }
+
   contents = Both { x: node.flow_size(:x), y: node.flow_size(:y) }
   overflow = overflow_of(contents, node.style, rect)
-  Placed { origin: node.origin, style: node.style, rect, overflow, text: none, flow }
+  Placed { origin: node.origin, style: node.style, rect, overflow, text: none, flow, anchored }
+}
+
+fn place_anchored(node: Node, container: Rect) -> Placed {
+  anchor = node.style.anchor else panic("only an element with an anchor is kept as anchored")
+  x = anchor.x.place(container.x, node.item(:x))
+  y = anchor.y.place(container.y, node.item(:y))
+  place(node, Both { x, y })
 }
 
 fn place_text(node: Node, line: Line, rect: Rect) -> Placed {
@@ -87,6 +98,7 @@ fn place_text(node: Node, line: Line, rect: Rect) -> Placed {
     overflow: overflow_of(line.size, node.style, rect),
     text: PlacedText { text: line.text, rect: ink },
     flow: [],
+    anchored: [],
   }
 }
 

@@ -1,3 +1,4 @@
+import ./anchors { Pin }
 import ./geometry { rect }
 import ./spacing { Padding }
 import ./style { Extent, Kind }
@@ -44,4 +45,13 @@ test "text is aligned in its element, or overflows it" {
   expect text.size == Both { x: 55, y: 20 }
   expect place(text, rect(0, 0, 100, 20)).text?.rect == rect(47, 0, 50, 20)
   expect place(text, rect(0, 0, 54, 18)).overflow == Both { x: 1, y: 2 }
+}
+
+test "an anchored child takes no room, and is placed from its container's outer edges" {
+  anchor = Both { x: Pin { edge: :end, offset: 1 }, y: Pin { edge: :center } }
+  style = Style { extents: Both { x: exactly(4), y: exactly(4) }, anchor }
+  badge = Node(Origin { kind: :box, title: "", line: 1 }, style, none, [])
+  row = at_own_size(node(:row, padded, padded, 4, [badge, box(10, 9)]))
+  expect row.rect == rect(0, 0, 15, 14)
+  expect row.anchored.map(child => child.rect) == [rect(10, 5, 4, 4)]
 }

@@ -14,6 +14,7 @@ pub type Node {
   pub readonly style: Style,
   pub readonly text: Line?,
   pub readonly flow: List<Node>,  // The children that are lined up.
+  pub readonly anchored: List<Node>,
   pub readonly size: Both<Pixels> = Both { x: 0, y: 0 },
 }
 
@@ -23,7 +24,11 @@ pub fn Node.new(
   take text: Line?,
   take children: List<Node>,
 ) -> Node {
-  var node = Node { origin, style, text, flow: children }
+  var node = Node { origin, style, text, flow: [], anchored: [] }
+  for child in take children {
+    if child.style.anchor is none { node.flow.push(child) } else { node.anchored.push(child) }
+  }
+
   node.size = Both { x: node.own_size(:x), y: node.own_size(:y) }
   node
 }

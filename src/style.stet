@@ -1,4 +1,5 @@
 // What a layout says about one element's size and position.
+import ./anchors { Anchor }
 import ./geometry { Axis, Both, Pixels }
 import ./spacing { Align, Padding }
 
@@ -24,7 +25,12 @@ pub data Extent {
 // The size that's nearest to `wanted`, of those that the element may have.
 pub fn Extent.allowed(self, wanted: Int) -> Pixels { max(min(wanted, @most else wanted), @least) }
 
-pub data Style { extents: Both<Extent> = Both { x: Extent {}, y: Extent {} }, gap: Pixels = 0 }
+pub data Style {
+  extents: Both<Extent> = Both { x: Extent {}, y: Extent {} },
+  gap: Pixels = 0,
+  // An anchored element isn't lined up, and adds nothing to its container's size.
+  anchor: Anchor? = none,
+}
 
 expect Extent { least: 10, most: 20 }.allowed(-5) == 10
 expect Extent { least: 10, most: 20 }.allowed(15) == 15
