@@ -1,10 +1,10 @@
 // Gives every element of a scene its place on the screen.
 import ./geometry { Axis, Both, Pixels, Rect, Span }
-import ./sizing { Line, Node, Origin }
+import ./sizing { Label, Line, Node, Origin }
 import ./spacing { Item }
 import ./style { Style }
 
-pub data PlacedText { text: Text, rect: Rect }
+pub data PlacedText { label: Label, shown: Line, rect: Rect }
 
 pub type Placed {
   pub readonly origin: Origin,
@@ -40,6 +40,17 @@ pub type Placed {
     starts_after(@flow[at].rect, @flow[at - 1].rect, @style.gap, @origin.kind.direction)
   }
 
+  // A short name is shown only where the full name would overflow its element, and it's narrower.
+  claim if @text is some(text) and text.shown != text.label.full {
+    text.label.short == text.shown
+      and text.shown.size.x < text.label.full.size.x
+      and text.label.full.size.x + @style.extents.x.padding.before + @style.extents.x.padding.after
+        > @rect.x.size
+  }
+  claim if @text is some(text) {
+    text.rect.x.size == text.shown.size.x and text.rect.y.size == text.shown.size.y
+  }
+
 spec fn added_up(flow: [Placed], style: Style, axis: Axis) -> Int {
   padding = style.extents.on(axis).padding
   flow.sum(child => child.rect.on(axis).size)
@@ -63,7 +74,7 @@ spec fn starts_after(later: Rect, earlier: Rect, gap: Int, axis: Axis) -> Bool {
 pub fn place(node: Node, rect: Rect) -> Placed {
   claim result.rect == rect
 
-  if node.text is some(line) { return place_text(node, line, rect) }
+  if node.label is some(label) { return place_text(node, label, rect) }
 
   xs = child_spans(node, rect, :x)
   ys = child_spans(node, rect, :y)
@@ -78,14 +89,16 @@ pub fn place(node: Node, rect: Rect) -> Placed {
   Placed { origin: node.origin, style: node.style, rect, overflow, text: none, flow, anchored }
 }
 
-fn place_anchored(node: Node, container: Rect) -> Placed {
+fn place_anchored(take node: Node, container: Rect) -> Placed {
   anchor = node.style.anchor else panic("only an element with an anchor is kept as anchored")
+  node.widen(anchor.x.room(container.x))
   x = anchor.x.place(container.x, node.item(:x))
   y = anchor.y.place(container.y, node.item(:y))
   place(node, Both { x, y })
 }
 
-fn place_text(node: Node, line: Line, rect: Rect) -> Placed {
+fn place_text(node: Node, label: Label, rect: Rect) -> Placed {
+  line = label.shown_in(rect.x.size - node.style.extents.x.padding.total())
   ink = Both {
     x: place_alone(node.style, rect, :x, Item { size: line.size.x }),
     y: place_alone(node.style, rect, :y, Item { size: line.size.y }),
@@ -96,7 +109,7 @@ fn place_text(node: Node, line: Line, rect: Rect) -> Placed {
     style: node.style,
     rect,
     overflow: overflow_of(line.size, node.style, rect),
-    text: PlacedText { text: line.text, rect: ink },
+    text: PlacedText { label, shown: line, rect: ink },
     flow: [],
     anchored: [],
   }

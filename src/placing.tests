@@ -41,7 +41,7 @@ test "padding alone can overflow" {
 test "text is aligned in its element, or overflows it" {
   style = Style { extents: Both { x: Extent { ..padded, align: :end }, y: Extent {} } }
   line = Line { text: "Faker", size: Both { x: 50, y: 20 } }
-  text = Node(Origin { kind: :text, title: "", line: 1 }, style, line, [])
+  text = Node(Origin { kind: :text, title: "", line: 1 }, style, Label { full: line }, [])
   expect text.size == Both { x: 55, y: 20 }
   expect place(text, rect(0, 0, 100, 20)).text?.rect == rect(47, 0, 50, 20)
   expect place(text, rect(0, 0, 54, 18)).overflow == Both { x: 1, y: 2 }
@@ -54,4 +54,54 @@ test "an anchored child takes no room, and is placed from its container's outer 
   row = at_own_size(node(:row, padded, padded, 4, [badge, box(10, 9)]))
   expect row.rect == rect(0, 0, 15, 14)
   expect row.anchored.map(child => child.rect) == [rect(10, 5, 4, 4)]
+}
+
+fn name(full: Pixels, short: Pixels, x: Extent = Extent {}) -> Node {
+  label = Label {
+    full: Line { text: "full", size: Both { x: full, y: 10 } },
+    short: Line { text: "short", size: Both { x: short, y: 10 } },
+  }
+
+  Node(
+    Origin { kind: :name, title: "", line: 1 },
+    Style { extents: Both { x, y: Extent {} } },
+    label,
+    [],
+  )
+}
+
+fn Placed.texts(self) -> List<Text> {
+  if @text is some(text) { return [text.shown.text] }
+  @flow.flat_map(child => child.texts())
+}
+
+fn shown(take node: Node, room: Int) -> Text {
+  node.widen(room)
+  at_own_size(node).texts().join(" ")
+}
+
+test "a full name is kept to the last pixel" {
+  expect shown(name(50, 20), 50) == "full"
+  expect shown(name(50, 20), 49) == "short"
+  expect shown(name(50, 20, Extent { ..padded, most: 55 }), 999) == "full"
+  expect shown(name(50, 20, Extent { ..padded, most: 54 }), 999) == "short"
+}
+
+test "a short name isn't used where it wouldn't help" {
+  expect shown(name(50, each(50, 60)), 10) == "full"
+  expect shown(name(50, 20, exactly(50)), 10) == "full"
+}
+
+test "names in a row share its room, and a later one may use what an earlier one can't" {
+  row = node(:row, Extent {}, Extent {}, 0, [name(50, 20), name(30, 20)])
+  expect shown(row, 80) == "full full"
+  expect shown(row, 79) == "full short"
+  expect shown(row, 69) == "short full"
+  expect shown(row, 49) == "short short"
+}
+
+test "a column in a row takes only the room that its names can use" {
+  column = node(:column, Extent {}, Extent {}, 0, [name(90, 20), name(30, 20)])
+  expect shown(node(:row, exactly(70), Extent {}, 0, [column, name(40, 20)]), 999)
+    == "short full full"
 }

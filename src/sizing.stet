@@ -9,10 +9,20 @@ pub data Origin { kind: Kind, title: Text, line: Int }
 // One line of measured text.
 pub data Line { text: Text, size: Both<Pixels> }
 
+// What a text or a name can show. Only a player's name has a short form.
+pub data Label { full: Line, short: Line? = none }
+
+// The full form if it fits, and otherwise whichever form is narrower.
+pub fn Label.shown_in(self, room: Int) -> read Line {
+  if @full.size.x > room and @short is some(short) and short.size.x < @full.size.x { return short }
+  @full
+}
+
+// A new node has the width that its short names need, and `widen` then restores the full ones.
 pub type Node {
   pub readonly origin: Origin,
   pub readonly style: Style,
-  pub readonly text: Line?,
+  pub readonly label: Label?,
   pub readonly flow: List<Node>,  // The children that are lined up.
   pub readonly anchored: List<Node>,
   pub readonly size: Both<Pixels> = Both { x: 0, y: 0 },
@@ -21,15 +31,15 @@ pub type Node {
 pub fn Node.new(
   take origin: Origin,
   style: Style,
-  take text: Line?,
+  take label: Label?,
   take children: List<Node>,
 ) -> Node {
-  var node = Node { origin, style, text, flow: [], anchored: [] }
+  var node = Node { origin, style, label, flow: [], anchored: [] }
   for child in take children {
     if child.style.anchor is none { node.flow.push(child) } else { node.anchored.push(child) }
   }
 
-  node.size = Both { x: node.own_size(:x), y: node.own_size(:y) }
+  node.size = Both { x: node.own_size(:x, room: 0), y: node.own_size(:y, room: 0) }
   node
 }
 
@@ -46,8 +56,33 @@ pub fn Node.flow_size(self, axis: Axis) -> Pixels {
   }
 }
 
-fn Node.own_size(self, axis: Axis) -> Pixels {
-  contents = if @text is some(line) { line.size.on(axis) } else { @flow_size(axis) }
+// Makes room for each full name that fits, in the order that they're written, given that this node
+// may be up to `room` wide. Anchored children wait until their container has its place.
+pub fn Node.widen(edit self, room: Int) {
+  extent = @style.extents.x
+  inner = extent.allowed(room) - extent.padding.total()
+  if @origin.kind.direction is :x {
+    var spare = inner - @flow_size(:x)
+    for edit child in @flow {
+      before = child.size.x
+      child.widen(before + spare)
+      spare -= child.size.x - before
+    }
+  } else {
+    for edit child in @flow { child.widen(inner) }
+  }
+
+  @size.x = @own_size(:x, room: inner)
+}
+
+// `room` is the width that a label may take.
+fn Node.own_size(self, axis: Axis, room: Int) -> Pixels {
+  contents = if @label is some(label) {
+    label.shown_in(room).size.on(axis)
+  } else {
+    @flow_size(axis)
+  }
+
   extent = @style.extents.on(axis)
   extent.allowed(contents + extent.padding.total())
 }
