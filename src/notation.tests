@@ -1,0 +1,66 @@
+fn Statement.outline(self) -> Text {
+  var parts = ["{@line}:{@keyword}"] + @arguments.map(argument => "<{argument}>")
+  for key, value in @settings { parts.push("{key}=<{value}>") }
+  if not @body.is_empty() {
+    parts.push("({@body.map(inner => inner.outline()).join(", ")})")
+  }
+
+  parts.join(" ")
+}
+
+fn outline(text: Str) -> Text { parse(text).map(statement => statement.outline()).join(", ") }
+
+test "statements end at a new line, a semicolon or a brace" {
+  expect outline("\u{feff}# top\r\npanel a gap=4 \{ # why\r\n  box; row \{ box }\n}\nscene b")
+    == "2:panel <a> gap=<4> (3:box, 3:row (3:box)), 5:scene <b>"
+  expect outline(" \n# nothing") == ""
+}
+
+test "a quoted text can hold the notation's own marks" {
+  expect outline(`text "#1 {a}; \"b\" \\" team="Gen G"`) == `1:text <#1 {a}; "b" \> team=<Gen G>`
+}
+
+test "Korean letters are joined into syllables" {
+  expect outline("text \"\u{1112}\u{1161}\u{11ab}\"") == "1:text <한>"
+}
+
+test "a mistake is reported with its line" {
+  expect parse("a\nb \{\nc") fails Mistake {
+    line: 2,
+    message: `the { on this line is never closed`,
+  }
+
+  expect parse("a\n}") fails Mistake { line: 2, message: "this } closes nothing" }
+  expect parse("a x=1 x=2") fails Mistake { line: 1, message: "x is set twice" }
+  expect parse(each("a x=", "a x = 1", "\{ a }")) fails Mistake {
+    line: 1,
+    message: "expected a word or a quoted text",
+  }
+
+  expect parse(each("a \"b\nc\"", `a "\n"`)) fails Mistake { line: 1, .. }
+}
+
+test "nesting is limited" {
+  expect parse("a \{".repeat(200) + "}".repeat(200)).size == 1
+  expect parse("a \{".repeat(201)) fails Mistake {
+    message: "this is nested more than 200 deep",
+    ..,
+  }
+}
+
+test "whatever a reader doesn't take is refused" {
+  var box = parse("box logo width=4 \{ row }").remove(0)
+  expect box.finish() fails Mistake { message: `didn't expect "logo" in this box`, .. }
+  expect box.take_argument() == "logo"
+  expect box.finish() fails Mistake { message: "this box can't have width=", .. }
+  expect box.need_pixels("width") == 4
+  expect box.finish() fails Mistake { message: "box can't have anything inside it", .. }
+  expect box.take_body().size == 1
+  box.finish()
+}
+
+test "pixels are whole and in range" {
+  var box =
+    parse("box width={each("-1", "1.5", "1000001", "99999999999999999999", "wide")}").remove(0)
+  expect box.take_pixels("width") fails Mistake { line: 1, .. }
+}
