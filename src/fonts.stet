@@ -1,0 +1,91 @@
+// The widths file, which gives each font's line height and the width of each of its characters.
+import ./geometry { Both, Pixels }
+import ./notation { Statement, max_pixels }
+
+type Advance = Decimal(6)
+const units_per_pixel = 1_000_000
+
+pub type Font { height: Pixels, advances: Map<Char, Advance> }
+
+pub data NoWidth { char: Char }
+
+// The widths are added exactly and rounded up once, so that no part of a pixel is clipped.
+pub fn Font.measure(self, text: Str) -> Both<Pixels> {
+  var units: i128 = 0
+  for char in text.chars {
+    advance = @advances.get(char) else fail NoWidth { char }
+    units += advance.units
+  }
+
+  Both { x: Int((units + units_per_pixel - 1) / units_per_pixel), y: @height }
+}
+
+pub fn read(text: Str) -> Map<Text, Font> {
+  var fonts = Map<Text, Font>(), statements = notation.parse(text)
+  for edit statement in statements {
+    if statement.keyword != "font" {
+      fail statement.mistake("expected font, not \"{statement.keyword}\"")
+    }
+
+    name = statement.need_argument("a name")
+    if fonts.has(name) {
+      fail statement.mistake("there's already a font named \"{name}\"")
+    }
+
+    var font = Font { height: statement.need_pixels("height", least: 1), advances: Map() }
+    for entry in statement.take_body() { font.add_entry(entry) }
+    statement.finish()
+    fonts[name] = font
+  }
+
+  fonts
+}
+
+// A later entry overrides an earlier one, so that a range can have exceptions.
+fn Font.add_entry(edit self, take entry: Statement) {
+  chars = match entry.keyword {
+    "chars" => entry.need_argument("some characters and a width").char_list()
+    "range" => read_range(edit entry)
+    else => fail entry.mistake("expected chars or range, not \"{entry.keyword}\"")
+  }
+
+  advance = read_advance(edit entry)
+  entry.finish()
+  for char in chars { @advances[char] = advance }
+}
+
+fn read_range(edit entry: Statement) -> List<Char> {
+  first = Int(read_char(edit entry))
+  last = Int(read_char(edit entry))
+  if first > last { fail entry.mistake("this range ends before it starts") }
+
+  var chars = List<Char>()
+  for code in first..=last {
+    if Char.of(u32(code)) is some(char) { chars.push(char) }  // Surrogates aren't characters.
+  }
+
+  chars
+}
+
+fn read_char(edit entry: Statement) -> Char {
+  word = entry.need_argument("a first character, a last one and a width")
+  if word.char_list() is [only] { return only }
+  from_code(word)
+    else fail entry.mistake("expected one character or a code like U+AC00, not \"{word}\"")
+}
+
+fn from_code(word: Str) -> Char? {
+  digits = try word.strip_prefix("U+")
+  Char.of(try u32.of(try digits.parse_digits(16)))
+}
+
+fn read_advance(edit entry: Statement) -> Advance {
+  word = entry.need_argument("a width")
+  if Advance.read(word) is some(advance) and 0 <= advance.units <= max_pixels * units_per_pixel {
+    return advance
+  }
+
+  fail entry.mistake(
+    "expected a width from 0 to {max_pixels} with up to 6 decimals, not \"{word}\""
+  )
+}
