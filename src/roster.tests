@@ -1,0 +1,36 @@
+test "a roster is read as a spreadsheet saves it" {
+  roster = read("\u{feff}team, name,short_name\r\nT1,\"Lee, Sang\",Lee\r\n,,\r\nGEN, 정지훈 ,\r\n")
+  expect roster.columns == ["team", "name", "short_name"]
+  expect roster.players.map(player => player.name()) == ["Lee, Sang", "정지훈"]
+  expect roster.players[0].short_name() == "Lee"
+  expect roster.players[1].short_name() is none
+  expect roster.players[1].cell("team") == "GEN"
+}
+
+test "Korean letters are joined into syllables" {
+  expect read("name,short_name\n\u{1112}\u{1161}\u{11ab},").players[0].name() == "한"
+}
+
+test "columns with no heading are allowed" {
+  expect read("name,short_name,,\nAnn,,,").players.size == 1
+}
+
+test "a wrong roster is refused" {
+  expect read("name,short name\nAnn,A") fails Mistake {
+    line: 1,
+    message: "the roster needs a column named short_name",
+  }
+
+  expect read("name,short_name\nAnn,A\n,B") fails Mistake {
+    line: 3,
+    message: "this player has no name",
+  }
+
+  expect read("name,short_name\n") fails Mistake { line: 1, message: "the roster has no players" }
+  expect read(each("name,short_name\nAnn", "name,short_name\n\"Ann,A")) fails Mistake {
+    line: 2,
+    ..,
+  }
+
+  expect read(each("", "name,short_name, name\nAnn,A,Bo")) fails Mistake { line: 1, .. }
+}
