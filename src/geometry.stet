@@ -2,9 +2,9 @@
 
 pub type Pixels = Int where 0 <= it
 
-pub table Axis | dimension: Str {
-  x            | "width"
-  y            | "height"
+pub table Axis | dimension: Str | start_side: Str | end_side: Str {
+  x            | "width"        | "left"          | "right"
+  y            | "height"       | "top"           | "bottom"
 }
 
 // One value for each axis, so that a rule can be written once for both.

@@ -4,13 +4,14 @@ import ./geometry { Axis, Both, Pixels }
 import ./spacing { Align, Padding }
 
 // A panel or a box is a visible surface. Rows and columns only arrange their children.
-pub table Kind | direction: Axis | is_painted: Bool {
-  panel        | :y              | true
-  row          | :x              | false
-  column       | :y              | false
-  box          | :y              | true
-  text         | :y              | false
-  name         | :y              | false
+pub table Kind | direction: Axis | is_container: Bool | is_painted: Bool {
+  screen       | :y              | true               | false
+  panel        | :y              | true               | true
+  row          | :x              | true               | false
+  column       | :y              | true               | false
+  box          | :y              | false              | true
+  text         | :y              | false              | false
+  name         | :y              | false              | false
 }
 
 // The rules for one axis. A fixed size has the same `least` and `most`.
