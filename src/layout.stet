@@ -1,0 +1,118 @@
+// The layout file: what's on the screen, and what each scene shows of it.
+import ./notation { Mistake, Statement }
+import ./style { Kind, Style }
+import ./style_settings { take_style }
+
+pub data Layout { screen: Element, scenes: List<Scene> }
+
+pub data Element {
+  kind: Kind,
+  line: Int,
+  id: Text?,
+  is_hidden: Bool,  // Unless a scene shows it.
+  style: Style,
+  font: Text?,
+  text: Text,
+  body: List<Element>,
+}
+
+pub data Scene { name: Text, line: Int, shows: List<Text>, hides: List<Text> }
+
+pub fn Scene.is_showing(self, element: Element) -> Bool {
+  id = element.id else return not element.is_hidden
+  not @hides.has(id) and (@shows.has(id) or not element.is_hidden)
+}
+
+// What has been read so far.
+type Reader { screen: Element? = none, scenes: List<Scene> = [], ids: Set<Text> = Set() }
+
+pub fn read(text: Str) -> Layout {
+  var reader = Reader {}
+  for statement in notation.parse(text) {
+    match statement.keyword {
+      "screen" => reader.add_screen(statement)
+      "scene" => reader.add_scene(statement)
+      else => fail statement.mistake("expected screen or scene, not \"{statement.keyword}\"")
+    }
+  }
+
+  screen = reader.screen else fail Mistake { line: 1, message: "the layout has no screen" }
+  if reader.scenes.is_empty() { fail Mistake { line: 1, message: "the layout has no scene" } }
+  for scene in reader.scenes {
+    for id in scene.shows + scene.hides {
+      if not reader.ids.has(id) {
+        fail Mistake { line: scene.line, message: "nothing has id={id}" }
+      }
+    }
+  }
+
+  Layout { screen, scenes: reader.scenes }
+}
+
+fn Reader.add_screen(edit self, take statement: Statement) {
+  if @screen is not none { fail statement.mistake("the layout already has a screen") }
+
+  screen = @element(statement, :screen)
+  for extent in [screen.style.extents.x, screen.style.extents.y] {
+    if extent.least == 0 or extent.most != extent.least {
+      fail Mistake {
+        line: screen.line,
+        message: "screen needs a size, such as width=1920 height=1080",
+      }
+    }
+  }
+
+  if screen.id is not none or screen.is_hidden or screen.style.anchor is not none {
+    fail Mistake {
+      line: screen.line,
+      message: "screen can't have an id or an anchor, or be hidden",
+    }
+  }
+
+  @screen = screen
+}
+
+fn Reader.add_scene(edit self, take statement: Statement) {
+  name = statement.need_argument("a name")
+  if @scenes.any(scene => scene.name == name) {
+    fail statement.mistake("there's already a scene named \"{name}\"")
+  }
+
+  shows = statement.take_list("show") else []
+  hides = statement.take_list("hide") else []
+  if shows.first_where(id => hides.has(id)) is some(both) {
+    fail statement.mistake("this scene both shows and hides {both}")
+  }
+
+  statement.finish()
+  @scenes.push(Scene { name, line: statement.line, shows, hides })
+}
+
+fn Reader.element(edit self, take statement: Statement, kind: Kind) -> Element {
+  text = if kind is :text { statement.need_argument("its text") } else { "" }
+  is_hidden = statement.take_word("hidden")
+  id = statement.take_setting("id")
+  if id is some(known) { @ids.add(known) }
+
+  font = statement.take_setting("font")
+  style = take_style(edit statement, kind)
+  body = if kind.is_container { @body(edit statement) } else { [] }
+  statement.finish()
+  Element { kind, line: statement.line, id, is_hidden, style, font, text, body }
+}
+
+fn Reader.body(edit self, edit parent: Statement) -> List<Element> {
+  var body = List<Element>()
+  for statement in parent.take_body() { body.push(@part(statement)) }
+  body
+}
+
+fn Reader.part(edit self, take statement: Statement) -> Element {
+  if Kind.from_name(statement.keyword) is some(kind) and kind is not :screen {
+    return @element(statement, kind)
+  }
+
+  fail statement.mistake(
+    "expected panel, row, column, box, text or name, not \"{statement.keyword}\""
+  )
+}
