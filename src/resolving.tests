@@ -1,0 +1,42 @@
+import ./geometry { Both }
+
+const widths = `
+  font body height=10 { range " " "~" 5; range 가 힣 9 }
+  font large height=20 { range " " "~" 8 }
+  `
+
+// Returns the screen's first child. The body is on line 2.
+fn resolved(body: Str, scene: Str = "", screen: Str = "font=body") -> Node {
+  read = layout.read("screen width=900 height=900 {screen} \{\n{body}\n}\nscene s {scene}")
+  resolve(read, read.scenes[0], fonts.read(widths)).flow[0]
+}
+
+test "a font is inherited from the nearest element that has one" {
+  row = resolved(`row { text "a가"; column font=large { text ab; text ab font=body } }`)
+  expect row.flow[0].size == Both { x: 14, y: 10 }
+  expect row.flow[1].flow.map(text => text.size) == [Both { x: 16, y: 20 }, Both { x: 10, y: 10 }]
+}
+
+test "a hidden panel takes no space, and no gap" {
+  body = `row gap=7 { box width=1; panel id=ad padding=50; box width=2 }`
+  expect resolved(body).size == Both { x: 117, y: 100 }
+  expect resolved(body, "hide=ad").size == Both { x: 10, y: 0 }
+}
+
+test "what's inside a hidden panel stays hidden" {
+  expect resolved(`row { panel hidden { box id=logo width=5 } }`, "show=logo").size.x == 0
+}
+
+test "text that can't be measured is refused" {
+  expect resolved(`text "Zoë"`) fails Mistake {
+    line: 2,
+    message: `the font body has no width for "ë" (U+00EB), in "Zoë"`,
+  }
+
+  expect resolved(`row font=bold`) fails Mistake {
+    line: 2,
+    message: `the widths file has no font named "bold"`,
+  }
+
+  expect resolved(`text a`, screen: "") fails Mistake { line: 2, .. }
+}
