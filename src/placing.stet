@@ -70,8 +70,13 @@ spec fn starts_after(later: Rect, earlier: Rect, gap: Int, axis: Axis) -> Bool {
   later.on(axis).start >= earlier.on(axis).start + earlier.on(axis).size + gap
 }
 
+pub fn place_screen(take screen: Node) -> Placed {
+  screen.widen(screen.size.x)
+  place(screen, geometry.rect(0, 0, screen.size.x, screen.size.y))
+}
+
 // Places a node in `rect`, and its contents inside that.
-pub fn place(node: Node, rect: Rect) -> Placed {
+fn place(node: Node, rect: Rect) -> Placed {
   claim result.rect == rect
 
   if node.label is some(label) { return place_text(node, label, rect) }

@@ -1,0 +1,105 @@
+// Finds what doesn't fit in a scene that has been placed.
+import ./geometry { Axis, Both, Pixels, Rect, Span, is_inside }
+import ./placing { Placed }
+import ./sizing { Origin }
+
+pub data Overflow { origin: Origin, rect: Rect, reason: Reason }
+
+pub type Reason =
+  | too_small(axis: Axis, missing: Pixels, clipped: List<Text>)
+  | sticks_out(container: Text, container_rect: Rect)
+
+// Whether all text is inside its element, and every element is inside its container.
+spec fn is_contained(placed: Placed) -> Bool {
+  (if placed.text is some(text) { is_within(text.rect, placed.rect) } else { true })
+    and (every child in placed.flow { is_within(child.rect, placed.rect) and is_contained(child) })
+    and (every child in placed.anchored {
+      is_within(child.rect, placed.rect) and is_contained(child)
+    })
+}
+
+spec fn is_within(inner: Rect, outer: Rect) -> Bool {
+  outer.x.start <= inner.x.start
+    and outer.y.start <= inner.y.start
+    and inner.x.start + inner.x.size <= outer.x.start + outer.x.size
+    and inner.y.start + inner.y.size <= outer.y.start + outer.y.size
+}
+
+// Whether no element overflows, and no anchored one sticks out.
+spec fn all_fits(placed: Placed) -> Bool {
+  placed.overflow.x == 0
+    and placed.overflow.y == 0
+    and (every child in placed.flow { all_fits(child) })
+    and (every child in placed.anchored { is_within(child.rect, placed.rect) and all_fits(child) })
+}
+
+pub fn find(placed: Placed) -> List<Overflow> {
+  claim result.is_empty() == all_fits(placed)
+  claim if result.is_empty() { is_contained(placed) }
+
+  var found = List<Overflow>()
+  if placed.overflow.x > 0 { found.push(too_small(placed, :x)) }
+  if placed.overflow.y > 0 { found.push(too_small(placed, :y)) }
+  for child in placed.flow { found.append(find(child)) }
+  for child in placed.anchored {
+    if not is_inside(child.rect, placed.rect) {
+      reason = Reason.sticks_out(placed.origin.title, placed.rect)
+      found.push(Overflow { origin: child.origin, rect: child.rect, reason })
+    }
+
+    found.append(find(child))
+  }
+
+  found
+}
+
+fn too_small(placed: Placed, axis: Axis) -> Overflow {
+  limit = placed.rect.on(axis).end() - placed.style.extents.on(axis).padding.after
+  reason = Reason.too_small(axis, placed.overflow.on(axis), texts_past(placed, axis, limit))
+  Overflow { origin: placed.origin, rect: placed.rect, reason }
+}
+
+// Contents that don't fit spill to the right or down, so only that side can clip them.
+fn texts_past(placed: Placed, axis: Axis, limit: Int) -> List<Text> {
+  if placed.text is some(text)
+      and not text.shown.text.is_empty()
+      and text.rect.on(axis).end() > limit {
+    return [text.shown.text]
+  }
+
+  placed.flow.flat_map(child => texts_past(child, axis, limit))
+}
+
+const max_listed_texts = 5
+
+pub fn Overflow.description(self) -> Text {
+  match @reason {
+    :too_small(axis, missing, clipped) => {
+      size = @rect.on(axis).size
+      "needs {size + missing} px of {axis.dimension} but has {size}{describe_clipped(clipped)}"
+    }
+    :sticks_out(container, outer) => {
+      sides = sides_past(@rect.x, outer.x, :x) + sides_past(@rect.y, outer.y, :y)
+      "sticks out of {container} by {sides.join(" and ")}"
+    }
+  }
+}
+
+fn describe_clipped(texts: [Text]) -> Text {
+  if texts.is_empty() { return "" }
+
+  listed = texts.first_items(max_listed_texts).map(text => "\"{text}\"").join(", ")
+  more = if texts.size > max_listed_texts {
+    " and {texts.size - max_listed_texts} more"
+  } else {
+    ""
+  }
+
+  ", which clips {listed}{more}"
+}
+
+fn sides_past(inner: Span, outer: Span, axis: Axis) -> List<Text> {
+  [(outer.start - inner.start, axis.start_side), (inner.end() - outer.end(), axis.end_side)]
+    .filter(((pixels, _)) => pixels > 0)
+    .map(((pixels, side)) => "{pixels} px at the {side}")
+}
