@@ -5,6 +5,8 @@ import ./style_settings { take_style }
 
 pub data Layout { screen: Element, scenes: List<Scene> }
 
+pub fn Layout.has_scene(self, name: Str) -> Bool { @scenes.any(scene => scene.name == name) }
+
 pub data Element {
   kind: Kind,
   line: Int,
