@@ -2,6 +2,7 @@
 import ./notation { Mistake, Statement }
 import ./style { Kind, Style }
 import ./style_settings { take_style }
+import ./template { Piece }
 
 pub data Layout { screen: Element, scenes: List<Scene> }
 
@@ -14,8 +15,20 @@ pub data Element {
   is_hidden: Bool,  // Unless a scene shows it.
   style: Style,
   font: Text?,
-  text: Text,
-  body: List<Element>,
+  text: List<Piece>,
+  body: List<Part>,
+}
+
+pub type Part = element(Element) | repeat(Repeat)
+
+// `each player`, or `each` with a column's name, which repeats once for each of that column's
+// values.
+pub data Repeat {
+  line: Int,
+  column: Text?,
+  filters: Map<Text, Text>,  // The values that a player's columns have to have.
+  is_optional: Bool,         // Whether a filter's value may be absent from the roster.
+  body: List<Part>,
 }
 
 pub data Scene { name: Text, line: Int, shows: List<Text>, hides: List<Text> }
@@ -91,7 +104,7 @@ fn Reader.add_scene(edit self, take statement: Statement) {
 }
 
 fn Reader.element(edit self, take statement: Statement, kind: Kind) -> Element {
-  text = if kind is :text { statement.need_argument("its text") } else { "" }
+  text = if kind is :text { take_text(edit statement) } else { [] }
   is_hidden = statement.take_word("hidden")
   id = statement.take_setting("id")
   if id is some(known) { @ids.add(known) }
@@ -103,18 +116,34 @@ fn Reader.element(edit self, take statement: Statement, kind: Kind) -> Element {
   Element { kind, line: statement.line, id, is_hidden, style, font, text, body }
 }
 
-fn Reader.body(edit self, edit parent: Statement) -> List<Element> {
-  var body = List<Element>()
+fn take_text(edit statement: Statement) -> List<Piece> {
+  template.parse(statement.need_argument("its text"))
+    else fail statement.mistake(`write a column as {column}, and a brace as {{ or }}`)
+}
+
+fn Reader.repeat(edit self, take statement: Statement) -> Repeat {
+  over = statement.need_argument("the word player, or a column of the roster")
+  column: Text? = if over == "player" { none } else { over }
+  filters = statement.take_settings()
+  is_optional = statement.take_word("optional")
+  body = @body(edit statement)
+  statement.finish()
+  Repeat { line: statement.line, column, filters, is_optional, body }
+}
+
+fn Reader.body(edit self, edit parent: Statement) -> List<Part> {
+  var body = List<Part>()
   for statement in parent.take_body() { body.push(@part(statement)) }
   body
 }
 
-fn Reader.part(edit self, take statement: Statement) -> Element {
+fn Reader.part(edit self, take statement: Statement) -> Part {
+  if statement.keyword == "each" { return :repeat(@repeat(statement)) }
   if Kind.from_name(statement.keyword) is some(kind) and kind is not :screen {
-    return @element(statement, kind)
+    return :element(@element(statement, kind))
   }
 
   fail statement.mistake(
-    "expected panel, row, column, box, text or name, not \"{statement.keyword}\""
+    "expected panel, row, column, box, text, name or each, not \"{statement.keyword}\""
   )
 }

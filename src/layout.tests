@@ -8,7 +8,9 @@ test "a scene hides what's shown, and shows what's hidden" {
     "panel id=a; panel id=b hidden; panel hidden; panel",
     "scene usual; scene swapped hide=a show=b",
   )
-  showing = layout.scenes.map(scene => layout.screen.body.map(panel => scene.is_showing(panel)))
+  showing = layout.scenes.map(
+    scene => layout.screen.body.map(part => part is :element(panel) and scene.is_showing(panel))
+  )
   expect showing == [[true, false, false, true], [false, true, false, true]]
 }
 
@@ -21,6 +23,9 @@ test "a misspelled element is refused" {
     "text two words",
     "box \{ box }",
     "screen",
+    "each",
+    "each player twice",
+    `text "{team"`,
   )
   expect with_body(body) fails Mistake { line: 2, .. }
 }

@@ -7,11 +7,13 @@ import ./fonts
 import ./layout { Layout, Scene }
 import ./notation { Mistake }
 import ./report
+import ./roster
 
 // Lays out each scene of a broadcast overlay, and lists its overflows and obstructions.
 // Exits with 0 if there are none, 1 if there are some, 2 for wrong input, or 3 if it can't write.
 data Options {
   layout: cli.File,
+  roster: cli.File,    // the players, as CSV
   widths: cli.File,    // the fonts' character widths
   scenes: List<Text>,  // check only this scene (may be repeated)
 }
@@ -43,6 +45,7 @@ fn chosen_scenes(layout: Layout, names: [Text]) -> List<Scene> {
 fn check_scenes(options: Options) -> List<Checked> {
   inputs = Inputs {
     layout: load(options.layout, layout.read),
+    roster: load(options.roster, roster.read),
     fonts: load(options.widths, fonts.read),
   }
 

@@ -6,18 +6,19 @@ const sample_layout = `
   screen width=200 height=100 font=body {
     panel id=score anchor=top padding=2 { text "1 : 0" }
     panel id=banner hidden anchor=bottom width=30 { text "일시 정지" }
+    panel id=lineup anchor=left width=30 { each player { name } }
   }
   scene game
   scene pause show=banner
   `
 
-const inputs = "layout --widths widths"
+const inputs = "layout --roster roster --widths widths"
 
 fn with_tool(scene: fn()) {
   scenarios.run(
     main,
     autostart: false,
-    files: [("layout", sample_layout), ("widths", samples.widths)],
+    files: [("layout", sample_layout), ("roster", samples.players), ("widths", samples.widths)],
     scene,
   )
 }
@@ -30,8 +31,10 @@ test "each scene's problems are listed" with scenarios {
   with_tool(() => {
     stdout = """
       game: no problems
+        short name, line 4: "Alex" for "Alexander"
       pause: 1 problem
         1. overflow, line 3: banner needs 41 px of width but has 30, which clips "일시 정지"
+        short name, line 4: "Alex" for "Alexander"
 
       """
     expect run_command(inputs) == CommandResult { exit_code: 1, stdout }
@@ -40,7 +43,8 @@ test "each scene's problems are listed" with scenarios {
 
 test "a scene can be chosen" with scenarios {
   with_tool(() => {
-    expect run_command("{inputs} --scene game") == CommandResult { stdout: "game: no problems\n" }
+    stdout = "game: no problems\n  short name, line 4: \"Alex\" for \"Alexander\"\n"
+    expect run_command("{inputs} --scene game") == CommandResult { stdout }
     expect run_command("{inputs} --scene gmae") == refused(`the layout has no scene named "gmae"`)
   })
 }
@@ -51,10 +55,13 @@ test "a mistake is reported with its file and line" with scenarios {
 
     write_file("widths", `font body height=10 { range " " "~" 5 }`)
     expect run_command(inputs)
-      == refused(`layout:3: the font body has no width for "일" (U+C77C), in "일시 정지"`)
+      == refused(`layout:4: the font body has no width for "이" (U+C774), in "이상혁"`)
 
     write_file("widths", "\nfont body")
     expect run_command(inputs) == refused("widths:2: font needs height=")
+
+    write_file("roster", "name,short_name\n,A")
+    expect run_command(inputs) == refused("roster:2: this player has no name")
   })
 }
 

@@ -6,6 +6,8 @@ import ./style { Style }
 
 pub data PlacedText { label: Label, shown: Line, rect: Rect }
 
+pub fn PlacedText.is_short(self) -> Bool { @shown != @label.full }
+
 pub type Placed {
   pub readonly origin: Origin,
   pub readonly style: Style,

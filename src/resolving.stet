@@ -1,24 +1,71 @@
-// Works out what one scene shows: leaves out what's hidden, and measures the text.
+// Works out what one scene shows: leaves out what's hidden, repeats blocks for the roster's
+// players, and measures the text.
 import ./fonts { Font, NoWidth }
-import ./layout { Element, Layout, Scene }
+import ./layout { Element, Layout, Part, Repeat, Scene }
 import ./notation { Mistake }
+import ./roster { Player, Roster }
 import ./sizing { Label, Line, Node, Origin }
 
-type Resolver { scene: read Scene, fonts: read Map<Text, Font> }
+type Resolver { scene: read Scene, roster: read Roster, fonts: read Map<Text, Font> }
 
 // What an element inherits from those around it.
-data Scope { path: List<Text> = [], font: Text? = none }
-
-// Returns the screen's node. A Mistake's line is in the layout.
-pub fn resolve(layout: Layout, scene: Scene, fonts: Map<Text, Font>) -> Node {
-  Resolver { scene, fonts }.node(layout.screen, Scope {})
+data Scope {
+  players: Frozen<List<Player>>,  // Each `each` narrows these, and leaves at least one.
+  path: List<Text> = [],
+  font: Text? = none,
 }
 
-fn Resolver.add(self, edit nodes: List<Node>, element: Element, scope: Scope) {
-  // A hidden element isn't among its container's children, so it has neither a size nor a gap.
-  claim if not @scene.is_showing(element) { succeeds and identical(nodes, old nodes) }
+// Returns the screen's node. A Mistake's line is in the layout.
+pub fn resolve(layout: Layout, scene: Scene, roster: Roster, fonts: Map<Text, Font>) -> Node {
+  Resolver { scene, roster, fonts }.node(layout.screen, Scope {
+    players: Frozen.of(roster.players),
+  })
+}
 
-  if @scene.is_showing(element) { nodes.push(@node(element, scope)) }
+fn Resolver.add(self, edit nodes: List<Node>, part: Part, scope: Scope) {
+  // A hidden element isn't among its container's children, so it has neither a size nor a gap.
+  claim if part is :element(element) and not @scene.is_showing(element) {
+    succeeds and identical(nodes, old nodes)
+  }
+
+  match part {
+    :element(element) => if @scene.is_showing(element) { nodes.push(@node(element, scope)) }
+    :repeat(repeat) => for inner in @repetitions(repeat, scope) {
+      for child in repeat.body { @add(edit nodes, child, inner) }
+    }
+  }
+}
+
+fn Resolver.repetitions(self, repeat: Repeat, scope: Scope) -> List<Scope> {
+  var players = copy scope.players[..]
+  for column, value in repeat.filters {
+    @require_column(column, repeat.line)
+    if not repeat.is_optional and not @roster.players.any(player => player.cell(column) == value) {
+      fail Mistake {
+        line: repeat.line,
+        message: "no player has {column}={value}. If that's expected, add the word optional",
+      }
+    }
+
+    players.retain(player => player.cell(column) == value)
+  }
+
+  column = repeat.column else return players.map(player => scope.narrowed(player.name(), [player]))
+  @require_column(column, repeat.line)
+
+  var groups = Map<Text, List<Player>>()
+  for player in players { groups.get_or_insert(player.cell(column), []).push(player) }
+  groups.map((value, members) => scope.narrowed(value, members))
+}
+
+fn Scope.narrowed(self, title: Str, take players: List<Player>) -> Scope {
+  Scope { players: Frozen.of(players), path: @path + [Text(title)], font: @font }
+}
+
+fn Resolver.require_column(self, column: Str, line: Int) {
+  if not @roster.columns.has(column) {
+    fail Mistake { line, message: "the roster has no column named \"{column}\"" }
+  }
 }
 
 fn Resolver.node(self, element: Element, take scope: Scope) -> Node {
@@ -30,7 +77,7 @@ fn Resolver.node(self, element: Element, take scope: Scope) -> Node {
     scope.font = font
   }
 
-  // A title, such as "lineup > card > name", names the element and the ids around it.
+  // A title, such as "lineup > Faker > card > name", has the ids and repeats around the element.
   title = (scope.path + [element.id else element.kind.name]).join(" > ")
   if element.id is some(id) { scope.path.push(id) }
 
@@ -42,8 +89,40 @@ fn Resolver.node(self, element: Element, take scope: Scope) -> Node {
 }
 
 fn Resolver.label(self, element: Element, scope: Scope) -> Label? {
-  if element.kind is not :text { return none }
-  Label { full: @measure(element.text, element, scope) }
+  match element.kind {
+    :text => Label { full: @measure(@filled_in(element, scope), element, scope) }
+    :name => @name_label(element, scope)
+    :screen | :panel | :row | :column | :box => none
+  }
+}
+
+fn Resolver.name_label(self, element: Element, scope: Scope) -> Label {
+  [player] = scope.players[..] else fail mistake(element, "name has to be inside `each player`")
+
+  var label = Label { full: @measure(player.name(), element, scope) }
+  if player.short_name() is some(short) { label.short = @measure(short, element, scope) }
+  label
+}
+
+// A column can be shown wherever the players agree on it, as a team's do on its name.
+fn Resolver.filled_in(self, element: Element, scope: Scope) -> Text {
+  var text = ""
+  for piece in element.text {
+    match piece {
+      :literal(literal) => text.add(literal)
+      :column(column) => {
+        @require_column(column, element.line)
+        value = scope.players[0].cell(column)
+        if scope.players.any(player => player.cell(column) != value) {
+          fail mistake(element, "the players here differ in {column}, so put this inside an each")
+        }
+
+        text.add(value)
+      }
+    }
+  }
+
+  text
 }
 
 fn Resolver.measure(self, text: Str, element: Element, scope: Scope) -> Line {

@@ -1,4 +1,5 @@
 import ./geometry { Both }
+import ./samples
 
 const widths = `
   font body height=10 { range " " "~" 5; range 가 힣 9 }
@@ -8,7 +9,7 @@ const widths = `
 // Returns the screen's first child. The body is on line 2.
 fn resolved(body: Str, scene: Str = "", screen: Str = "font=body") -> Node {
   read = layout.read("screen width=900 height=900 {screen} \{\n{body}\n}\nscene s {scene}")
-  resolve(read, read.scenes[0], fonts.read(widths)).flow[0]
+  resolve(read, read.scenes[0], roster.read(samples.players), fonts.read(widths)).flow[0]
 }
 
 test "a font is inherited from the nearest element that has one" {
@@ -39,4 +40,34 @@ test "text that can't be measured is refused" {
   }
 
   expect resolved(`text a`, screen: "") fails Mistake { line: 2, .. }
+}
+
+fn texts(body: Str) -> Text {
+  resolved("row \{ {body} }").flow.filter_map(node => node.label?.full.text).join("|")
+}
+
+test "a block is repeated for each player, in the roster's order" {
+  expect texts(`each player { name }`) == "Alexander|이상혁|Bo"
+  expect texts(`each player team=T1 { text "{role}:"; name }`) == "top:|Alexander|mid:|이상혁"
+  expect texts(`each player team=T1 role=mid { name }`) == "이상혁"
+}
+
+test "a block is repeated for each value of a column, and an inner one sees only those players" {
+  expect texts(`each role { text "{role}"; each player { name } }`) == "top|Alexander|Bo|mid|이상혁"
+  expect texts(`each team { text "{team}"; each player role=mid { name } }`) == "T1|이상혁|GEN"
+}
+
+test "a title says whose element it is" {
+  lineup = resolved(`row id=lineup { each player team=GEN { panel id=card { name } } }`)
+  expect lineup.flow[0].flow[0].origin.title == "lineup > Bo > card > name"
+}
+
+test "a filter that finds nobody is refused, unless it's optional" {
+  expect texts(`each player team=T2 { name }`) fails Mistake { line: 2, .. }
+  expect texts(`each player team=T2 optional { name }`) == ""
+}
+
+test "a column or a name that can't be filled in is refused" {
+  body = each(`name`, `text "{team}"`, `text "{tema}"`, `each tema`, `each player tema=T1 optional`)
+  expect texts(body) fails Mistake { line: 2, .. }
 }

@@ -19,16 +19,17 @@ expect_text() {
 }
 
 echo 'font body height=10 { range a z 5 }' > widths
-echo 'screen width=20 height=10 font=body { text four }; scene game' > fits
-echo 'screen width=19 height=10 font=body { text four }; scene game' > clips
+printf 'name,short_name\nfour,\n' > roster
+echo 'screen width=20 height=10 font=body { each player { name } }; scene game' > fits
+echo 'screen width=19 height=10 font=body { each player { name } }; scene game' > clips
 
-expect_exit 0 "$PROGRAM" fits --widths widths
+expect_exit 0 "$PROGRAM" fits --roster roster --widths widths
 expect_text out 'game: no problems'
 
-expect_exit 1 "$PROGRAM" clips --widths widths
+expect_exit 1 "$PROGRAM" clips --roster roster --widths widths
 expect_text out 'which clips "four"'
 
-expect_exit 2 "$PROGRAM" missing --widths widths
+expect_exit 2 "$PROGRAM" missing --roster roster --widths widths
 expect_text err 'no such file or folder'
 
 expect_exit 0 "$PROGRAM" --help
