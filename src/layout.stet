@@ -4,7 +4,7 @@ import ./style { Kind, Style }
 import ./style_settings { take_style }
 import ./template { Piece }
 
-pub data Layout { screen: Element, scenes: List<Scene> }
+pub data Layout { screen: Element, blocks: Map<Text, List<Part>>, scenes: List<Scene> }
 
 pub fn Layout.has_scene(self, name: Str) -> Bool { @scenes.any(scene => scene.name == name) }
 
@@ -19,7 +19,7 @@ pub data Element {
   body: List<Part>,
 }
 
-pub type Part = element(Element) | repeat(Repeat)
+pub type Part = element(Element) | repeat(Repeat) | use(block: Text, line: Int)
 
 // `each player`, or `each` with a column's name, which repeats once for each of that column's
 // values.
@@ -39,15 +39,21 @@ pub fn Scene.is_showing(self, element: Element) -> Bool {
 }
 
 // What has been read so far.
-type Reader { screen: Element? = none, scenes: List<Scene> = [], ids: Set<Text> = Set() }
+type Reader {
+  screen: Element? = none,
+  blocks: Map<Text, List<Part>> = Map(),
+  scenes: List<Scene> = [],
+  ids: Set<Text> = Set(),
+}
 
 pub fn read(text: Str) -> Layout {
   var reader = Reader {}
   for statement in notation.parse(text) {
     match statement.keyword {
       "screen" => reader.add_screen(statement)
+      "block" => reader.add_block(statement)
       "scene" => reader.add_scene(statement)
-      else => fail statement.mistake("expected screen or scene, not \"{statement.keyword}\"")
+      else => fail statement.mistake("expected screen, block or scene, not \"{statement.keyword}\"")
     }
   }
 
@@ -61,7 +67,7 @@ pub fn read(text: Str) -> Layout {
     }
   }
 
-  Layout { screen, scenes: reader.scenes }
+  Layout { screen, blocks: reader.blocks, scenes: reader.scenes }
 }
 
 fn Reader.add_screen(edit self, take statement: Statement) {
@@ -85,6 +91,28 @@ fn Reader.add_screen(edit self, take statement: Statement) {
   }
 
   @screen = screen
+}
+
+fn Reader.add_block(edit self, take statement: Statement) {
+  name = statement.need_argument("a name")
+  if @blocks.has(name) {
+    fail statement.mistake("there's already a block named \"{name}\"")
+  }
+
+  body = @body(edit statement)
+  statement.finish()
+  @blocks[name] = body
+}
+
+// A block has to be complete before it's used, so none can contain itself.
+fn Reader.use(self, take statement: Statement) -> Part {
+  name = statement.need_argument("a block's name")
+  if not @blocks.has(name) {
+    fail statement.mistake("no block named \"{name}\" ends above this line")
+  }
+
+  statement.finish()
+  :use(name, statement.line)
 }
 
 fn Reader.add_scene(edit self, take statement: Statement) {
@@ -139,11 +167,12 @@ fn Reader.body(edit self, edit parent: Statement) -> List<Part> {
 
 fn Reader.part(edit self, take statement: Statement) -> Part {
   if statement.keyword == "each" { return :repeat(@repeat(statement)) }
+  if statement.keyword == "use" { return @use(statement) }
   if Kind.from_name(statement.keyword) is some(kind) and kind is not :screen {
     return :element(@element(statement, kind))
   }
 
   fail statement.mistake(
-    "expected panel, row, column, box, text, name or each, not \"{statement.keyword}\""
+    "expected panel, row, column, box, text, name, each or use, not \"{statement.keyword}\""
   )
 }

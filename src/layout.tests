@@ -55,3 +55,9 @@ test "there's one screen, of a fixed size" {
   )
   expect read("{screen}\nscene s") fails Mistake { line: 1, .. }
 }
+
+test "a block is defined once, before it's used" {
+  blocks =
+    each("block a \{ use a }", "block a \{ use b }; block b", "block a; block a", "block a gap=1")
+  expect with_body("", "{blocks}\nscene game") fails Mistake { line: 4, .. }
+}

@@ -2,22 +2,28 @@
 // players, and measures the text.
 import ./fonts { Font, NoWidth }
 import ./layout { Element, Layout, Part, Repeat, Scene }
-import ./notation { Mistake }
+import ./notation { Mistake, max_nesting }
 import ./roster { Player, Roster }
 import ./sizing { Label, Line, Node, Origin }
 
-type Resolver { scene: read Scene, roster: read Roster, fonts: read Map<Text, Font> }
+type Resolver {
+  layout: read Layout,
+  scene: read Scene,
+  roster: read Roster,
+  fonts: read Map<Text, Font>,
+}
 
 // What an element inherits from those around it.
 data Scope {
   players: Frozen<List<Player>>,  // Each `each` narrows these, and leaves at least one.
   path: List<Text> = [],
   font: Text? = none,
+  depth: Int = 0,
 }
 
 // Returns the screen's node. A Mistake's line is in the layout.
 pub fn resolve(layout: Layout, scene: Scene, roster: Roster, fonts: Map<Text, Font>) -> Node {
-  Resolver { scene, roster, fonts }.node(layout.screen, Scope {
+  Resolver { layout, scene, roster, fonts }.node(layout.screen, Scope {
     players: Frozen.of(roster.players),
   })
 }
@@ -31,9 +37,20 @@ fn Resolver.add(self, edit nodes: List<Node>, part: Part, scope: Scope) {
   match part {
     :element(element) => if @scene.is_showing(element) { nodes.push(@node(element, scope)) }
     :repeat(repeat) => for inner in @repetitions(repeat, scope) {
-      for child in repeat.body { @add(edit nodes, child, inner) }
+      @add_body(edit nodes, repeat.body, repeat.line, inner)
     }
+    :use(block, line) => @add_body(edit nodes, @layout.blocks[block], line, scope)
   }
+}
+
+// The parser has limited how deep each block is, but not a chain of blocks that use each other.
+fn Resolver.add_body(self, edit nodes: List<Node>, body: [Part], line: Int, take scope: Scope) {
+  if scope.depth == max_nesting and not body.is_empty() {
+    fail Mistake { line, message: "with its blocks, this is nested more than {max_nesting} deep" }
+  }
+
+  scope.depth += 1
+  for part in body { @add(edit nodes, part, scope) }
 }
 
 fn Resolver.repetitions(self, repeat: Repeat, scope: Scope) -> List<Scope> {
@@ -59,7 +76,7 @@ fn Resolver.repetitions(self, repeat: Repeat, scope: Scope) -> List<Scope> {
 }
 
 fn Scope.narrowed(self, title: Str, take players: List<Player>) -> Scope {
-  Scope { players: Frozen.of(players), path: @path + [Text(title)], font: @font }
+  Scope { ..self, players: Frozen.of(players), path: @path + [Text(title)] }
 }
 
 fn Resolver.require_column(self, column: Str, line: Int) {
@@ -82,7 +99,7 @@ fn Resolver.node(self, element: Element, take scope: Scope) -> Node {
   if element.id is some(id) { scope.path.push(id) }
 
   var children = List<Node>()
-  for child in element.body { @add(edit children, child, scope) }
+  @add_body(edit children, element.body, element.line, scope)
 
   origin = Origin { kind: element.kind, title, line: element.line }
   Node(origin, element.style, @label(element, scope), children)

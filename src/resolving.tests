@@ -71,3 +71,30 @@ test "a column or a name that can't be filled in is refused" {
   body = each(`name`, `text "{team}"`, `text "{tema}"`, `each tema`, `each player tema=T1 optional`)
   expect texts(body) fails Mistake { line: 2, .. }
 }
+
+fn screen_of(text: Str) -> Node {
+  read = layout.read(text)
+  resolve(read, read.scenes[0], roster.read(samples.players), fonts.read(widths))
+}
+
+test "a block takes its player and its font from where it's used" {
+  screen = screen_of(`
+    block card { name; box id=photo width=7 }
+    screen width=900 height=900 font=body {
+      each player role=mid { use card }
+      row font=large { each player team=GEN { use card } }
+    }
+    scene s hide=photo
+    `)
+  expect screen.flow.map(node => Int(node.size.x)) == [18, 16]
+}
+
+fn chain_of_blocks(count: Int) -> Text {
+  blocks = List.filled_by(count - 1, at => "block b{at + 2} \{ use b{at + 1} }\n").join("")
+  "block b1 \{ box }\n{blocks}screen width=9 height=9 \{ use b{count} }\nscene s"
+}
+
+test "a chain of blocks can't be nested too deep" {
+  expect screen_of(chain_of_blocks(199)).flow.size == 1
+  expect screen_of(chain_of_blocks(200)) fails Mistake { line: 2, .. }
+}
