@@ -1,10 +1,15 @@
 // The layout file: what's on the screen, and what each scene shows of it.
+import ./geometry { Rect, rect }
 import ./notation { Mistake, Statement }
 import ./style { Kind, Style }
 import ./style_settings { take_style }
 import ./template { Piece }
 
 pub data Layout { screen: Element, blocks: Map<Text, List<Part>>, scenes: List<Scene> }
+
+pub fn Layout.screen_rect(self) -> Rect {
+  rect(0, 0, @screen.style.extents.x.least, @screen.style.extents.y.least)
+}
 
 pub fn Layout.has_scene(self, name: Str) -> Bool { @scenes.any(scene => scene.name == name) }
 
