@@ -34,6 +34,17 @@ pub fn is_inside(inner: Rect, outer: Rect) -> Bool {
   outer.x.contains(inner.x) and outer.y.contains(inner.y)
 }
 
+// The pixels that are in both, if there are any.
+pub fn overlap(a: Rect, b: Rect) -> Rect? {
+  Both { x: try a.x.overlap(b.x), y: try a.y.overlap(b.y) }
+}
+
+fn Span.overlap(self, other: Span) -> Span? {
+  start = max(@start, other.start)
+  end = min(@end(), other.end())
+  if start < end { Span { start, size: end - start } } else { none }
+}
+
 expect is_inside(rect(0, 0, 10, 10), rect(0, 0, 10, 10))
 expect not is_inside(rect(1, 0, 10, 10), rect(0, 0, 10, 10))
 expect not is_inside(rect(0, -1, 10, 10), rect(0, 0, 10, 10))

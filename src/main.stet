@@ -2,6 +2,7 @@
 import cli
 import io
 import system
+import ./areas
 import ./checking { Checked, Inputs }
 import ./fonts
 import ./layout { Layout, Scene }
@@ -15,6 +16,7 @@ data Options {
   layout: cli.File,
   roster: cli.File,    // the players, as CSV
   widths: cli.File,    // the fonts' character widths
+  clear: cli.File,     // the screen areas that must stay clear
   scenes: List<Text>,  // check only this scene (may be repeated)
 }
 
@@ -43,10 +45,12 @@ fn chosen_scenes(layout: Layout, names: [Text]) -> List<Scene> {
 }
 
 fn check_scenes(options: Options) -> List<Checked> {
+  overlay = load(options.layout, layout.read)
   inputs = Inputs {
-    layout: load(options.layout, layout.read),
+    layout: overlay,
     roster: load(options.roster, roster.read),
     fonts: load(options.widths, fonts.read),
+    areas: load(options.clear, text => areas.read(text, overlay)),
   }
 
   chosen_scenes(inputs.layout, options.scenes).map(scene => {

@@ -12,13 +12,23 @@ const sample_layout = `
   scene pause show=banner
   `
 
-const inputs = "layout --roster roster --widths widths"
+const sample_areas = `
+  area map x=150 y=60 width=50 height=40
+  area caster x=0 y=0 width=90 height=20 scenes=pause
+  `
+
+const inputs = "layout --roster roster --widths widths --clear clear"
 
 fn with_tool(scene: fn()) {
   scenarios.run(
     main,
     autostart: false,
-    files: [("layout", sample_layout), ("roster", samples.players), ("widths", samples.widths)],
+    files: [
+      ("layout", sample_layout),
+      ("roster", samples.players),
+      ("widths", samples.widths),
+      ("clear", sample_areas),
+    ],
     scene,
   )
 }
@@ -32,8 +42,9 @@ test "each scene's problems are listed" with scenarios {
     stdout = """
       game: no problems
         short name, line 4: "Alex" for "Alexander"
-      pause: 1 problem
+      pause: 2 problems
         1. overflow, line 3: banner needs 41 px of width but has 30, which clips "일시 정지"
+        2. obstruction, line 2: score covers 5x14 px of caster, at 85,0
         short name, line 4: "Alex" for "Alexander"
 
       """
@@ -56,6 +67,9 @@ test "a mistake is reported with its file and line" with scenarios {
     write_file("widths", `font body height=10 { range " " "~" 5 }`)
     expect run_command(inputs)
       == refused(`layout:4: the font body has no width for "이" (U+C774), in "이상혁"`)
+
+    write_file("clear", "area map")
+    expect run_command(inputs) == refused("clear:1: area needs x=")
 
     write_file("widths", "\nfont body")
     expect run_command(inputs) == refused("widths:2: font needs height=")

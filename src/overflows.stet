@@ -10,7 +10,7 @@ pub type Reason =
   | sticks_out(container: Text, container_rect: Rect)
 
 // Whether all text is inside its element, and every element is inside its container.
-spec fn is_contained(placed: Placed) -> Bool {
+pub spec fn is_contained(placed: Placed) -> Bool {
   (if placed.text is some(text) { is_within(text.rect, placed.rect) } else { true })
     and (every child in placed.flow { is_within(child.rect, placed.rect) and is_contained(child) })
     and (every child in placed.anchored {
