@@ -3,7 +3,8 @@ import cli
 import io
 import system
 import ./areas
-import ./checking { Checked, Inputs }
+import ./checking { Inputs }
+import ./drawing
 import ./fonts
 import ./layout { Layout, Scene }
 import ./notation { Mistake }
@@ -17,6 +18,7 @@ data Options {
   roster: cli.File,    // the players, as CSV
   widths: cli.File,    // the fonts' character widths
   clear: cli.File,     // the screen areas that must stay clear
+  drawing: cli.File,   // where to write the wireframe, as SVG
   scenes: List<Text>,  // check only this scene (may be repeated)
 }
 
@@ -44,22 +46,37 @@ fn chosen_scenes(layout: Layout, names: [Text]) -> List<Scene> {
   layout.scenes.filter(scene => names.is_empty() or names.has(scene.name))
 }
 
-fn check_scenes(options: Options) -> List<Checked> {
+fn load_inputs(options: Options) -> Inputs {
   overlay = load(options.layout, layout.read)
-  inputs = Inputs {
+  Inputs {
     layout: overlay,
     roster: load(options.roster, roster.read),
     fonts: load(options.widths, fonts.read),
     areas: load(options.clear, text => areas.read(text, overlay)),
   }
+}
 
-  chosen_scenes(inputs.layout, options.scenes).map(scene => {
-    checking.check(inputs, scene) catch mistake { fail located(options.layout, mistake) }
-  })
+fn save_drawing(options: Options, svg: Str) {
+  path = options.drawing.path()
+  for input in [options.layout, options.roster, options.widths, options.clear] {
+    if io.is_same_file(path, input.path()) {
+      fail Failure.wrong_input("the drawing would replace {input.path()}")
+    }
+  }
+
+  io.save_or_print(path, add => add(svg))
 }
 
 fn run(options: Options) -> u8 {
-  scenes = check_scenes(options)
+  inputs = load_inputs(options)
+  scenes = chosen_scenes(inputs.layout, options.scenes).map(scene => {
+    checking.check(inputs, scene) catch mistake { fail located(options.layout, mistake) }
+  })
+
+  save_drawing(options, drawing.svg(inputs.layout.screen_rect(), scenes)) catch io.Error(e) {
+    fail Failure.write_failed(e.unquoted())
+  }
+
   io.with_stdout(add => add(report.text(scenes))) catch e {
     fail Failure.write_failed("the list is incomplete: {e.text()}")
   }

@@ -1,5 +1,5 @@
 // These tests run the real main on a simulated machine.
-import server/scenarios { CommandResult, run_command, start_command, write_file }
+import server/scenarios { CommandResult, read_file, run_command, start_command, write_file }
 import ./samples
 
 const sample_layout = `
@@ -17,7 +17,7 @@ const sample_areas = `
   area caster x=0 y=0 width=90 height=20 scenes=pause
   `
 
-const inputs = "layout --roster roster --widths widths --clear clear"
+const inputs = "layout --roster roster --widths widths --clear clear --drawing out.svg"
 
 fn with_tool(scene: fn()) {
   scenarios.run(
@@ -76,6 +76,35 @@ test "a mistake is reported with its file and line" with scenarios {
 
     write_file("roster", "name,short_name\n,A")
     expect run_command(inputs) == refused("roster:2: this player has no name")
+  })
+}
+
+test "the drawing has each scene that was checked" with scenarios {
+  with_tool(() => {
+    _ = run_command(inputs)
+    both = read_file("out.svg") else panic("it was written")
+    expect both.contains("game: no problems") and both.contains("pause: 2 problems")
+
+    _ = run_command("{inputs} --scene game")
+    expect read_file("out.svg")?.contains("pause") == false
+  })
+}
+
+test "the drawing never replaces an input" with scenarios {
+  input = each("layout", "roster", "widths", "clear")
+  with_tool(() => {
+    before = read_file(input)
+    expect run_command(inputs.replace("out.svg", "./{input}"))
+      == refused("the drawing would replace {input}")
+    expect read_file(input) == before
+  })
+}
+
+test "a drawing that can't be written is a failure" with scenarios {
+  with_tool(() => {
+    stderr = "overlay-check: no/out.svg: no such file or folder\n"
+    expect run_command(inputs.replace("out.svg", "no/out.svg"))
+      == CommandResult { exit_code: 3, stderr }
   })
 }
 

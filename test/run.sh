@@ -24,13 +24,13 @@ printf 'name,short_name\nfour,\n' > roster
 echo 'screen width=20 height=10 font=body { each player { name } }; scene game' > fits
 echo 'screen width=19 height=10 font=body { each player { name } }; scene game' > clips
 
-expect_exit 0 "$PROGRAM" fits --roster roster --widths widths --clear clear
+expect_exit 0 "$PROGRAM" fits --roster roster --widths widths --clear clear --drawing out.svg
 expect_text out 'game: no problems'
 
-expect_exit 1 "$PROGRAM" clips --roster roster --widths widths --clear clear
+expect_exit 1 "$PROGRAM" clips --roster roster --widths widths --clear clear --drawing out.svg
 expect_text out 'which clips "four"'
 
-expect_exit 2 "$PROGRAM" missing --roster roster --widths widths --clear clear
+expect_exit 2 "$PROGRAM" missing --roster roster --widths widths --clear clear --drawing out.svg
 expect_text err 'no such file or folder'
 
 expect_exit 0 "$PROGRAM" --help

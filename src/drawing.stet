@@ -1,0 +1,126 @@
+// Draws the scenes as one SVG wireframe, one below another, each with its problems under it.
+// A unit of the drawing is a pixel of the screen.
+import markup
+import unicode
+import ./areas { Area }
+import ./checking { Checked, Problem }
+import ./geometry { Rect }
+import ./placing { Placed, PlacedText }
+import ./report
+
+// `em` is the size of the drawing's own captions, which grows with the screen.
+data Sheet { screen: Rect, em: Int }
+
+fn Sheet.margin(self) -> Int { 2 * @em }
+fn Sheet.line_height(self) -> Int { @em * 3 / 2 }
+
+pub fn svg(screen: Rect, scenes: [Checked]) -> Text {
+  sheet = Sheet { screen, em: max(screen.x.size / 96, 10) }
+  var parts = List<Html>(), top = 0, width: Int = screen.x.size
+  for checked in scenes {
+    top += sheet.margin()
+    heading = report.heading(checked)
+    parts.push("<text x='{sheet.margin()}' y='{top}' font-weight='bold'>{heading}</text>\n")
+    parts.push(sheet.scene(checked, top))
+    top += screen.y.size + 2 * sheet.margin()
+
+    lines = report.problem_lines(checked)
+    for line in lines {
+      parts.push("<text x='{sheet.margin()}' y='{top}' fill='#ff8a8a'>{line}</text>\n")
+      top += sheet.line_height()
+    }
+
+    // A column of the captions' font is under two thirds of an em.
+    for line in lines + [heading] {
+      width = max(width, unicode.display_width(line) * sheet.em * 2 / 3)
+    }
+  }
+
+  width += 2 * sheet.margin()
+  page: Html = """
+    <svg xmlns="http://www.w3.org/2000/svg" viewBox="0 0 {width} {top}" font-family="sans-serif" font-size="{sheet.em}" fill="#e8edf4">
+    <rect width="{width}" height="{top}" fill="#0d1117"></rect>
+    {parts}</svg>
+
+    """
+  page.xml()
+}
+
+// The inner svg shows a margin around the screen, and keeps what's further out off the other
+// scenes.
+fn Sheet.scene(self, checked: Checked, top: Int) -> Html {
+  var parts = List<Html>()
+  draw_element(edit parts, checked.screen)
+  for area in checked.areas { parts.push(@area(area)) }
+  for at, problem in checked.problems { parts.push(@problem(problem, at + 1)) }
+
+  width = @screen.x.size + 2 * @margin()
+  height = @screen.y.size + 2 * @em
+  """
+    <svg y="{top}" width="{width}" height="{height}" viewBox="{-@margin()} {-@em} {width} {height}">
+    {parts}</svg>
+
+    """
+}
+
+fn draw_element(edit parts: List<Html>, placed: Placed) {
+  rect = placed.rect
+  tip = "{placed.origin.title}: {rect.x.size}x{rect.y.size} at {rect.x.start},{rect.y.start}"
+  shape = outline(rect, tip)
+  parts.push(match placed.origin.kind {
+    :screen => "<g fill='#1a212c' stroke='#5b6778'>{shape}</g>\n"
+    :panel => "<g fill='#2c5d94' fill-opacity='0.45' stroke='#7db7ff'>{shape}</g>\n"
+    :box => "<g fill='#8b98ab' fill-opacity='0.45' stroke='#aab6c8'>{shape}</g>\n"
+    :row | :column => "<g fill='none' stroke='#5b6778' stroke-dasharray='3'>{shape}</g>\n"
+    :text | :name => "<g fill-opacity='0' stroke='#46566d'>{shape}</g>\n"
+  })
+
+  if placed.text is some(text) { parts.push(draw_text(text)) }
+  for child in placed.flow { draw_element(edit parts, child) }
+  for child in placed.anchored { draw_element(edit parts, child) }
+}
+
+// The viewer won't have the broadcast's font, so the text is stretched to its measured width.
+fn draw_text(text: PlacedText) -> Html {
+  rect = text.rect
+  size = rect.y.size * 3 / 4
+  baseline = rect.y.start + size
+  shape: Html = """
+    <text x="{rect.x.start}" y="{baseline}" font-size="{size}" textLength="{rect.x.size}" lengthAdjust="spacingAndGlyphs">{text.shown.text}</text>
+    """
+  if text.is_short() { "<g fill='#ffd166'>{shape}</g>\n" } else { "{shape}\n" }
+}
+
+fn Sheet.area(self, area: Area) -> Html {
+  """
+    <g fill="none" stroke="#4cd9a0" stroke-width="2" stroke-dasharray="8">{outline(area.rect, area.name)}</g>
+    <text x="{area.rect.x.start + @em / 2}" y="{area.rect.y.end() - @em / 2}" fill="#4cd9a0">{area.name}</text>
+
+    """
+}
+
+// The number is kept on the screen, even if the problem isn't.
+fn Sheet.problem(self, problem: Problem, number: Int) -> Html {
+  shape = outline(problem.rect, problem.description)
+  marked: Html = match problem.kind {
+    :overflow => "<g fill='none' stroke='#ff5252' stroke-width='2'>{shape}</g>"
+    :obstruction => "<g fill='#ff5252' fill-opacity='0.4' stroke='#ff5252'>{shape}</g>"
+  }
+
+  radius = @em * 2 / 3
+  x = (problem.rect.x.start - radius / 2).clamp(0, @screen.x.size)
+  y = (problem.rect.y.start - radius / 2).clamp(0, @screen.y.size)
+  """
+    {marked}
+    <circle cx="{x}" cy="{y}" r="{radius}" fill="#d92d2d"></circle>
+    <text x="{x}" y="{y + @em / 4}" font-size="{@em * 3 / 4}" text-anchor="middle">{number}</text>
+
+    """
+}
+
+// A viewer shows the tip when the pointer rests on the rectangle.
+fn outline(rect: Rect, tip: Str) -> Html {
+  """
+    <rect x="{rect.x.start}" y="{rect.y.start}" width="{rect.x.size}" height="{rect.y.size}"><title>{tip}</title></rect>
+    """
+}
