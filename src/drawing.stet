@@ -81,6 +81,7 @@ fn draw_element(edit parts: List<Html>, placed: Placed) {
 }
 
 // The viewer won't have the broadcast's font, so the text is stretched to its measured width.
+// Not every viewer can do that, so the width is shaded too.
 fn draw_text(text: PlacedText) -> Html {
   rect = text.rect
   size = rect.y.size * 3 / 4
@@ -88,7 +89,8 @@ fn draw_text(text: PlacedText) -> Html {
   shape: Html = """
     <text x="{rect.x.start}" y="{baseline}" font-size="{size}" textLength="{rect.x.size}" lengthAdjust="spacingAndGlyphs">{text.shown.text}</text>
     """
-  if text.is_short() { "<g fill='#ffd166'>{shape}</g>\n" } else { "{shape}\n" }
+  marked: Html = "<g fill-opacity='0.12'>{outline(rect, text.label.full.text)}</g>{shape}"
+  if text.is_short() { "<g fill='#ffd166'>{marked}</g>\n" } else { "{marked}\n" }
 }
 
 fn Sheet.area(self, area: Area) -> Html {
@@ -99,7 +101,8 @@ fn Sheet.area(self, area: Area) -> Html {
     """
 }
 
-// The number is kept on the screen, even if the problem isn't.
+// The number is kept on the screen, even if the problem isn't. Each kind has its own corner, since
+// one panel often has both.
 fn Sheet.problem(self, problem: Problem, number: Int) -> Html {
   shape = outline(problem.rect, problem.description)
   marked: Html = match problem.kind {
@@ -108,7 +111,13 @@ fn Sheet.problem(self, problem: Problem, number: Int) -> Html {
   }
 
   radius = @em * 2 / 3
-  x = (problem.rect.x.start - radius / 2).clamp(0, @screen.x.size)
+  beside = if problem.kind is :overflow {
+    problem.rect.x.start - radius / 2
+  } else {
+    problem.rect.x.end() + radius / 2
+  }
+
+  x = beside.clamp(0, @screen.x.size)
   y = (problem.rect.y.start - radius / 2).clamp(0, @screen.y.size)
   """
     {marked}

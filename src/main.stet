@@ -19,7 +19,7 @@ data Options {
   widths: cli.File,    // the fonts' character widths
   clear: cli.File,     // the screen areas that must stay clear
   drawing: cli.File,   // where to write the wireframe, as SVG
-  scenes: List<Text>,  // check only this scene (may be repeated)
+  scenes: List<Text>,  // check only this scene
 }
 
 Options is cli.Cli { layout as "LAYOUT", scenes as "--scene NAME" }

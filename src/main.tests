@@ -115,3 +115,30 @@ test "a reader that goes away ends the tool with 141" with scenarios {
     expect process.wait_for_exit(1m) == 141
   })
 }
+
+const example_layout: [u8] = embed "../example/final.layout"
+const example_roster: [u8] = embed "../example/roster.csv"
+const example_widths: [u8] = embed "../example/fonts.widths"
+const example_areas: [u8] = embed "../example/game.areas"
+
+test "the example's two faults are found" with scenarios {
+  files = [
+    ("layout", example_layout),
+    ("roster", example_roster),
+    ("widths", example_widths),
+    ("clear", example_areas),
+  ]
+  scenarios.run(main, autostart: false, files: files, () => {
+    stdout = """
+      gameplay: 1 problem
+        1. overflow, line 35: red_lineup needs 251 px of width but has 220, which clips "WanderingWombat"
+        short name, line 8: "Marauder" for "MidnightMarauder"
+        short name, line 8: "박지훈" for "철벽수문장박지훈"
+      draft: no problems
+      replay: 1 problem
+        1. obstruction, line 50: sponsor covers 40x88 px of minimap, at 1620,968
+
+      """
+    expect run_command(inputs) == CommandResult { exit_code: 1, stdout }
+  })
+}
