@@ -7,7 +7,7 @@ import ./roster
 
 type Small = Int where 0 <= it <= 3
 type Letters = Int where 0 <= it <= 8
-type Length = Int where 0 <= it <= 60
+type Length = Int where 0 <= it <= 120
 type Offset = Int where -3 <= it <= 3
 type Rule = contents | fill | exactly(Length) | at_least(Length) | at_most(Length)
 type Side = start | center | end | spread
@@ -298,7 +298,7 @@ test "any layout matches the model" (shapes: List<Shape>, width: Length) {
 }
 
 // Generated layouts mostly overflow somewhere, which would excuse any short name. These ones have
-// no limit but the screen's, and are tried at each width where a name might change.
+// only one limit, which is tried at several widths below what the full names need.
 fn loosened(shape: Shape) -> Shape {
   along = arrays.map(shape.along, each => Along {
     ..each,
@@ -308,10 +308,23 @@ fn loosened(shape: Shape) -> Shape {
   Shape { ..shape, along, oddity: 0, children: shape.children.map(loosened) }
 }
 
-test "names give way one by one as the screen narrows" (shape: Shape, more: List<Shape>) {
-  row = loosened(Shape { ..shape, sort: :row, children: shape.children + more.first_items(4) })
-  names = visible([row])[0].names()
-  var next = 0, widest = copy visible([row])[0]
-  widest.choose_names(names.map(_ => false), edit next)
-  for step in 0..6 { compare([row], max(widest.size(0) - step * step, 1)) }
+type Limit = screen | fixed_width | max_width | anchor
+
+test "names give way as their room narrows" (limit: Limit, shape: Shape, more: List<Shape>) {
+  var row = loosened(Shape { ..shape, sort: :row, children: shape.children + more.first_items(4) })
+  var widest = copy visible([row])[0], next = 0
+  widest.choose_names(widest.names().map(_ => false), edit next)
+  natural = widest.size(0)
+  for step in 0..6 {
+    room = max(natural - step * step, 1)
+    length = min(room, 120)
+    match limit {
+      :screen => {}
+      :fixed_width => row.along[0].rule = :exactly(length)
+      :max_width => row.along[0].rule = :at_most(length)
+      :anchor => row.oddity = 3
+    }
+
+    compare([row], if limit is (:screen | :anchor) { room } else { natural + 9 })
+  }
 }
