@@ -15,7 +15,7 @@ type Resolver {
 
 // What an element inherits from those around it.
 data Scope {
-  players: Frozen<List<Player>>,  // Each `each` narrows these, and leaves at least one.
+  rows: Frozen<List<Int>>,  // Positions in the roster. An `each` narrows them, but never to none.
   path: List<Text> = [],
   font: Text? = none,
   depth: Int = 0,
@@ -23,9 +23,8 @@ data Scope {
 
 // Returns the screen's node. A Mistake's line is in the layout.
 pub fn resolve(layout: Layout, scene: Scene, roster: Roster, fonts: Map<Text, Font>) -> Node {
-  Resolver { layout, scene, roster, fonts }.node(layout.screen, Scope {
-    players: Frozen.of(roster.players),
-  })
+  everyone = Scope { rows: Frozen.of(List.filled_by(roster.players.size, row => row)) }
+  Resolver { layout, scene, roster, fonts }.node(layout.screen, everyone)
 }
 
 fn Resolver.add(self, edit nodes: List<Node>, part: Part, scope: Scope) {
@@ -54,7 +53,7 @@ fn Resolver.add_body(self, edit nodes: List<Node>, body: [Part], line: Int, take
 }
 
 fn Resolver.repetitions(self, repeat: Repeat, scope: Scope) -> List<Scope> {
-  var players = copy scope.players[..]
+  var rows = copy scope.rows[..]
   for column, value in repeat.filters {
     @require_column(column, repeat.line)
     if not repeat.is_optional and not @roster.players.any(player => player.cell(column) == value) {
@@ -64,19 +63,24 @@ fn Resolver.repetitions(self, repeat: Repeat, scope: Scope) -> List<Scope> {
       }
     }
 
-    players.retain(player => player.cell(column) == value)
+    rows.retain(row => @player(row).cell(column) == value)
   }
 
-  column = repeat.column else return players.map(player => scope.narrowed(player.name(), [player]))
+  column = repeat.column else return rows.map(row => scope.narrowed(@player(row).name(), [row]))
   @require_column(column, repeat.line)
 
-  var groups = Map<Text, List<Player>>()
-  for player in players { groups.get_or_insert(player.cell(column), []).push(player) }
+  var groups = Map<Text, List<Int>>()
+  for row in rows {
+    groups.get_or_insert(@player(row).cell(column), []).push(row)
+  }
+
   groups.map((value, members) => scope.narrowed(value, members))
 }
 
-fn Scope.narrowed(self, title: Str, take players: List<Player>) -> Scope {
-  Scope { ..self, players: Frozen.of(players), path: @path + [Text(title)] }
+fn Resolver.player(self, row: Int) -> read Player { @roster.players[row] }
+
+fn Scope.narrowed(self, title: Str, take rows: List<Int>) -> Scope {
+  Scope { ..self, rows: Frozen.of(rows), path: @path + [Text(title)] }
 }
 
 fn Resolver.require_column(self, column: Str, line: Int) {
@@ -114,7 +118,8 @@ fn Resolver.label(self, element: Element, scope: Scope) -> Label? {
 }
 
 fn Resolver.name_label(self, element: Element, scope: Scope) -> Label {
-  [player] = scope.players[..] else fail mistake(element, "name has to be inside `each player`")
+  [row] = scope.rows[..] else fail mistake(element, "name has to be inside `each player`")
+  player = @player(row)
 
   var label = Label { full: @measure(player.name(), element, scope) }
   if player.short_name() is some(short) { label.short = @measure(short, element, scope) }
@@ -129,8 +134,8 @@ fn Resolver.filled_in(self, element: Element, scope: Scope) -> Text {
       :literal(literal) => text.add(literal)
       :column(column) => {
         @require_column(column, element.line)
-        value = scope.players[0].cell(column)
-        if scope.players.any(player => player.cell(column) != value) {
+        value = @player(scope.rows[0]).cell(column)
+        if scope.rows.any(row => @player(row).cell(column) != value) {
           fail mistake(element, "the players here differ in {column}, so put this inside an each")
         }
 

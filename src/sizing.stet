@@ -24,7 +24,8 @@ pub type Node {
   pub readonly style: Style,
   pub readonly label: Label?,
   pub readonly flow: List<Node>,  // The children that are lined up.
-  pub readonly anchored: List<Node>,
+  // Each is copied to be widened. Freezing keeps that from copying those nested in it as well.
+  pub readonly anchored: List<Frozen<Node>>,
   pub readonly size: Both<Pixels> = Both { x: 0, y: 0 },
 }
 
@@ -36,7 +37,11 @@ pub fn Node.new(
 ) -> Node {
   var node = Node { origin, style, label, flow: [], anchored: [] }
   for child in take children {
-    if child.style.anchor is none { node.flow.push(child) } else { node.anchored.push(child) }
+    if child.style.anchor is none {
+      node.flow.push(child)
+    } else {
+      node.anchored.push(Frozen.of(child))
+    }
   }
 
   node.size = Both { x: node.own_size(:x, room: 0), y: node.own_size(:y, room: 0) }

@@ -1,0 +1,41 @@
+#!/bin/sh
+# Runs the built program, $PROGRAM, on a huge roster, and on the deepest and widest layouts.
+set -eu
+
+# Checks a layout that's known to have problems, and looks for a line in the list.
+expect_problem() {
+  code=0
+  "$PROGRAM" layout --roster roster --widths widths --clear clear --drawing out.svg > out || code=$?
+  [ "$code" = 1 ] || { echo "expected exit code 1, but got $code"; exit 1; }
+  grep -qF -- "$1" out || { echo "expected '$1', but got: $(head -n 3 out)"; exit 1; }
+  tail -n 1 out.svg | grep -qF '</svg>'
+}
+
+repeat() { awk -v count="$1" -v text="$2" 'BEGIN { while (count-- > 0) print text }'; }
+
+echo 'font body height=10 { range U+0000 U+10FFFF 5 }' > widths
+echo 'area map x=0 y=0 width=10 height=10' > clear
+awk 'BEGIN {
+  print "team,name,short_name"
+  for (n = 0; n < 20000; n++) print "team" int(n / 5) ",선수" n ",P"
+}' > roster
+
+cat > layout <<'END'
+screen width=1920 height=1080 font=body {
+  each team { row { each player { panel width=fill { name width=..30 } } } }
+}
+scene game
+END
+expect_problem 'screen needs 40000 px of height but has 1080'
+
+echo 'screen width=1920 height=1080 font=body { row { each player { name width=fill } } }; scene game' > layout
+expect_problem 'screen needs 100000 px of width but has 1920'
+
+{
+  echo 'screen width=1000000 height=1000000 font=body {'
+  repeat 198 'panel x=-1000000 padding=1000000 {'
+  echo 'each player { name }'
+  repeat 199 '}'
+  echo 'scene game'
+} > layout
+expect_problem 'sticks out of screen by 1000000 px at the left'
