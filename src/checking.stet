@@ -27,10 +27,10 @@ pub fn check(inputs: Inputs, scene: Scene) -> Checked {
 }
 
 fn problems_in(screen: Placed, areas: [Area]) -> List<Problem> {
+  claim result.is_empty()
+    == (overflows.all_fits(screen)
+      and every area in areas { obstructions.is_clear(screen, area.rect) })
   claim if result.is_empty() { overflows.is_contained(screen) }
-  claim if result.is_empty() {
-    every area in areas { obstructions.is_clear(screen, area.rect) }
-  }
 
   var problems = List<Problem>()
   for found in overflows.find(screen) {

@@ -4,7 +4,8 @@ import ./placing { Placed }
 import ./sizing { Origin }
 
 // `rect` is the part of the area that's covered.
-pub data Obstruction { origin: Origin, rect: Rect }
+pub type Obstruction { pub readonly origin: Origin, pub readonly rect: Rect }
+  claim has_pixel(@rect, @rect.x.start, @rect.y.start)  // It's never empty.
 
 spec fn has_pixel(rect: Rect, x: Int, y: Int) -> Bool {
   rect.x.start <= x < rect.x.start + rect.x.size and rect.y.start <= y < rect.y.start + rect.y.size
@@ -31,6 +32,8 @@ pub fn find(screen: Placed, area: Rect) -> List<Obstruction> {
   claim every x: Int, y: Int {
     lists(result, x, y) == (has_pixel(area, x, y) and paints(screen, x, y))
   }
+
+  claim result.is_empty() == is_clear(screen, area)
 
   find_beyond(screen, area, geometry.rect(0, 0, 0, 0))
 }

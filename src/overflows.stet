@@ -26,7 +26,7 @@ spec fn is_within(inner: Rect, outer: Rect) -> Bool {
 }
 
 // Whether no element overflows, and no anchored one sticks out.
-spec fn all_fits(placed: Placed) -> Bool {
+pub spec fn all_fits(placed: Placed) -> Bool {
   placed.overflow.x == 0
     and placed.overflow.y == 0
     and (every child in placed.flow { all_fits(child) })

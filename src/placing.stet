@@ -25,6 +25,11 @@ pub type Placed {
     )
   }
 
+  // If a child fills, no pixel is left over.
+  claim if @flow.any(child => child.style.extents.on(@origin.kind.direction).fills) {
+    added_up(@flow, @style, @origin.kind.direction) >= @rect.on(@origin.kind.direction).size
+  }
+
   // Without an overflow, the children and the text are inside the padding.
   claim every axis: Axis {
     if @overflow.on(axis) == 0 {
@@ -79,7 +84,10 @@ pub fn place_screen(take screen: Node) -> Placed {
 
 // Places a node in `rect`, and its contents inside that.
 fn place(node: Node, rect: Rect) -> Placed {
-  claim result.rect == rect
+  claim result.rect == rect and result.style == node.style
+  claim if node.label is none {
+    result.flow.size == node.flow.size and result.anchored.size == node.anchored.size
+  }
 
   if node.label is some(label) { return place_text(node, label, rect) }
 

@@ -50,6 +50,12 @@ pub fn line_up(
     result.sum(span => span.size) + gap * gap_count(items.size) + padding.total() == container.size
   }
 
+  // It adds up to more than the container only by what the children themselves need.
+  claim max(
+    result.sum(span => span.size) + gap * gap_count(items.size) + padding.total() - container.size,
+    0,
+  ) == max(-spare, 0)
+
   room = container.size - padding.total() - gap * max(items.size - 1, 0)
   sizes = grow(items, room)
   left_over = max(room - sizes.sum(), 0)
