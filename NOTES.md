@@ -11,4 +11,21 @@
 3. Nothing covers an area that must stay clear without being reported.
 4. Hidden panels take no space.
 5. A player's short name is used only when the full name doesn't fit.
-6. A width is never guessed, and a misspelled name never makes a check pass.
+6. A width is never guessed, and a misspelled keyword, setting, id, scene, font or column is refused, and not skipped.
+
+## Other rules
+- A text's width is the exact sum of its characters' widths, which have up to 6 decimals, rounded up once. There's no kerning or wrapping.
+- Text is normalized to NFC, so Korean that's saved as separate letters is measured as syllables. Roster cells are trimmed, and blank rows are skipped.
+- Nothing is squeezed. Contents that don't fit keep their sizes, and spill right or down whatever the alignment. Text that reaches into the padding counts as clipped.
+- What spills still counts as covering a clear area. Touching an area's edge doesn't.
+- A panel that covers an area is listed once, and its contents only where they reach beyond it.
+- Children that fill come out as equal as their contents allow. Odd pixels go to the earliest children or gaps, and centering rounds left and up.
+- Full names get spare room before children that fill do. Names don't give way to clear areas, or to what's anchored inside a neighbor.
+- A short name that's no narrower than the full name is never used. If neither fits, the narrower is shown and the overflow is reported. `{name}` in a text is always the full name.
+- An anchor ignores its container's padding, and adds nothing to its size. An anchored element that leaves its container is an overflow.
+- What's inside a hidden element stays hidden, even if the scene shows its id. A container whose children are all hidden keeps its own padding and gap.
+- Fonts, columns and widths are looked up only for what a checked scene shows. Both of a player's names have to be measurable.
+- A filter's value has to occur somewhere in the roster, but a combination of filters may find nobody. Players that no `each` picks aren't checked.
+- A clear area has to be wholly on the screen. The file may be empty.
+- Numbers go up to 1,000,000 px, and nesting to 200 levels.
+- Wrong input stops the run at its first mistake, and leaves an earlier drawing as it was. The drawing never replaces an input.
