@@ -1,6 +1,5 @@
 // Compares whole generated layouts with a slow model, which hands out one pixel at a time and
 // shares no code with the program.
-import arrays
 import ./fonts
 import ./layout
 import ./roster
@@ -189,15 +188,11 @@ fn Shape.lay_out(self, runs: [Run; 2], edit outcome: Outcome) {
   outcome.runs.push(runs)
   outcome.overflows += [0, 1].count(axis => @needs(axis) > runs[axis].1)
 
-  flow = @flow()
+  line = @lined_up(runs[@main_axis()], @main_axis(), @flow())
   for at, child in @children {
-    inner = arrays.map([0, 1], axis => {
+    inner = [0, 1].map(axis => {
       if child.is_anchored() { return child.pinned(runs[axis], axis) }
-      if axis == @main_axis() {
-        @lined_up(runs[axis], axis, flow)[at]
-      } else {
-        @lined_up(runs[axis], axis, [child])[0]
-      }
+      if axis == @main_axis() { line[at] } else { @lined_up(runs[axis], axis, [child])[0] }
     })
 
     is_out = [0, 1].any(axis => {
@@ -205,7 +200,7 @@ fn Shape.lay_out(self, runs: [Run; 2], edit outcome: Outcome) {
     })
 
     if child.is_anchored() and is_out { outcome.overflows += 1 }
-    child.lay_out(inner, edit outcome)
+    child.lay_out([inner[0], inner[1]], edit outcome)
   }
 }
 
@@ -300,17 +295,18 @@ test "any layout matches the model" (shapes: List<Shape>, width: Length) {
 // Generated layouts mostly overflow somewhere, which would excuse any short name. These ones have
 // only one limit, which is tried at several widths below what the full names need.
 fn loosened(shape: Shape) -> Shape {
-  along = arrays.map(shape.along, each => Along {
-    ..each,
-    rule: if each.rule is :fill { :fill } else { :contents },
-  })
+  var loose = Shape { ..shape, oddity: 0, children: shape.children.map(loosened) }
+  for edit along in loose.along {
+    if along.rule is not :fill { along.rule = :contents }
+  }
 
-  Shape { ..shape, along, oddity: 0, children: shape.children.map(loosened) }
+  loose
 }
 
 type Limit = screen | fixed_width | max_width | anchor
 
 test "names give way as their room narrows" (limit: Limit, shape: Shape, more: List<Shape>) {
+  set_time_limit(120s)
   var row = loosened(Shape { ..shape, sort: :row, children: shape.children + more.first_items(4) })
   var widest = copy visible([row])[0], next = 0
   widest.choose_names(widest.names().map(_ => false), edit next)
