@@ -1,5 +1,6 @@
 import ./anchors { Pin }
 import ./geometry { rect }
+import ./samples { screen_with }
 import ./spacing { Padding }
 import ./style { Extent, Kind }
 
@@ -72,7 +73,7 @@ fn name(full: Pixels, short: Pixels, x: Extent = Extent {}) -> Node {
 
 fn Placed.texts(self) -> List<Text> {
   if @text is some(text) { return [text.shown.text] }
-  @flow.flat_map(child => child.texts())
+  (@flow + @anchored).flat_map(child => child.texts())
 }
 
 fn shown(take node: Node, room: Int) -> Text {
@@ -104,4 +105,14 @@ test "a column in a row takes only the room that its names can use" {
   column = node(:column, Extent {}, Extent {}, 0, [name(90, 20), name(30, 20)])
   expect shown(node(:row, exactly(70), Extent {}, 0, [column, name(40, 20)]), 999)
     == "short full full"
+}
+
+// The name is 45 px wide in full, and 20 px when it's short.
+fn shown_on_screen(body: Str) -> Text {
+  screen_with("each player name=Alexander \{ {body} }").texts().join(" ")
+}
+
+test "an element that's off center and sticks out has all of the part that's inside" {
+  expect shown_on_screen("column anchor=top x=85 \{ box width=60; name }") == "Alexander"
+  expect shown_on_screen("column anchor=top x=86 \{ box width=60; name }") == "Alex"
 }
