@@ -182,25 +182,31 @@ fn Shape.pinned(self, run: Run, axis: Int) -> Run {
   (@pinned_at(run, axis, size), size)
 }
 
+fn Shape.child_runs(self, run: Run, axis: Int) -> List<Run> {
+  flow = if axis == @main_axis() {
+    @lined_up(run, axis, @flow())
+  } else {
+    @flow().map(child => @lined_up(run, axis, [child])[0])
+  }
+
+  flow + @children[flow.size..].map(child => child.pinned(run, axis))
+}
+
 data Outcome { runs: List<[Run; 2]> = [], overflows: Int = 0 }
 
 fn Shape.lay_out(self, runs: [Run; 2], edit outcome: Outcome) {
   outcome.runs.push(runs)
   outcome.overflows += [0, 1].count(axis => @needs(axis) > runs[axis].1)
 
-  line = @lined_up(runs[@main_axis()], @main_axis(), @flow())
+  (xs, ys) = (@child_runs(runs[0], 0), @child_runs(runs[1], 1))
   for at, child in @children {
-    inner = [0, 1].map(axis => {
-      if child.is_anchored() { return child.pinned(runs[axis], axis) }
-      if axis == @main_axis() { line[at] } else { @lined_up(runs[axis], axis, [child])[0] }
-    })
-
+    inner = [xs[at], ys[at]]
     is_out = [0, 1].any(axis => {
       inner[axis].0 < runs[axis].0 or inner[axis].0 + inner[axis].1 > runs[axis].0 + runs[axis].1
     })
 
     if child.is_anchored() and is_out { outcome.overflows += 1 }
-    child.lay_out([inner[0], inner[1]], edit outcome)
+    child.lay_out(inner, edit outcome)
   }
 }
 
@@ -223,11 +229,119 @@ fn Shape.has_anchors(self) -> Bool {
 
 const screen_height = 400
 
-fn modeled(take screen: Shape, width: Int, is_short: [Bool]) -> Outcome {
-  var outcome = Outcome {}, next = 0
-  screen.choose_names(is_short, edit next)
-  screen.lay_out([(0, width), (0, screen_height)], edit outcome)
+fn modeled(screen: Shape, width: Int, is_short: [Bool]) -> Outcome {
+  var outcome = Outcome {}
+  screen.with_names(is_short).lay_out([(0, width), (0, screen_height)], edit outcome)
   outcome
+}
+
+// The model of which names give way
+
+fn Shape.with_names(take self, is_short: [Bool]) -> Shape {
+  var next = 0
+  @choose_names(is_short, edit next)
+  self
+}
+
+fn Shape.can_shorten(self) -> Bool { 0 < @short <= @full }
+fn Shape.shortest(self) -> Shape { @with_names(@names().map(name => name.can_shorten())) }
+
+// How many of a run's pixels are in all of `bounds`.
+fn pixels_inside(run: Run, bounds: [Run]) -> Int {
+  List
+    .filled_by(run.1, at => run.0 + at)
+    .count(pixel => bounds.all(bound => bound.0 <= pixel < bound.0 + bound.1))
+}
+
+// How wide an element may be, and what cuts it off. Anywhere in a child of an overflowing row that
+// crosses an edge, `part_inside` is how much of that child isn't cut off.
+data Room { width: Int, bounds: List<Run>, part_inside: Int? = none }
+
+// Says for each name whether it has to be short, given the names before it as they're shown.
+fn Shape.must_be_short(self, run: Run, room: Room) -> List<Bool> {
+  along = @along[0]
+  allowed = match along.rule {
+    :contents | :fill => room.width
+    :exactly(length) => length
+    :at_least(length) => max(room.width, length)
+    :at_most(length) => min(room.width, length)
+  }
+
+  padding = along.before + along.after
+  width = min(allowed, (room.part_inside else allowed) + padding)
+  if @sort is :name {
+    own = if along.rule is :fill { run.1 } else { @shortest().size(0) }
+    return [@can_shorten() and @with_names([false]).needs(0) > max(width, own)]
+  }
+
+  bounds = room.bounds + [(run.0 + along.before, run.1 - padding)]
+  runs = @child_runs(run, 0)
+  var spare = width - @shortest().needs(0), answers = List<Bool>()
+  overflows = spare < 0
+  for at, child in @children {
+    least = child.shortest().size(0)
+    inside = pixels_inside(runs[at], bounds)
+    given = if child.is_anchored() {
+      child.anchored_room(run, room)
+    } else if @sort is not :row {
+      Room { ..room, width: width - padding, bounds }
+    } else if overflows {
+      Room { width: inside, bounds, part_inside: if inside < runs[at].1 { inside } else { none } }
+    } else {
+      Room { ..room, width: least + spare, bounds }
+    }
+
+    answers.append(child.must_be_short(runs[at], given))
+    spare -= child.size(0) - least
+  }
+
+  answers
+}
+
+// It has what it would take if it filled, or the part of it that's inside if that's more.
+fn Shape.anchored_room(self, container: Run, room: Room) -> Room {
+  bounds = room.bounds + [container]
+  filler = Along { ..@along[0], rule: :fill, before: 0, after: 0 }
+  empty = Shape { ..self, sort: :panel, along: [filler, filler], children: [] }
+  width = max(empty.pinned(container, 0).1, pixels_inside(@pinned(container, 0), bounds))
+  Room { ..room, width, bounds }
+}
+
+// The harm, whatever the rule: a short name in a row's child that's wholly inside, though the full
+// one would make nothing in that child overflow.
+fn Shape.expect_no_needless_short_name(self, run: Run, outer: [Run]) {
+  along = @along[0]
+  runs = @child_runs(run, 0)
+  for at, child in @children {
+    padded = (run.0 + along.before, run.1 - along.before - along.after)
+    bounds = outer + [if child.is_anchored() { run } else { padded }]
+    child.expect_no_needless_short_name(runs[at], bounds)
+    if @sort is not :row or pixels_inside(runs[at], bounds) < runs[at].1 { continue }
+
+    is_short = child.names().map(name => name.shown == 1)
+    for name, was_short in is_short {
+      var restored = copy is_short
+      restored[name] = false
+      if was_short { expect child.with_names(restored).overflows_width(runs[at]) }
+    }
+  }
+}
+
+fn Shape.overflows_width(self, run: Run) -> Bool {
+  if @needs(0) > run.1 { return true }
+
+  for at, inner in @child_runs(run, 0) {
+    if pixels_inside(inner, [run]) < inner.1 or @children[at].overflows_width(inner) { return true }
+  }
+
+  false
+}
+
+// By how many pixels each element's contents are too wide for it.
+fn Shape.excess_widths(self, run: Run) -> List<Int> {
+  var excess = List.filled(1, max(@needs(0) - run.1, 0))
+  for at, inner in @child_runs(run, 0) { excess.append(@children[at].excess_widths(inner)) }
+  excess
 }
 
 // The comparison
@@ -279,9 +393,17 @@ fn compare(shapes: [Shape], width: Int) {
     if was_short { expect modeled(screen, width, restored).overflows > 0 }
   }
 
+  // Where there's an overflow, too, a name gives way exactly when it has to.
+  chosen = screen.with_names(is_short)
+  chosen.expect_no_needless_short_name((0, width), [])
+  expect is_short == chosen.must_be_short((0, width), Room { width, bounds: [] })
+
+  // No full name causes an overflow, or adds to one.
+  expect chosen.excess_widths((0, width)) == screen.shortest().excess_widths((0, width))
+
   // If short names can make it fit, it fits. Names don't give way to what's anchored in a
   // container.
-  narrowest = screen.names().map(name => 0 < name.short <= name.full)
+  narrowest = screen.names().map(name => name.can_shorten())
   if not screen.children.any(child => child.has_anchors())
       and modeled(screen, width, narrowest).overflows == 0 {
     expect checked.problems.is_empty()
@@ -322,5 +444,51 @@ test "names give way as their room narrows" (limit: Limit, shape: Shape, more: L
     }
 
     compare([row], if limit is (:screen | :anchor) { room } else { natural + 9 })
+  }
+}
+
+// A lineup is a column of cards, each a row of names, beside a name that can't be shortened.
+// Most of its names have room, so that it matters where it's cut off.
+data Lineup { shape: Shape, cards: List<Card> }
+data Card { shape: Shape, names: List<(Letters, Letters)> }
+
+fn Lineup.column(self, keeps_widths: Bool) -> Shape {
+  (full, gap) = (@shape.full, @shape.gap % 2)
+  blank = Shape { ..loosened(@shape), sort: :name, children: [] }
+  cards = @cards.first_items(3).map(card => {
+    names = card.names.first_items(2)
+      .map(((letters, short)) => { Shape { ..blank, full: letters, short: 1 + short % 3 } })
+
+    base = if keeps_widths { card.shape } else { loosened(card.shape) }
+    Shape { ..base, sort: if base.sort is :panel { :panel } else { :row }, gap, children: names }
+  })
+
+  base = if keeps_widths { @shape } else { blank }
+  Shape { ..base, sort: :panel, oddity: 0, children: cards + [Shape { ..blank, full, short: 0 }] }
+}
+
+test "names in lineups that are cut off at either side" (
+  limit: Limit,
+  frame: Along,
+  lineups: [Lineup; 3],
+  keeps_widths: Bool,
+) {
+  set_time_limit(120s)
+  columns = lineups.map(lineup => lineup.column(keeps_widths))
+  row = Shape { ..loosened(lineups[0].shape), sort: :row, children: columns }
+  var panel = Shape { ..row, sort: :panel, children: [row] }
+  panel.along[0] = Along { ..frame, rule: :contents }
+  least = visible([panel])[0].shortest().size(0)
+  for step in 1..8 {
+    room = max(least * step / 8, 1)
+    length = min(room, 120)
+    match limit {
+      :screen => {}
+      :fixed_width => panel.along[0].rule = :exactly(length)
+      :max_width => panel.children[0].along[0].rule = :at_most(length)
+      :anchor => panel.oddity = 3
+    }
+
+    compare([panel], if limit is (:screen | :anchor) { room } else { least + 9 })
   }
 }
