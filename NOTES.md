@@ -1,26 +1,32 @@
 # Notes
 
 ## Open questions
-- **Where do spare pixels go?** SPEC.md says that children, gaps and padding add up to the container, but a container of a fixed size can be larger than its contents. That isn't reported. The spare pixels go to children that fill, or else to the padding or the gaps, as the alignment says.
-- **Who gives way when several names share too little room?** Earlier names keep their full form first.
-- **Is one panel on top of another an obstruction?** It's taken to be deliberate. Only the areas that must stay clear are checked.
+- **Does a set width keep a name whole in a child that crosses an edge?** A container's doesn't: a name that's wider than the child's part inside gives way. A name's own does: if `name width=120` or `name width=fill` has room for the full name, it's shown whole, and the overflow that cuts it off is reported.
+- **Does a child that crosses an edge still need the padding that's cut off?** If it's sized by its contents, yes, as in a scene that fits. With 48 px inside and `padding=2`, its names have 44 px.
 
 ## Rules that must always hold
 1. Children, gaps and padding add up to their container's size in whole pixels, or an overflow is reported.
 2. If nothing is reported, no name is clipped, and nothing is outside its container or off the screen.
 3. Nothing covers an area that must stay clear without being reported.
 4. Hidden panels take no space.
-5. A player's short name is used only when the full name doesn't fit.
-6. A width is never guessed, and a misspelled keyword, setting, id, scene, font or column is refused, and not skipped.
+5. A player's short name is used only when the full name doesn't fit, also in a scene that has an overflow.
+6. Showing a name in full never makes a row wider than its room, or an overflowing row wider than it was.
+7. A width is never guessed, and a misspelled keyword, setting, id, scene, font or column is refused, and not skipped.
 
 ## Other rules
 - A text's width is the exact sum of its characters' widths, which have up to 6 decimals, rounded up once. There's no kerning or wrapping.
 - Text is normalized to NFC, so Korean that's saved as separate letters is measured as syllables. Roster cells are trimmed, and blank rows are skipped.
 - Nothing is squeezed. Contents that don't fit keep their sizes, and spill right or down whatever the alignment. Text that reaches into the padding counts as clipped.
 - What spills still counts as covering a clear area. Touching an area's edge doesn't.
+- One panel over another isn't an obstruction.
 - A panel that covers an area is listed once, and its contents only where they reach beyond it.
+- Spare pixels aren't reported. They go to children that fill, or else to the padding or the gaps, as the alignment says.
 - Children that fill come out as equal as their contents allow. Odd pixels go to the earliest children or gaps, and centering rounds left and up.
-- Full names get spare room before children that fill do. Names don't give way to clear areas, or to what's anchored inside a neighbor.
+- Full names get spare room before children that fill do, and earlier names before later ones. Names don't give way to clear areas, or to what's anchored inside a neighbor.
+- In a row that's too narrow even for short names, each child keeps the width that it needs with them. The full names in it share as much of that width as isn't cut off by a container's padding or edge, or by the screen. An exact fit counts.
+- Only the amount that's inside counts, and not where in the child a name sits.
+- A row that fits in a container with a set width has that room, even if the container sticks out.
+- An anchored element that sticks out has at least the part of it that's inside for its full names.
 - A short name that's no narrower than the full name is never used. If neither fits, the narrower is shown and the overflow is reported. `{name}` in a text is always the full name.
 - An anchor ignores its container's padding, and adds nothing to its size. An anchored element that leaves its container is an overflow.
 - What's inside a hidden element stays hidden, even if the scene shows its id. A container whose children are all hidden keeps its own padding and gap.

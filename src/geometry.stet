@@ -24,6 +24,12 @@ pub fn Span.end(self) -> Int { @start + @size }
 
 pub fn Span.contains(self, other: Span) -> Bool { @start <= other.start and other.end() <= @end() }
 
+// The part of this span that's in `other`, which may be empty.
+pub fn Span.cut_to(self, other: Span) -> Span {
+  start = max(@start, other.start)
+  Span { start, size: max(min(@end(), other.end()) - start, 0) }
+}
+
 pub type Rect = Both<Span>
 
 pub fn rect(x: Int, y: Int, width: Pixels, height: Pixels) -> Rect {
@@ -40,9 +46,8 @@ pub fn overlap(a: Rect, b: Rect) -> Rect? {
 }
 
 fn Span.overlap(self, other: Span) -> Span? {
-  start = max(@start, other.start)
-  end = min(@end(), other.end())
-  if start < end { Span { start, size: end - start } } else { none }
+  shared = @cut_to(other)
+  if shared.size > 0 { shared } else { none }
 }
 
 expect is_inside(rect(0, 0, 10, 10), rect(0, 0, 10, 10))

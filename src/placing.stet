@@ -77,13 +77,22 @@ spec fn starts_after(later: Rect, earlier: Rect, gap: Int, axis: Axis) -> Bool {
   later.on(axis).start >= earlier.on(axis).start + earlier.on(axis).size + gap
 }
 
+// What cuts an element off at the left and right.
+data View {
+  inside: Span,        // What the screen and the containers around it leave.
+  limit: Int? = none,  // Anywhere in a row's child that crosses an edge, that child's width inside.
+}
+
+fn View.cut_to(self, span: Span) -> View { View { ..self, inside: @inside.cut_to(span) } }
+
 pub fn place_screen(take screen: Node) -> Placed {
   screen.widen(screen.size.x)
-  place(screen, geometry.rect(0, 0, screen.size.x, screen.size.y))
+  rect = geometry.rect(0, 0, screen.size.x, screen.size.y)
+  place(screen, rect, View { inside: rect.x })
 }
 
 // Places a node in `rect`, and its contents inside that.
-fn place(node: Node, rect: Rect) -> Placed {
+fn place(take node: Node, rect: Rect, view: View) -> Placed {
   claim result.rect == rect and result.style == node.style
   claim if node.label is none {
     result.flow.size == node.flow.size and result.anchored.size == node.anchored.size
@@ -93,23 +102,48 @@ fn place(node: Node, rect: Rect) -> Placed {
 
   xs = child_spans(node, rect, :x)
   ys = child_spans(node, rect, :y)
-  var flow = List<Placed>()
-  for at, child in node.flow { flow.push(place(child, Both { x: xs[at], y: ys[at] })) }
-
-  var anchored = List<Placed>()
-  for child in node.anchored { anchored.push(place_anchored(child, rect)) }
-
   contents = Both { x: node.flow_size(:x), y: node.flow_size(:y) }
   overflow = overflow_of(contents, node.style, rect)
-  Placed { origin: node.origin, style: node.style, rect, overflow, text: none, flow, anchored }
+
+  var anchored = List<Placed>()
+  for child in node.anchored {
+    anchored.push(place_anchored(child, rect, view.cut_to(rect.x)))
+  }
+
+  (origin, style, is_too_narrow) = (node.origin, node.style, node.is_too_narrow)
+  inner = view.cut_to(style.extents.x.padding.inside(rect.x))
+  var flow = List<Placed>()
+  for at, child in take node.into_flow() {
+    spot = Both { x: xs[at], y: ys[at] }
+    flow.push(
+      if is_too_narrow {
+        place_in_narrow_row(child, spot, inner.inside)
+      } else {
+        place(child, spot, inner)
+      }
+    )
+  }
+
+  Placed { origin, style, rect, overflow, text: none, flow, anchored }
 }
 
-fn place_anchored(take node: Node, container: Rect) -> Placed {
+// The child keeps its place, and its full names share as much of that as isn't cut off.
+fn place_in_narrow_row(take node: Node, rect: Rect, inside: Span) -> Placed {
+  room = rect.x.cut_to(inside).size
+  view = View { inside, limit: if room < rect.x.size { room } else { none } }
+  node.widen(room, view.limit)
+  place(node, rect, view)
+}
+
+fn place_anchored(take node: Node, container: Rect, view: View) -> Placed {
   anchor = node.style.anchor else panic("only an element with an anchor is kept as anchored")
-  node.widen(anchor.x.room(container.x))
+
+  // If it's off center and sticks out, the part that's inside can be wider than its room.
+  inside = anchor.x.place(container.x, node.item(:x)).cut_to(view.inside).size
+  node.widen(max(anchor.x.room(container.x), inside), view.limit)
   x = anchor.x.place(container.x, node.item(:x))
   y = anchor.y.place(container.y, node.item(:y))
-  place(node, Both { x, y })
+  place(node, Both { x, y }, view)
 }
 
 fn place_text(node: Node, label: Label, rect: Rect) -> Placed {

@@ -10,7 +10,8 @@ fn node(kind: Kind, x: Extent, y: Extent, gap: Pixels = 0, children: [Node] = []
 
 fn exactly(size: Pixels) -> Extent { Extent { least: size, most: size } }
 fn box(width: Pixels, height: Pixels) -> Node { node(:box, exactly(width), exactly(height)) }
-fn at_own_size(node: Node) -> Placed { place(node, rect(0, 0, node.size.x, node.size.y)) }
+fn placed_in(node: Node, rect: Rect) -> Placed { place(node, rect, View { inside: rect.x }) }
+fn at_own_size(node: Node) -> Placed { placed_in(node, rect(0, 0, node.size.x, node.size.y)) }
 
 const padded = Extent { padding: Padding { before: 2, after: 3 } }
 
@@ -44,8 +45,8 @@ test "text is aligned in its element, or overflows it" {
   line = Line { text: "Faker", size: Both { x: 50, y: 20 } }
   text = Node(Origin { kind: :text, title: "", line: 1 }, style, Label { full: line }, [])
   expect text.size == Both { x: 55, y: 20 }
-  expect place(text, rect(0, 0, 100, 20)).text?.rect == rect(47, 0, 50, 20)
-  expect place(text, rect(0, 0, 54, 18)).overflow == Both { x: 1, y: 2 }
+  expect placed_in(text, rect(0, 0, 100, 20)).text?.rect == rect(47, 0, 50, 20)
+  expect placed_in(text, rect(0, 0, 54, 18)).overflow == Both { x: 1, y: 2 }
 }
 
 test "an anchored child takes no room, and is placed from its container's outer edges" {
@@ -115,4 +116,41 @@ fn shown_on_screen(body: Str) -> Text {
 test "an element that's off center and sticks out has all of the part that's inside" {
   expect shown_on_screen("column anchor=top x=85 \{ box width=60; name }") == "Alexander"
   expect shown_on_screen("column anchor=top x=86 \{ box width=60; name }") == "Alex"
+}
+
+// A column of 50 px, which has room for the full name unless it's cut off.
+const lineup = "column \{ box width=50; name }"
+
+test "the names in a child of an overflowing row share its width, earliest first" {
+  body = "row width=70 \{ column \{ box width=65; row \{ name; name } }; box width=50 }"
+  expect shown_on_screen(body) == "Alexander Alex"
+}
+
+test "every container around a row can cut it off" {
+  row = each("row width=100", "row x=0")
+  expect shown_on_screen("panel width=45 \{ {row} \{ {lineup}; box width=60 } }") == "Alexander"
+  expect shown_on_screen("panel width=44 \{ {row} \{ {lineup}; box width=60 } }") == "Alex"
+}
+
+test "a row in a row is cut off at the side that sticks out" {
+  pair = "row \{ {lineup}; {lineup} }"
+  expect shown_on_screen("row anchor=right \{ {pair}; box width=105 }") == "Alexander Alexander"
+  expect shown_on_screen("row anchor=right \{ {pair}; box width=106 }") == "Alex Alexander"
+  expect shown_on_screen("row \{ box width=106; {pair} }") == "Alexander Alex"
+}
+
+test "a child that crosses an edge has to fit its padding in too" {
+  expect shown_on_screen("row width=49 \{ panel padding=2 \{ {lineup} } }") == "Alexander"
+  expect shown_on_screen("row width=48 \{ panel padding=2 \{ {lineup} } }") == "Alex"
+}
+
+test "a child with a set width has only the part inside, for anchored names too" {
+  child = each("panel width=60 \{ name }", "panel width=60 \{ name anchor=left }")
+  expect shown_on_screen("row width=45 \{ {child} }") == "Alexander"
+  expect shown_on_screen("row width=44 \{ {child} }") == "Alex"
+}
+
+test "a name that fits its own element stays whole, even where that's cut off" {
+  child = each("name width=45", "column \{ box width=50; name width=fill }")
+  expect shown_on_screen("row width=30 \{ {child} }") == "Alexander"
 }

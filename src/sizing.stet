@@ -27,6 +27,8 @@ pub type Node {
   // Each is copied to be widened. Freezing keeps that from copying those nested in it as well.
   pub readonly anchored: List<Frozen<Node>>,
   pub readonly size: Both<Pixels> = Both { x: 0, y: 0 },
+  // Whether `widen` found this to be a row that's too narrow even for its short names.
+  pub readonly is_too_narrow: Bool = false,
 }
 
 pub fn Node.new(
@@ -52,6 +54,9 @@ pub fn Node.item(self, axis: Axis) -> Item {
   Item { size: @size.on(axis), fills: @style.extents.on(axis).fills }
 }
 
+// Hands over the children that are lined up, so that they can be widened without being copied.
+pub fn Node.into_flow(take self) -> List<Node> { @flow }
+
 // How much the children need, along the container's direction or across it.
 pub fn Node.flow_size(self, axis: Axis) -> Pixels {
   if axis == @origin.kind.direction {
@@ -62,19 +67,25 @@ pub fn Node.flow_size(self, axis: Axis) -> Pixels {
 }
 
 // Makes room for each full name that fits, in the order that they're written, given that this node
-// may be up to `room` wide. Anchored children wait until their container has its place.
-pub fn Node.widen(edit self, room: Int) {
+// may be up to `room` wide. No contents grow beyond `limit`, even where a set width would let them.
+// Anchored children wait until their container has its place. So do the children of a row that's
+// too narrow, since their room depends on where the row is cut off.
+pub fn Node.widen(edit self, room: Int, limit: Int? = none) {
   extent = @style.extents.x
-  inner = extent.allowed(room) - extent.padding.total()
+  within_padding = extent.allowed(room) - extent.padding.total()
+  inner = min(within_padding, limit else within_padding)
   if @origin.kind.direction is :x {
     var spare = inner - @flow_size(:x)
+    @is_too_narrow = spare < 0
+    if @is_too_narrow { return }
+
     for edit child in @flow {
       before = child.size.x
-      child.widen(before + spare)
+      child.widen(before + spare, limit)
       spare -= child.size.x - before
     }
   } else {
-    for edit child in @flow { child.widen(inner) }
+    for edit child in @flow { child.widen(inner, limit) }
   }
 
   @size.x = @own_size(:x, room: inner)

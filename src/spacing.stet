@@ -8,6 +8,11 @@ pub data Padding { before: Pixels = 0, after: Pixels = 0 }
 
 pub fn Padding.total(self) -> Pixels { @before + @after }
 
+// What the padding leaves of a container.
+pub fn Padding.inside(self, container: Span) -> Span {
+  Span { start: container.start + @before, size: max(container.size - @total(), 0) }
+}
+
 // A child's own size, and whether it grows into spare pixels.
 pub data Item { size: Pixels, fills: Bool = false }
 
