@@ -110,25 +110,36 @@ fn place(take node: Node, rect: Rect, view: View) -> Placed {
     anchored.push(place_anchored(child, rect, view.cut_to(rect.x)))
   }
 
-  (origin, style, is_too_narrow) = (node.origin, node.style, node.is_too_narrow)
-  inner = view.cut_to(style.extents.x.padding.inside(rect.x))
-  var flow = List<Placed>()
-  for at, child in take node.into_flow() {
-    spot = Both { x: xs[at], y: ys[at] }
-    flow.push(
-      if is_too_narrow {
-        place_in_narrow_row(child, spot, inner.inside)
-      } else {
-        place(child, spot, inner)
-      }
-    )
+  (origin, style) = (node.origin, node.style)
+  flow = place_flow(node, xs, ys, view.cut_to(style.extents.x.padding.inside(rect.x)))
+  Placed { origin, style, rect, overflow, text: none, flow, anchored }
+}
+
+// Places the children that are lined up, each at its spans.
+fn place_flow(take node: Node, xs: [Span], ys: [Span], view: View) -> List<Placed> {
+  claim result.size == node.flow.size
+  claim every at, placed in result {
+    placed.rect.x == xs[at] and placed.rect.y == ys[at] and placed.style == node.flow[at].style
   }
 
-  Placed { origin, style, rect, overflow, text: none, flow, anchored }
+  is_too_narrow = node.is_too_narrow
+  var flow = List<Placed>()
+  for at, child in take node.into_flow() {
+    rect = Both { x: xs[at], y: ys[at] }
+    if is_too_narrow {
+      flow.push(place_in_narrow_row(child, rect, view.inside))
+    } else {
+      flow.push(place(child, rect, view))
+    }
+  }
+
+  flow
 }
 
 // The child keeps its place, and its full names share as much of that as isn't cut off.
 fn place_in_narrow_row(take node: Node, rect: Rect, inside: Span) -> Placed {
+  claim result.rect == rect and result.style == node.style
+
   room = rect.x.cut_to(inside).size
   view = View { inside, limit: if room < rect.x.size { room } else { none } }
   node.widen(room, view.limit)
