@@ -16,6 +16,8 @@ prints
     replay: 1 problem
       1. obstruction, line 50: sponsor covers 40x88 px of minimap, at 1620,968
 
+Where a row overflows, the full names in each of its children still have the part of that child that isn't cut off.
+
 Add `--scene NAME` to check only that scene. The exit code is 0 if there are no problems, 1 if there are, 2 for wrong input, and 3 if the drawing or the list can't be written.
 
 In the drawing, panels are blue, clear areas green, short names yellow, and problems red and numbered. In a browser, rest the pointer on an element to see its size and position.
@@ -92,10 +94,11 @@ These hold for any scene that gets placed, given its elements' measured sizes.
 - A scene has no problems if, and only if, no element overflows, no anchored one sticks out, and the areas that were checked are clear. Then all text is inside its element, and every element is inside its container, up to the screen.
 - The obstructions found for an area are exactly its pixels that a panel, a box or some text is on.
 - A short name is shown only if it's narrower, and the full name would overflow its element as placed. That the element was made as wide as there was room for is only tested.
+- Making room for full names never takes an element beyond the room that it's given, and never widens one that's already beyond it. How much room each is given, as in a row that's cut off, is only tested.
 - An element that a scene doesn't show adds nothing to its container's children. Which elements a scene shows is only tested.
 
 ## What's only tested
-- Sizing from contents, alignment, anchors, hiding, sharing room among names, and that text or a container's other direction is never reported when it fits. These are compared with a slow model on generated layouts.
+- Sizing from contents, alignment, anchors, hiding, sharing room among names with or without an overflow, and that text or a container's other direction is never reported when it fits. These are compared with a slow model on generated layouts.
 - Reading the files, measuring text, repeating blocks, and choosing each scene's areas.
 - The list's wording, the exit code and the drawing.
 

@@ -112,6 +112,10 @@ fn place(take node: Node, rect: Rect, view: View) -> Placed {
 
   (origin, style) = (node.origin, node.style)
   flow = place_flow(node, xs, ys, view.cut_to(style.extents.x.padding.inside(rect.x)))
+
+  // The children add up as their spans do.
+  prove flow.sum(child => child.rect.x.size) == xs.sum(span => span.size)
+  prove flow.sum(child => child.rect.y.size) == ys.sum(span => span.size)
   Placed { origin, style, rect, overflow, text: none, flow, anchored }
 }
 

@@ -1,6 +1,6 @@
 // The elements that a scene shows, each with the size that its contents give it.
 import ./geometry { Axis, Both, Pixels }
-import ./spacing { Item }
+import ./spacing { Item, gap_count }
 import ./style { Kind, Style }
 
 // Where an element came from, for a report.
@@ -26,9 +26,24 @@ pub type Node {
   pub readonly flow: List<Node>,  // The children that are lined up.
   // Each is copied to be widened. Freezing keeps that from copying those nested in it as well.
   pub readonly anchored: List<Frozen<Node>>,
-  pub readonly size: Both<Pixels> = Both { x: 0, y: 0 },
+  pub readonly size: Both<Pixels>,
   // Whether `widen` found this to be a row that's too narrow even for its short names.
   pub readonly is_too_narrow: Bool = false,
+}
+  // It's wide enough for its contents and padding, unless it's as wide as it may be.
+  claim @size.x >= @style.extents.x.least
+  claim if @label is some(label) {
+    has_width_for(self, min(label.full.size.x, label.short?.size.x else label.full.size.x))
+  } else if @origin.kind.direction is :x {
+    has_width_for(self, @flow.sum(child => child.size.x) + @style.gap * gap_count(@flow.size))
+  } else {
+    has_width_for(self, 0) and every child in @flow { has_width_for(self, child.size.x) }
+  }
+
+spec fn has_width_for(node: Node, contents: Int) -> Bool {
+  extent = node.style.extents.x
+  needed = contents + extent.padding.before + extent.padding.after
+  node.size.x >= min(needed, extent.most else needed)
 }
 
 pub fn Node.new(
@@ -37,17 +52,17 @@ pub fn Node.new(
   take label: Label?,
   take children: List<Node>,
 ) -> Node {
-  var node = Node { origin, style, label, flow: [], anchored: [] }
+  var flow = List<Node>(), anchored = List<Frozen<Node>>()
   for child in take children {
-    if child.style.anchor is none {
-      node.flow.push(child)
-    } else {
-      node.anchored.push(Frozen.of(child))
-    }
+    if child.style.anchor is none { flow.push(child) } else { anchored.push(Frozen.of(child)) }
   }
 
-  node.size = Both { x: node.own_size(:x, room: 0), y: node.own_size(:y, room: 0) }
-  node
+  size = Both {
+    x: own_size(origin.kind, style, label, flow, :x, room: 0),
+    y: own_size(origin.kind, style, label, flow, :y, room: 0),
+  }
+
+  Node { origin, style, label, flow, anchored, size }
 }
 
 pub fn Node.item(self, axis: Axis) -> Item {
@@ -59,10 +74,14 @@ pub fn Node.into_flow(take self) -> List<Node> { @flow }
 
 // How much the children need, along the container's direction or across it.
 pub fn Node.flow_size(self, axis: Axis) -> Pixels {
-  if axis == @origin.kind.direction {
-    spacing.length(@flow.map(child => child.item(axis)), @style.gap)
+  size_of_flow(@origin.kind, @style, @flow, axis)
+}
+
+fn size_of_flow(kind: Kind, style: Style, flow: [Node], axis: Axis) -> Pixels {
+  if axis == kind.direction {
+    spacing.length(flow.map(child => child.item(axis)), style.gap)
   } else {
-    @flow.map(child => child.size.on(axis)).max() else 0
+    flow.map(child => child.size.on(axis)).max() else 0
   }
 }
 
@@ -71,6 +90,9 @@ pub fn Node.flow_size(self, axis: Axis) -> Pixels {
 // Anchored children wait until their container has its place. So do the children of a row that's
 // too narrow, since their room depends on where the row is cut off.
 pub fn Node.widen(edit self, room: Int, limit: Int? = none) {
+  // Full names never make it wider than its room, or any wider at all if it's already too wide.
+  claim @size.x <= max(room, old @size.x)
+
   extent = @style.extents.x
   within_padding = extent.allowed(room) - extent.padding.total()
   inner = min(within_padding, limit else within_padding)
@@ -79,26 +101,41 @@ pub fn Node.widen(edit self, room: Int, limit: Int? = none) {
     @is_too_narrow = spare < 0
     if @is_too_narrow { return }
 
+    spec total = @flow.sum(child => child.size.x) + spare
     for edit child in @flow {
+      invariant spare >= 0 and @flow.sum(each => each.size.x) + spare == total
+
       before = child.size.x
       child.widen(before + spare, limit)
       spare -= child.size.x - before
     }
   } else {
-    for edit child in @flow { child.widen(inner, limit) }
+    spec widest = max(inner, @flow_size(:x))
+    for edit child in @flow {
+      invariant every each in @flow { each.size.x <= widest }
+
+      child.widen(inner, limit)
+    }
   }
 
-  @size.x = @own_size(:x, room: inner)
+  @size.x = own_size(@origin.kind, @style, @label, @flow, :x, room: inner)
 }
 
 // `room` is the width that a label may take.
-fn Node.own_size(self, axis: Axis, room: Int) -> Pixels {
-  contents = if @label is some(label) {
-    label.shown_in(room).size.on(axis)
+fn own_size(
+  kind: Kind,
+  style: Style,
+  label: Label?,
+  flow: [Node],
+  axis: Axis,
+  room: Int,
+) -> Pixels {
+  contents = if label is some(text) {
+    text.shown_in(room).size.on(axis)
   } else {
-    @flow_size(axis)
+    size_of_flow(kind, style, flow, axis)
   }
 
-  extent = @style.extents.on(axis)
+  extent = style.extents.on(axis)
   extent.allowed(contents + extent.padding.total())
 }
