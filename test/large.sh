@@ -39,3 +39,13 @@ expect_problem 'screen needs 100000 px of width but has 1920'
   echo 'scene game'
 } > layout
 expect_problem 'sticks out of screen by 1000000 px at the left'
+
+# Each of these rows is too narrow, so each widens its children as it places them.
+{
+  echo 'screen width=1920 height=1080 font=body {'
+  repeat 197 'row { box width=10'
+  echo 'column { each player { name } }'
+  repeat 198 '}'
+  echo 'scene game'
+} > layout
+expect_problem 'screen needs 1975 px of width but has 1920'
