@@ -5,14 +5,37 @@ import ./notation { Statement, max_pixels }
 type Advance = Decimal(6)
 const units_per_pixel = 1_000_000
 
-pub type Font { height: Pixels, advances: Map<Char, Advance> }
+pub type Font { pub readonly height: Pixels, advances: Map<Char, Advance> }
+  claim every _, advance in @advances { advance.units >= 0 }
 
 pub data NoWidth { char: Char }
 
+// The fewest whole pixels that hold all the characters, or none if one of them has no width.
+pub spec fn Font.width_of(self, chars: [Char]) -> Int? {
+  if not every char in chars { @advances.has(char) } { return none }
+  @millionths(chars).ceil_div(1_000_000)
+}
+
+spec fn Font.millionths(self, chars: [Char]) -> Int {
+  chars.sum(char => @advances.get(char)?.units else 0)
+}
+
 // The widths are added exactly and rounded up once, so that no part of a pixel is clipped.
 pub fn Font.measure(self, text: Str) -> Both<Pixels> {
+  spec chars = text.chars.remaining()
+  claim if succeeds { @width_of(chars) == result.x and result.y == @height }
+
+  // A width is never guessed, and the character that's blamed is one that has none.
+  claim fails == (@width_of(chars) is none)
+  claim if fails NoWidth { char } { chars.has(char) and not @advances.has(char) }
+
   var units: i128 = 0
+  spec var done: [Char] = []
   for char in text.chars {
+    invariant chars == done + _rest.chars.remaining()
+    invariant units == @millionths(done) and every each in done { @advances.has(each) }
+
+    spec done += [char]
     advance = @advances.get(char) else fail NoWidth { char }
     units += advance.units
   }

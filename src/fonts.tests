@@ -48,3 +48,44 @@ test "a wrong font is refused" {
   font = each("font f height=8", "font g", "font g height=0", "font height=8", "face g height=8")
   expect read("font f height=9\n{font}") fails Mistake { line: 2, .. }
 }
+
+// Few letters, so that entries often overlap. The last two are neighbors in Unicode too.
+const alphabet = ['a', 'b', 'c', '가', '각']
+
+type Letter = Int where 0 <= it < alphabet.size
+type Millionths = Int where 0 <= it <= 30_000_000
+
+data Entry { is_range: Bool, ends: (Letter, Letter), width: Millionths }
+
+fn Entry.source(self) -> Text {
+  (first, last) = (alphabet[min(@ends.0, @ends.1)], alphabet[max(@ends.0, @ends.1)])
+  letters = if @is_range { "range {first} U+{Int(last).hex(4)}" } else { "chars {first}{last}" }
+  "{letters} {@width / 1_000_000}.{(@width % 1_000_000).zero_pad(6)}\n"
+}
+
+fn Entry.covers(self, letter: Letter) -> Bool {
+  if @is_range {
+    return min(@ends.0, @ends.1) <= letter <= max(@ends.0, @ends.1)
+  }
+
+  letter == @ends.0 or letter == @ends.1
+}
+
+test "each character has the width that the file gives it last" (
+  entries: List<Entry>,
+  letters: List<Letter>,
+) {
+  font = read("font f height=9 \{\n{entries.map(entry => entry.source()).join("")}}")["f"]
+  var text = "", total = 0
+  for letter in letters {
+    added = alphabet[letter]
+    text.push_char(added)
+    entry = entries.last_where(each => each.covers(letter)) else {
+      expect font.measure(text) fails NoWidth { char: added }
+      return
+    }
+
+    total += entry.width
+    expect font.measure(text).x == total.ceil_div(1_000_000)
+  }
+}
