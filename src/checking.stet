@@ -3,7 +3,7 @@ import ./areas { Area }
 import ./fonts { Font }
 import ./geometry { Rect }
 import ./layout { Layout, Scene }
-import ./obstructions
+import ./obstructions { has_pixel, paints }
 import ./overflows
 import ./placing { Placed }
 import ./resolving
@@ -18,8 +18,45 @@ pub data Problem { kind: ProblemKind, origin: Origin, rect: Rect, description: T
 
 pub data Checked { scene: Text, screen: Placed, areas: List<Area>, problems: List<Problem> }
 
+// Whether this is what checking the scene has to give.
+pub spec fn Checked.is_result_for(self, inputs: Inputs, scene: Scene) -> Bool {
+  @scene == scene.name
+    and @areas == inputs.areas.filter(area => area.scenes?.has(scene.name) else true)
+    and are_problems_of(@problems, @screen, @areas)
+}
+
+// Whether these are the overflows, and the covered pixels of the areas, with none missing or added.
+spec fn are_problems_of(problems: [Problem], screen: Placed, areas: [Area]) -> Bool {
+  problems.filter(each => each.kind is :overflow).map(each => (each.origin, each.rect))
+      == overflows.culprits(screen)
+    and reports_covered_pixels(problems, screen, areas)
+}
+
+spec fn reports_covered_pixels(problems: [Problem], screen: Placed, areas: [Area]) -> Bool {
+  every x: Int, y: Int {
+    is_reported(problems, x, y)
+      == (paints(screen, x, y) and any area in areas { has_pixel(area.rect, x, y) })
+  }
+}
+
+spec fn is_reported(problems: [Problem], x: Int, y: Int) -> Bool {
+  any problem in problems {
+    problem.kind is :obstruction and has_pixel(problem.rect, x, y)
+  }
+}
+
 // A Mistake's line is in the layout.
 pub fn check(inputs: Inputs, scene: Scene) -> Checked {
+  claim if succeeds { result.is_result_for(inputs, scene) }
+
+  // A scene never passes with something drawn on an area that's meant for it.
+  claim if succeeds and result.problems.is_empty() {
+    every area in inputs.areas {
+      (area.scenes is some(names) and not names.has(scene.name))
+        or obstructions.is_clear(result.screen, area.rect)
+    }
+  }
+
   screen =
     placing.place_screen(resolving.resolve(inputs.layout, scene, inputs.roster, inputs.fonts))
   areas = inputs.areas.filter(area => area.applies_to(scene.name))
@@ -27,28 +64,50 @@ pub fn check(inputs: Inputs, scene: Scene) -> Checked {
 }
 
 fn problems_in(screen: Placed, areas: [Area]) -> List<Problem> {
+  claim are_problems_of(result, screen, areas)
   claim result.is_empty()
     == (overflows.all_fits(screen)
       and every area in areas { obstructions.is_clear(screen, area.rect) })
   claim if result.is_empty() { overflows.is_contained(screen) }
 
-  var problems = List<Problem>()
-  for found in overflows.find(screen) {
-    description = found.description()
-    problems.push(Problem { kind: :overflow, origin: found.origin, rect: found.rect, description })
-  }
+  overflows_in(screen) + obstructions_in(screen, areas)
+}
 
-  for area in areas {
-    for found in obstructions.find(screen, area.rect) {
-      description = found.description(area.name)
-      problems.push(Problem {
-        kind: :obstruction,
-        origin: found.origin,
-        rect: found.rect,
-        description,
-      })
-    }
+fn overflows_in(screen: Placed) -> List<Problem> {
+  claim every problem in result { problem.kind is :overflow }
+  claim result.map(each => (each.origin, each.rect)) == overflows.culprits(screen)
+
+  overflows.find(screen).map(found => {
+    description = found.description()
+    Problem { kind: :overflow, origin: found.origin, rect: found.rect, description }
+  })
+}
+
+fn obstructions_in(screen: Placed, areas: [Area]) -> List<Problem> {
+  claim every problem in result { problem.kind is :obstruction }
+  claim reports_covered_pixels(result, screen, areas)
+  claim result.is_empty() == every area in areas { obstructions.is_clear(screen, area.rect) }
+
+  var problems = List<Problem>()
+  for at, area in areas {
+    invariant reports_covered_pixels(problems, screen, areas[..at])
+
+    problems.append(obstructions_of(screen, area))
   }
 
   problems
+}
+
+fn obstructions_of(screen: Placed, area: Area) -> List<Problem> {
+  claim every problem in result { problem.kind is :obstruction }
+  claim every x: Int, y: Int {
+    is_reported(result, x, y) == (paints(screen, x, y) and has_pixel(area.rect, x, y))
+  }
+
+  claim result.is_empty() == obstructions.is_clear(screen, area.rect)
+
+  obstructions.find(screen, area.rect).map(found => {
+    description = found.description(area.name)
+    Problem { kind: :obstruction, origin: found.origin, rect: found.rect, description }
+  })
 }

@@ -7,12 +7,12 @@ import ./sizing { Origin }
 pub type Obstruction { pub readonly origin: Origin, pub readonly rect: Rect }
   claim has_pixel(@rect, @rect.x.start, @rect.y.start)  // It's never empty.
 
-spec fn has_pixel(rect: Rect, x: Int, y: Int) -> Bool {
+pub spec fn has_pixel(rect: Rect, x: Int, y: Int) -> Bool {
   rect.x.start <= x < rect.x.start + rect.x.size and rect.y.start <= y < rect.y.start + rect.y.size
 }
 
 // Whether a panel, a box or some text is drawn on this pixel.
-spec fn paints(placed: Placed, x: Int, y: Int) -> Bool {
+pub spec fn paints(placed: Placed, x: Int, y: Int) -> Bool {
   (placed.origin.kind is (:panel | :box) and has_pixel(placed.rect, x, y))
     or (placed.text is some(text) and has_pixel(text.rect, x, y))
     or (any child in placed.flow { paints(child, x, y) })

@@ -33,7 +33,20 @@ pub spec fn all_fits(placed: Placed) -> Bool {
     and (every child in placed.anchored { is_within(child.rect, placed.rect) and all_fits(child) })
 }
 
+// An element is here once for each axis that it overflows on, and once more if it sticks out.
+pub spec fn culprits(placed: Placed) -> [(Origin, Rect)] {
+  own = [(placed.origin, placed.rect)]
+  (if placed.overflow.x > 0 { own } else { [] })
+    + (if placed.overflow.y > 0 { own } else { [] })
+    + placed.flow.flat_map(child => culprits(child))
+    + placed.anchored.flat_map(child => {
+      (if is_within(child.rect, placed.rect) { [] } else { [(child.origin, child.rect)] })
+        + culprits(child)
+    })
+}
+
 pub fn find(placed: Placed) -> List<Overflow> {
+  claim result.map(found => (found.origin, found.rect)) == culprits(placed)
   claim result.is_empty() == all_fits(placed)
   claim if result.is_empty() { is_contained(placed) }
 
