@@ -1,5 +1,6 @@
 // Gives every element of a scene its place on the screen.
 import ./geometry { Axis, Both, Pixels, Rect, Span }
+import ./outlines { Outline }
 import ./sizing { Label, Line, Node, Origin }
 import ./spacing { Item }
 import ./style { Style }
@@ -58,6 +59,18 @@ pub type Placed {
     text.rect.x.size == text.shown.size.x and text.rect.y.size == text.shown.size.y
   }
 
+pub spec fn Placed.outline(self) -> Outline {
+  Outline {
+    kind: @origin.kind,
+    line: @origin.line,
+    style: @style,
+    full: @text?.label.full.measured(),
+    short: @text?.label.short?.measured(),
+    flow: @flow.map(child => child.outline()),
+    anchored: @anchored.map(child => child.outline()),
+  }
+}
+
 spec fn added_up(flow: [Placed], style: Style, axis: Axis) -> Int {
   padding = style.extents.on(axis).padding
   flow.sum(child => child.rect.on(axis).size)
@@ -86,6 +99,8 @@ data View {
 fn View.cut_to(self, span: Span) -> View { View { ..self, inside: @inside.cut_to(span) } }
 
 pub fn place_screen(take screen: Node) -> Placed {
+  claim result.outline() == screen.outline()
+
   screen.widen(screen.size.x)
   rect = geometry.rect(0, 0, screen.size.x, screen.size.y)
   place(screen, rect, View { inside: rect.x })
@@ -94,9 +109,7 @@ pub fn place_screen(take screen: Node) -> Placed {
 // Places a node in `rect`, and its contents inside that.
 fn place(take node: Node, rect: Rect, view: View) -> Placed {
   claim result.rect == rect and result.style == node.style
-  claim if node.label is none {
-    result.flow.size == node.flow.size and result.anchored.size == node.anchored.size
-  }
+  claim result.outline() == node.outline()
 
   if node.label is some(label) { return place_text(node, label, rect) }
 
@@ -126,6 +139,8 @@ fn place_flow(take node: Node, xs: [Span], ys: [Span], view: View) -> List<Place
     placed.rect.x == xs[at] and placed.rect.y == ys[at] and placed.style == node.flow[at].style
   }
 
+  claim result.map(child => child.outline()) == node.outline().flow
+
   is_too_narrow = node.is_too_narrow
   var flow = List<Placed>()
   for at, child in take node.into_flow() {
@@ -143,6 +158,7 @@ fn place_flow(take node: Node, xs: [Span], ys: [Span], view: View) -> List<Place
 // The child keeps its place, and its full names share as much of that as isn't cut off.
 fn place_in_narrow_row(take node: Node, rect: Rect, inside: Span) -> Placed {
   claim result.rect == rect and result.style == node.style
+  claim result.outline() == node.outline()
 
   room = rect.x.cut_to(inside).size
   view = View { inside, limit: if room < rect.x.size { room } else { none } }
@@ -151,6 +167,8 @@ fn place_in_narrow_row(take node: Node, rect: Rect, inside: Span) -> Placed {
 }
 
 fn place_anchored(take node: Node, container: Rect, view: View) -> Placed {
+  claim result.outline() == node.outline()
+
   anchor = node.style.anchor else panic("only an element with an anchor is kept as anchored")
 
   // If it's off center and sticks out, the part that's inside can be wider than its room.

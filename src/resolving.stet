@@ -103,7 +103,7 @@ fn Resolver.node(self, element: Element, take scope: Scope) -> Node {
   if element.id is some(id) { scope.path.push(id) }
 
   var children = List<Node>()
-  @add_body(edit children, element.body, element.line, scope)
+  if element.kind.is_container { @add_body(edit children, element.body, element.line, scope) }
 
   origin = Origin { kind: element.kind, title, line: element.line }
   Node(origin, element.style, @label(element, scope), children)

@@ -1,5 +1,6 @@
 // The elements that a scene shows, each with the size that its contents give it.
 import ./geometry { Axis, Both, Pixels }
+import ./outlines { Measured, Outline }
 import ./spacing { Item, gap_count }
 import ./style { Kind, Style }
 
@@ -8,6 +9,10 @@ pub data Origin { kind: Kind, title: Text, line: Int }
 
 // One line of measured text.
 pub data Line { text: Text, size: Both<Pixels> }
+
+pub spec fn Line.measured(self) -> Measured {
+  Measured { chars: @text.chars.remaining(), width: @size.x, height: @size.y }
+}
 
 // What a text or a name can show. Only a player's name has a short form.
 pub data Label { full: Line, short: Line? = none }
@@ -30,6 +35,8 @@ pub type Node {
   // Whether `widen` found this to be a row that's too narrow even for its short names.
   pub readonly is_too_narrow: Bool = false,
 }
+  claim @label is none or (@flow.is_empty() and @anchored.is_empty())
+
   // It's wide enough for its contents and padding, unless it's as wide as it may be.
   claim @size.x >= @style.extents.x.least
   claim if @label is some(label) {
@@ -46,14 +53,37 @@ spec fn has_width_for(node: Node, contents: Int) -> Bool {
   node.size.x >= min(needed, extent.most else needed)
 }
 
+pub spec fn Node.outline(self) -> Outline {
+  Outline {
+    kind: @origin.kind,
+    line: @origin.line,
+    style: @style,
+    full: @label?.full.measured(),
+    short: @label?.short?.measured(),
+    flow: @flow.map(child => child.outline()),
+    anchored: @anchored.map(child => child.outline()),
+  }
+}
+
 pub fn Node.new(
   take origin: Origin,
   style: Style,
   take label: Label?,
   take children: List<Node>,
 ) -> Node {
+  proved require label is none or children.is_empty()
+  spec outlines = (old children).map(child => child.outline())
+  claim result.origin == origin and result.style == style and result.label == label
+  claim result.outline().flow == outlines.filter(child => child.style.anchor is none)
+  claim result.outline().anchored == outlines.filter(child => child.style.anchor is not none)
+
   var flow = List<Node>(), anchored = List<Frozen<Node>>()
-  for child in take children {
+  for at, child in take children {
+    invariant flow.map(each => each.outline())
+      == outlines[..at].filter(each => each.style.anchor is none)
+    invariant anchored.map(each => each.outline())
+      == outlines[..at].filter(each => each.style.anchor is not none)
+
     if child.style.anchor is none { flow.push(child) } else { anchored.push(Frozen.of(child)) }
   }
 
@@ -92,33 +122,45 @@ fn size_of_flow(kind: Kind, style: Style, flow: [Node], axis: Axis) -> Pixels {
 pub fn Node.widen(edit self, room: Int, limit: Int? = none) {
   // Full names never make it wider than its room, or any wider at all if it's already too wide.
   claim @size.x <= max(room, old @size.x)
+  claim @outline() == (old self).outline()
 
   extent = @style.extents.x
   within_padding = extent.allowed(room) - extent.padding.total()
   inner = min(within_padding, limit else within_padding)
   if @origin.kind.direction is :x {
-    var spare = inner - @flow_size(:x)
+    spare = inner - @flow_size(:x)
     @is_too_narrow = spare < 0
     if @is_too_narrow { return }
 
-    spec total = @flow.sum(child => child.size.x) + spare
-    for edit child in @flow {
-      invariant spare >= 0 and @flow.sum(each => each.size.x) + spare == total
-
-      before = child.size.x
-      child.widen(before + spare, limit)
-      spare -= child.size.x - before
-    }
+    widen_side_by_side(edit @flow, spare, limit)
   } else {
-    spec widest = max(inner, @flow_size(:x))
-    for edit child in @flow {
-      invariant every each in @flow { each.size.x <= widest }
-
-      child.widen(inner, limit)
-    }
+    widen_stacked(edit @flow, inner, limit)
   }
 
   @size.x = own_size(@origin.kind, @style, @label, @flow, :x, room: inner)
+}
+
+// Each child may take what those before it have left of the `spare` pixels.
+fn widen_side_by_side(edit flow: List<Node>, spare: Pixels, limit: Int?) {
+  spec total = (old flow).sum(child => child.size.x) + spare
+  claim flow.sum(child => child.size.x) <= total
+  claim flow.map(child => child.outline()) == (old flow).map(child => child.outline())
+
+  var left: Int = spare
+  for edit child in flow {
+    invariant left >= 0 and flow.sum(each => each.size.x) + left == total
+
+    before = child.size.x
+    child.widen(before + left, limit)
+    left -= child.size.x - before
+  }
+}
+
+fn widen_stacked(edit flow: List<Node>, room: Int, limit: Int?) {
+  claim flow.map(child => child.outline()) == (old flow).map(child => child.outline())
+  claim every at, child in flow { child.size.x <= max(room, (old flow)[at].size.x) }
+
+  for edit child in flow { child.widen(room, limit) }
 }
 
 // `room` is the width that a label may take.
