@@ -8,6 +8,7 @@ import ./overflows
 import ./placing { Placed }
 import ./resolving
 import ./roster { Roster }
+import ./showing { Showing }
 import ./sizing { Origin }
 
 pub data Inputs { layout: Layout, roster: Roster, fonts: Map<Text, Font>, areas: List<Area> }
@@ -20,7 +21,9 @@ pub data Checked { scene: Text, screen: Placed, areas: List<Area>, problems: Lis
 
 // Whether this is what checking the scene has to give.
 pub spec fn Checked.is_result_for(self, inputs: Inputs, scene: Scene) -> Bool {
+  showing = Showing { layout: inputs.layout, scene, roster: inputs.roster, fonts: inputs.fonts }
   @scene == scene.name
+    and @screen.outline() == showing.screen()
     and @areas == inputs.areas.filter(area => area.scenes?.has(scene.name) else true)
     and are_problems_of(@problems, @screen, @areas)
 }

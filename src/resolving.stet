@@ -3,7 +3,9 @@
 import ./fonts { Font, NoWidth }
 import ./layout { Element, Layout, Part, Repeat, Scene }
 import ./notation { Mistake, max_nesting }
+import ./outlines { Outline }
 import ./roster { Player, Roster }
+import ./showing { Around, Showing }
 import ./sizing { Label, Line, Node, Origin }
 
 type Resolver {
@@ -21,8 +23,20 @@ data Scope {
   depth: Int = 0,
 }
 
+spec fn Resolver.showing(self) -> Showing {
+  Showing { layout: @layout, scene: @scene, roster: @roster, fonts: @fonts }
+}
+
+spec fn Scope.around(self) -> Around { Around { rows: @rows[..], font: @font, depth: @depth } }
+
+spec fn outlines(nodes: [Node]) -> [Outline] { nodes.map(node => node.outline()) }
+
 // Returns the screen's node. A Mistake's line is in the layout.
 pub fn resolve(layout: Layout, scene: Scene, roster: Roster, fonts: Map<Text, Font>) -> Node {
+  claim if succeeds {
+    result.outline() == Showing { layout, scene, roster, fonts }.screen()
+  }
+
   everyone = Scope { rows: Frozen.of(List.filled_by(roster.players.size, row => row)) }
   Resolver { layout, scene, roster, fonts }.node(layout.screen, everyone)
 }
@@ -33,18 +47,39 @@ fn Resolver.add(self, edit nodes: List<Node>, part: Part, scope: Scope) {
     succeeds and identical(nodes, old nodes)
   }
 
+  claim if succeeds {
+    outlines(nodes) == outlines(old nodes) + @showing().part(part, scope.around())
+  }
+
   match part {
     :element(element) => if @scene.is_showing(element) { nodes.push(@node(element, scope)) }
-    :repeat(repeat) => for inner in @repetitions(repeat, scope) {
-      @add_body(edit nodes, repeat.body, repeat.line, inner)
-    }
+    :repeat(repeat) => @add_repeat(edit nodes, repeat, scope)
     :use(block, line) => @add_body(edit nodes, @layout.blocks[block], line, scope)
+  }
+}
+
+fn Resolver.add_repeat(self, edit nodes: List<Node>, repeat: Repeat, scope: Scope) {
+  spec groups = @showing().groups(repeat, scope.rows[..])
+  claim if succeeds {
+    outlines(nodes)
+      == outlines(old nodes) + @showing().repeated(repeat.body, groups, scope.around())
+  }
+
+  for at, inner in @repetitions(repeat, scope) {
+    invariant outlines(nodes)
+      == outlines(old nodes) + @showing().repeated(repeat.body, groups[..at], scope.around())
+
+    @add_body(edit nodes, repeat.body, repeat.line, inner)
   }
 }
 
 // The parser has limited how deep each block is, but not a chain of blocks that use each other.
 fn Resolver.add_body(self, edit nodes: List<Node>, body: [Part], line: Int, take scope: Scope) {
-  if scope.depth == max_nesting and not body.is_empty() {
+  claim if succeeds {
+    outlines(nodes) == outlines(old nodes) + @showing().body(body, (old scope).around())
+  }
+
+  if scope.depth >= max_nesting and not body.is_empty() {
     fail Mistake { line, message: "with its blocks, this is nested more than {max_nesting} deep" }
   }
 
@@ -53,7 +88,23 @@ fn Resolver.add_body(self, edit nodes: List<Node>, body: [Part], line: Int, take
 }
 
 fn Resolver.repetitions(self, repeat: Repeat, scope: Scope) -> List<Scope> {
-  var rows = copy scope.rows[..]
+  claim if succeeds {
+    result.map(inner => inner.around())
+      == @showing().groups(repeat, scope.rows[..]).map(rows => Around { ..scope.around(), rows })
+  }
+
+  rows = @rows_for(repeat, scope)
+  column = repeat.column else return rows.map(row => scope.narrowed(@player(row).name(), [row]))
+  @require_column(column, repeat.line)
+  @grouped(rows, column).map((value, members) => scope.narrowed(value, members))
+}
+
+// The rows in scope that pass the repeat's filters.
+fn Resolver.rows_for(self, repeat: Repeat, scope: Scope) -> List<Int> {
+  claim if succeeds {
+    result == scope.rows[..].filter(row => @showing().passes(row, repeat.filters))
+  }
+
   for column, value in repeat.filters {
     @require_column(column, repeat.line)
     if not repeat.is_optional and not @roster.players.any(player => player.cell(column) == value) {
@@ -62,19 +113,32 @@ fn Resolver.repetitions(self, repeat: Repeat, scope: Scope) -> List<Scope> {
         message: "no player has {column}={value}. If that's expected, add the word optional",
       }
     }
-
-    rows.retain(row => @player(row).cell(column) == value)
   }
 
-  column = repeat.column else return rows.map(row => scope.narrowed(@player(row).name(), [row]))
-  @require_column(column, repeat.line)
+  scope.rows[..].filter(row => @passes(row, repeat.filters))
+}
+
+fn Resolver.passes(self, row: Int, filters: Map<Text, Text>) -> Bool {
+  claim result == @showing().passes(row, filters)
+
+  filters.all((column, value) => @player(row).cell(column) == value)
+}
+
+fn Resolver.grouped(self, rows: [Int], column: Text) -> Map<Text, List<Int>> {
+  claim result.values() == @showing().groups_by(column, rows)
 
   var groups = Map<Text, List<Int>>()
-  for row in rows {
+  for at, row in rows {
+    invariant groups.keys() == @showing().values(column, rows[..at])
+    invariant every each in rows[..at] { groups.has(@showing().cell(each, column)) }
+    invariant every value, members in groups {
+      members == rows[..at].filter(each => @showing().cell(each, column) == value)
+    }
+
     groups.get_or_insert(@player(row).cell(column), []).push(row)
   }
 
-  groups.map((value, members) => scope.narrowed(value, members))
+  groups
 }
 
 fn Resolver.player(self, row: Int) -> read Player { @roster.players[row] }
@@ -90,6 +154,10 @@ fn Resolver.require_column(self, column: Str, line: Int) {
 }
 
 fn Resolver.node(self, element: Element, take scope: Scope) -> Node {
+  claim if succeeds {
+    result.outline() == @showing().element(element, (old scope).around())
+  }
+
   if element.font is some(font) {
     if not @fonts.has(font) {
       fail mistake(element, "the widths file has no font named \"{font}\"")
@@ -110,6 +178,15 @@ fn Resolver.node(self, element: Element, take scope: Scope) -> Node {
 }
 
 fn Resolver.label(self, element: Element, scope: Scope) -> Label? {
+  claim if succeeds {
+    result?.full.measured() == @showing().full_text(element, scope.around())
+  }
+
+  claim if succeeds {
+    result?.short?.measured()
+      == if element.kind is :name { @showing().short_name(scope.around()) } else { none }
+  }
+
   match element.kind {
     :text => Label { full: @measure(@filled_in(element, scope), element, scope) }
     :name => @name_label(element, scope)
@@ -128,6 +205,12 @@ fn Resolver.name_label(self, element: Element, scope: Scope) -> Label {
 
 // A column can be shown wherever the players agree on it, as a team's do on its name.
 fn Resolver.filled_in(self, element: Element, scope: Scope) -> Text {
+  claim if succeeds {
+    (every piece in element.text { @showing().is_agreed(piece, scope.rows[..]) })
+      and result.chars.remaining()
+        == element.text.flat_map(piece => @showing().filled_in(piece, scope.rows[..]))
+  }
+
   var text = ""
   for piece in element.text {
     match piece {
@@ -148,6 +231,10 @@ fn Resolver.filled_in(self, element: Element, scope: Scope) -> Text {
 }
 
 fn Resolver.measure(self, text: Str, element: Element, scope: Scope) -> Line {
+  claim if succeeds {
+    result.measured() == @showing().measured(text.chars.remaining(), scope.around())
+  }
+
   font = scope.font
     else fail mistake(element, "this {element.kind.name} needs font=, on it or around it")
   size = @fonts[font].measure(text) catch NoWidth { char } {

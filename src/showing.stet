@@ -1,0 +1,139 @@
+// What a scene has to show, in README.md's terms. This is only for claims, and shares no code with
+// the resolver that it's compared with.
+import ./fonts { Font }
+import ./layout { Element, Layout, Part, Repeat, Scene }
+import ./outlines { Measured, Outline }
+import ./roster { Roster }
+import ./style { Style }
+import ./template { Piece }
+
+pub spec data Showing { layout: Layout, scene: Scene, roster: Roster, fonts: Map<Text, Font> }
+
+// The roster's rows that are seen at some place in the layout, and the font there.
+pub spec data Around { rows: List<Int>, font: Text?, depth: Int }
+
+pub spec fn Showing.screen(self) -> Outline {
+  everyone = range_list(0, @roster.players.size)
+  @element(@layout.screen, Around { rows: everyone, font: none, depth: 0 })
+}
+
+pub spec fn Showing.element(self, element: Element, outer: Around) -> Outline {
+  decreases (max(200 - outer.depth, 0), 1)
+
+  around = Around { ..outer, font: element.font else outer.font }
+  children = if element.kind.is_container { @body(element.body, around) } else { [] }
+  Outline {
+    kind: element.kind,
+    line: element.line,
+    style: element.style,
+    full: @full_text(element, around),
+    short: if element.kind is :name { @short_name(around) } else { none },
+    flow: children.filter(child => child.style.anchor is none),
+    anchored: children.filter(child => child.style.anchor is not none),
+  }
+}
+
+pub spec fn Showing.body(self, body: [Part], around: Around) -> [Outline] {
+  decreases (max(200 - around.depth, 0), 0)
+
+  if around.depth >= 200 { return body.map(_ => too_deep()) }
+  body.flat_map(part => @part(part, Around { ..around, depth: around.depth + 1 }))
+}
+
+pub spec fn Showing.part(self, part: Part, around: Around) -> [Outline] {
+  decreases (max(200 - around.depth, 0), 2)
+
+  match part {
+    :element(element) => if @shows(element) { [@element(element, around)] } else { [] }
+    :repeat(repeat) => @repeated(repeat.body, @groups(repeat, around.rows), around)
+    :use(block, _) => @body(@layout.blocks.get(block) else [], around)
+  }
+}
+
+pub spec fn Showing.repeated(self, body: [Part], groups: [[Int]], around: Around) -> [Outline] {
+  decreases (max(200 - around.depth, 0), 1)
+
+  groups.flat_map(rows => @body(body, Around { ..around, rows }))
+}
+
+// A scene has all that isn't hidden, with some ids added and taken away.
+spec fn Showing.shows(self, element: Element) -> Bool {
+  is_added = any id in @scene.shows { element.id == id }
+  is_taken_away = any id in @scene.hides { element.id == id }
+  (is_added or not element.is_hidden) and not is_taken_away
+}
+
+// The rows that are seen inside each repetition.
+pub spec fn Showing.groups(self, repeat: Repeat, rows: [Int]) -> [[Int]] {
+  kept = rows.filter(row => @passes(row, repeat.filters))
+  column = repeat.column else return kept.map(row => [row])
+  @groups_by(column, kept)
+}
+
+pub spec fn Showing.passes(self, row: Int, filters: Map<Text, Text>) -> Bool {
+  every column, value in filters { @cell(row, column) == value }
+}
+
+pub spec fn Showing.groups_by(self, column: Text, rows: [Int]) -> [[Int]] {
+  @values(column, rows).map(value => rows.filter(row => @cell(row, column) == value))
+}
+
+// Each of a column's values once, in the order that they first appear.
+pub spec fn Showing.values(self, column: Text, rows: [Int]) -> [Text] {
+  last = rows.last() else return []
+  earlier = @values(column, rows[..rows.size - 1])
+  if earlier.has(@cell(last, column)) { earlier } else { earlier + [@cell(last, column)] }
+}
+
+pub spec fn Showing.cell(self, row: Int, column: Text) -> Text {
+  @roster.players.get(row)?.cells.get(column) else ""
+}
+
+pub spec fn Showing.full_text(self, element: Element, around: Around) -> Measured? {
+  if element.kind is :name {
+    [row] = around.rows else return refused()
+    return @measured(@cell(row, "name").chars.remaining(), around)
+  }
+
+  if element.kind is not :text { return none }
+  if not every piece in element.text { @is_agreed(piece, around.rows) } { return refused() }
+  @measured(element.text.flat_map(piece => @filled_in(piece, around.rows)), around)
+}
+
+pub spec fn Showing.short_name(self, around: Around) -> Measured? {
+  short = @cell(try around.rows.first(), "short_name")
+  if short.is_empty() { none } else { @measured(short.chars.remaining(), around) }
+}
+
+pub spec fn Showing.is_agreed(self, piece: Piece, rows: [Int]) -> Bool {
+  :column(column) = piece else return true
+  rows.size > 0 and every row in rows { @cell(row, column) == @cell(rows[0], column) }
+}
+
+pub spec fn Showing.filled_in(self, piece: Piece, rows: [Int]) -> [Char] {
+  match piece {
+    :literal(literal) => literal.chars.remaining()
+    :column(column) => @cell(rows.first() else 0, column).chars.remaining()
+  }
+}
+
+pub spec fn Showing.measured(self, chars: [Char], around: Around) -> Measured {
+  name = around.font else return refused()
+  font = @fonts.get(name) else return refused()
+  Measured { chars, width: font.width_of(chars), height: font.height }
+}
+
+// Every text that gets placed has a width, so no scene with one of these can be checked.
+spec fn refused() -> Measured { Measured { chars: [], width: none, height: 0 } }
+
+spec fn too_deep() -> Outline {
+  Outline {
+    kind: :text,
+    line: 0,
+    style: Style {},
+    full: refused(),
+    short: none,
+    flow: [],
+    anchored: [],
+  }
+}
