@@ -24,6 +24,8 @@ pub spec fn Checked.is_result_for(self, inputs: Inputs, scene: Scene) -> Bool {
   showing = Showing { layout: inputs.layout, scene, roster: inputs.roster, fonts: inputs.fonts }
   @scene == scene.name
     and @screen.outline() == showing.screen()
+    and @screen.rect.x.start == 0
+    and @screen.rect.y.start == 0
     and @areas == inputs.areas.filter(area => area.scenes?.has(scene.name) else true)
     and are_problems_of(@problems, @screen, @areas)
 }

@@ -18,6 +18,18 @@ pub type Placed {
   pub readonly flow: List<Placed>,
   pub readonly anchored: List<Placed>,
 }
+  // No element gets around an overflow by growing past the size that it was set to.
+  claim @style.extents.x.permits(@rect.x.size) and @style.extents.y.permits(@rect.y.size)
+
+  // A text's overflow is exactly what it and the padding add up to beyond its element.
+  claim every axis: Axis {
+    if @text is some(text) {
+      padding = @style.extents.on(axis).padding
+      @overflow.on(axis)
+        == max(text.rect.on(axis).size + padding.before + padding.after - @rect.on(axis).size, 0)
+    }
+  }
+
   // An overflow is exactly what the children, gaps and padding add up to beyond the container.
   claim if @text is none {
     @overflow.on(@origin.kind.direction) == max(
@@ -90,6 +102,16 @@ spec fn starts_after(later: Rect, earlier: Rect, gap: Int, axis: Axis) -> Bool {
   later.on(axis).start >= earlier.on(axis).start + earlier.on(axis).size + gap
 }
 
+// Whether the rectangle has the node's size, or more where the node fills.
+spec fn suits(rect: Rect, node: Node) -> Bool {
+  suits_along(rect.x, node, :x) and suits_along(rect.y, node, :y)
+}
+
+spec fn suits_along(span: Span, node: Node, axis: Axis) -> Bool {
+  span.size == node.size.on(axis)
+    or (span.size > node.size.on(axis) and node.style.extents.on(axis).fills)
+}
+
 // What cuts an element off at the left and right.
 data View {
   inside: Span,        // What the screen and the containers around it leave.
@@ -100,6 +122,7 @@ fn View.cut_to(self, span: Span) -> View { View { ..self, inside: @inside.cut_to
 
 pub fn place_screen(take screen: Node) -> Placed {
   claim result.outline() == screen.outline()
+  claim result.rect.x.start == 0 and result.rect.y.start == 0
 
   screen.widen(screen.size.x)
   rect = geometry.rect(0, 0, screen.size.x, screen.size.y)
@@ -108,6 +131,7 @@ pub fn place_screen(take screen: Node) -> Placed {
 
 // Places a node in `rect`, and its contents inside that.
 fn place(take node: Node, rect: Rect, view: View) -> Placed {
+  proved require suits(rect, node)
   claim result.rect == rect and result.style == node.style
   claim result.outline() == node.outline()
 
@@ -134,6 +158,11 @@ fn place(take node: Node, rect: Rect, view: View) -> Placed {
 
 // Places the children that are lined up, each at its spans.
 fn place_flow(take node: Node, xs: [Span], ys: [Span], view: View) -> List<Placed> {
+  proved require xs.size == node.flow.size and ys.size == node.flow.size
+  proved require every at, child in node.flow {
+    suits_along(xs[at], child, :x) and suits_along(ys[at], child, :y)
+  }
+
   claim result.size == node.flow.size
   claim every at, placed in result {
     placed.rect.x == xs[at] and placed.rect.y == ys[at] and placed.style == node.flow[at].style
@@ -157,6 +186,7 @@ fn place_flow(take node: Node, xs: [Span], ys: [Span], view: View) -> List<Place
 
 // The child keeps its place, and its full names share as much of that as isn't cut off.
 fn place_in_narrow_row(take node: Node, rect: Rect, inside: Span) -> Placed {
+  proved require suits(rect, node)
   claim result.rect == rect and result.style == node.style
   claim result.outline() == node.outline()
 
@@ -180,6 +210,8 @@ fn place_anchored(take node: Node, container: Rect, view: View) -> Placed {
 }
 
 fn place_text(node: Node, label: Label, rect: Rect) -> Placed {
+  proved require suits(rect, node)
+
   line = label.shown_in(rect.x.size - node.style.extents.x.padding.total())
   ink = Both {
     x: place_alone(node.style, rect, :x, Item { size: line.size.x }),

@@ -36,9 +36,9 @@ pub type Node {
   pub readonly is_too_narrow: Bool = false,
 }
   claim @label is none or (@flow.is_empty() and @anchored.is_empty())
+  claim @style.extents.x.permits(@size.x) and @style.extents.y.permits(@size.y)
 
   // It's wide enough for its contents and padding, unless it's as wide as it may be.
-  claim @size.x >= @style.extents.x.least
   claim if @label is some(label) {
     has_width_for(self, min(label.full.size.x, label.short?.size.x else label.full.size.x))
   } else if @origin.kind.direction is :x {
@@ -122,6 +122,7 @@ fn size_of_flow(kind: Kind, style: Style, flow: [Node], axis: Axis) -> Pixels {
 pub fn Node.widen(edit self, room: Int, limit: Int? = none) {
   // Full names never make it wider than its room, or any wider at all if it's already too wide.
   claim @size.x <= max(room, old @size.x)
+  claim @size.x >= old @size.x and @size.y == old @size.y
   claim @outline() == (old self).outline()
 
   extent = @style.extents.x
@@ -137,7 +138,7 @@ pub fn Node.widen(edit self, room: Int, limit: Int? = none) {
     widen_stacked(edit @flow, inner, limit)
   }
 
-  @size.x = own_size(@origin.kind, @style, @label, @flow, :x, room: inner)
+  @size.x = max(@size.x, own_size(@origin.kind, @style, @label, @flow, :x, room: inner))
 }
 
 // Each child may take what those before it have left of the `spare` pixels.

@@ -26,6 +26,11 @@ pub data Extent {
 // The size that's nearest to `wanted`, of those that the element may have.
 pub fn Extent.allowed(self, wanted: Int) -> Pixels { max(min(wanted, @most else wanted), @least) }
 
+// Whether a size is in the range that was set. Only an element that fills may go beyond its top.
+pub spec fn Extent.permits(self, size: Int) -> Bool {
+  size >= @least and (@fills or size <= max(@most else size, @least))
+}
+
 pub data Style {
   extents: Both<Extent> = Both { x: Extent {}, y: Extent {} },
   gap: Pixels = 0,
