@@ -1,8 +1,9 @@
 // The elements that a scene shows, each with the size that its contents give it.
 import ./geometry { Axis, Both, Pixels }
 import ./outlines { Measured, Outline }
-import ./spacing { Item, gap_count }
-import ./style { Kind, Style }
+import ./rooms { Room }
+import ./spacing { Item }
+import ./style { Kind, Style, joint_width }
 
 // Where an element came from, for a report.
 pub data Origin { kind: Kind, title: Text, line: Int }
@@ -35,22 +36,75 @@ pub type Node {
   // Whether `widen` found this to be a row that's too narrow even for its short names.
   pub readonly is_too_narrow: Bool = false,
 }
+  claim not @is_too_narrow or @origin.kind is :row
   claim @label is none or (@flow.is_empty() and @anchored.is_empty())
   claim @style.extents.x.permits(@size.x) and @style.extents.y.permits(@size.y)
 
-  // It's wide enough for its contents and padding, unless it's as wide as it may be.
-  claim if @label is some(label) {
-    has_width_for(self, min(label.full.size.x, label.short?.size.x else label.full.size.x))
-  } else if @origin.kind.direction is :x {
-    has_width_for(self, @flow.sum(child => child.size.x) + @style.gap * gap_count(@flow.size))
+  // Its width is that of its contents and padding, as far as its style allows.
+  claim @size.x == @style.extents.x.around(contents_width(self))
+
+pub spec fn contents_width(node: Node) -> Int {
+  label = node.label else return joint_width(node.origin.kind, node.style.gap, widths(node.flow))
+  short = label.short else label.full
+  if has_width_for_full(node, label) {
+    label.full.size.x
   } else {
-    has_width_for(self, 0) and every child in @flow { has_width_for(self, child.size.x) }
+    min(label.full.size.x, short.size.x)
+  }
+}
+
+spec fn has_width_for_full(node: Node, label: Label) -> Bool {
+  padding = node.style.extents.x.padding
+  padding.before + label.full.size.x + padding.after <= node.size.x
+}
+
+pub spec fn widths(nodes: [Node]) -> [Int] { nodes.map(node => node.size.x) }
+
+// Whether every full name that isn't anchored has its width, unless that's more than `room` leaves
+// it. In a row, it could have whatever all the children together leave over.
+pub spec fn Node.has_used(self, room: Room) -> Bool {
+  inner = room.inside(@style.extents.x)
+  if @label is some(label) {
+    return label.full.size.x > inner or has_width_for_full(self, label)
   }
 
-spec fn has_width_for(node: Node, contents: Int) -> Bool {
-  extent = node.style.extents.x
-  needed = contents + extent.padding.before + extent.padding.after
-  node.size.x >= min(needed, extent.most else needed)
+  if @origin.kind is not :row {
+    return every child in @flow { child.has_used(Room { ..room, width: inner }) }
+  }
+
+  spare = inner - contents_width(self)
+  if @is_too_narrow { return spare < 0 }
+  every child in @flow {
+    child.has_used(Room { ..room, width: child.size.x + max(spare, 0) })
+  }
+}
+
+// A name that doesn't fit in some room doesn't fit in less.
+pub proof fn has_used_less(node: Node, room: Room, less: Room) {
+  about node.has_used(room), node.has_used(less)
+
+  require node.has_used(room), less.is_at_most(room)
+
+  claim node.has_used(less)
+
+  (inner, less_inner) = (room.inside(node.style.extents.x), less.inside(node.style.extents.x))
+  (spare, less_spare) =
+    (max(inner - contents_width(node), 0), max(less_inner - contents_width(node), 0))
+  if node.label is none and node.origin.kind is not :row {
+    prove every child in node.flow { child.has_used(Room { ..less, width: less_inner }) } by {
+      has_used_less(child, Room { ..room, width: inner }, Room { ..less, width: less_inner })
+    }
+  } else if node.label is none and not node.is_too_narrow {
+    prove every child in node.flow {
+      child.has_used(Room { ..less, width: child.size.x + less_spare })
+    } by {
+      has_used_less(
+        child,
+        Room { ..room, width: child.size.x + spare },
+        Room { ..less, width: child.size.x + less_spare },
+      )
+    }
+  }
 }
 
 pub spec fn Node.outline(self) -> Outline {
@@ -108,6 +162,8 @@ pub fn Node.flow_size(self, axis: Axis) -> Pixels {
 }
 
 fn size_of_flow(kind: Kind, style: Style, flow: [Node], axis: Axis) -> Pixels {
+  claim if axis is :x { result == joint_width(kind, style.gap, widths(flow)) }
+
   if axis == kind.direction {
     spacing.length(flow.map(child => child.item(axis)), style.gap)
   } else {
@@ -122,6 +178,10 @@ fn size_of_flow(kind: Kind, style: Style, flow: [Node], axis: Axis) -> Pixels {
 pub fn Node.widen(edit self, room: Int, limit: Int? = none) {
   // Full names never make it wider than its room, or any wider at all if it's already too wide.
   claim @size.x <= max(room, old @size.x)
+
+  // Yet it takes the room for every full name that fits.
+  claim @has_used(Room { width: room, limit })
+
   claim @size.x >= old @size.x and @size.y == old @size.y
   claim @outline() == (old self).outline()
 
@@ -145,11 +205,21 @@ pub fn Node.widen(edit self, room: Int, limit: Int? = none) {
 fn widen_side_by_side(edit flow: List<Node>, spare: Pixels, limit: Int?) {
   spec total = (old flow).sum(child => child.size.x) + spare
   claim flow.sum(child => child.size.x) <= total
+  claim every at, child in flow { child.size.x >= (old flow)[at].size.x }
+  claim every child in flow {
+    child.has_used(Room { width: child.size.x + total - flow.sum(each => each.size.x), limit })
+  }
+
   claim flow.map(child => child.outline()) == (old flow).map(child => child.outline())
 
   var left: Int = spare
-  for edit child in flow {
+  for at, edit child in flow {
     invariant left >= 0 and flow.sum(each => each.size.x) + left == total
+    invariant every each in flow[..at] {
+      every room: Room {
+        if room.is_at_most(Room { width: each.size.x + left, limit }) { each.has_used(room) }
+      }
+    }
 
     before = child.size.x
     child.widen(before + left, limit)
@@ -159,7 +229,11 @@ fn widen_side_by_side(edit flow: List<Node>, spare: Pixels, limit: Int?) {
 
 fn widen_stacked(edit flow: List<Node>, room: Int, limit: Int?) {
   claim flow.map(child => child.outline()) == (old flow).map(child => child.outline())
-  claim every at, child in flow { child.size.x <= max(room, (old flow)[at].size.x) }
+  claim every at, child in flow {
+    (old flow)[at].size.x <= child.size.x <= max(room, (old flow)[at].size.x)
+  }
+
+  claim every child in flow { child.has_used(Room { width: room, limit }) }
 
   for edit child in flow { child.widen(room, limit) }
 }

@@ -26,6 +26,17 @@ pub data Extent {
 // The size that's nearest to `wanted`, of those that the element may have.
 pub fn Extent.allowed(self, wanted: Int) -> Pixels { max(min(wanted, @most else wanted), @least) }
 
+// `allowed`, for claims.
+pub spec fn Extent.nearest(self, size: Int) -> Int {
+  if size < @least { return @least }
+  if @most is some(most) and size > most { max(most, @least) } else { size }
+}
+
+// The size that an element takes, if it doesn't fill, around contents of this size.
+pub spec fn Extent.around(self, contents: Int) -> Int {
+  @nearest(@padding.before + contents + @padding.after)
+}
+
 // Whether a size is in the range that was set. Only an element that fills may go beyond its top.
 pub spec fn Extent.permits(self, size: Int) -> Bool {
   size >= @least and (@fills or size <= max(@most else size, @least))
@@ -36,6 +47,24 @@ pub data Style {
   gap: Pixels = 0,
   // An anchored element isn't lined up, and adds nothing to its container's size.
   anchor: Anchor? = none,
+}
+
+// How wide children of these widths are together, in a container of this kind.
+pub spec fn joint_width(kind: Kind, gap: Int, widths: [Int]) -> Int {
+  if kind is :row { widths.sum() + gap * max(widths.size - 1, 0) } else { widest(widths) }
+}
+
+spec fn widest(widths: [Int]) -> Int {
+  claim result >= 0 and every width in widths { width <= result }
+  claim result == 0 or widths.has(result)
+
+  last = widths.last() else return 0
+  max(widest(widths[..widths.size - 1]), last)
+}
+
+pub proof fn joint_width_grows(kind: Kind, gap: Int, narrower: [Int], wider: [Int]) {
+  require narrower.size == wider.size, every at, width in narrower { width <= wider[at] }
+  claim joint_width(kind, gap, narrower) <= joint_width(kind, gap, wider)
 }
 
 expect Extent { least: 10, most: 20 }.allowed(-5) == 10
