@@ -17,10 +17,15 @@ pub fn Pin.room(self, container: Span) -> Int {
   container.size - if @offset > 0 { 2 * @offset - 1 } else { -2 * @offset }
 }
 
+// `room`, for claims.
+pub spec fn Pin.largest_in(self, container: Span) -> Int {
+  container.size - if @edge is :center { max(2 * @offset - 1, -2 * @offset) } else { @offset }
+}
+
 pub fn Pin.place(self, container: Span, item: Item) -> Span {
   claim result.size >= item.size and (item.fills or result.size == item.size)
   claim if @offset >= 0 or @edge is :center {
-    container.contains(result) == (item.size <= @room(container))
+    container.contains(result) == (item.size <= @largest_in(container))
   }
 
   size = if item.fills { max(item.size, @room(container)) } else { item.size }

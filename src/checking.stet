@@ -1,6 +1,7 @@
 // Checks one scene from start to finish.
 import ./areas { Area }
 import ./fonts { Font }
+import ./full_names
 import ./geometry { Rect }
 import ./layout { Layout, Scene }
 import ./obstructions { has_pixel, paints }
@@ -26,6 +27,7 @@ pub spec fn Checked.is_result_for(self, inputs: Inputs, scene: Scene) -> Bool {
     and @screen.outline() == showing.screen()
     and @screen.rect.x.start == 0
     and @screen.rect.y.start == 0
+    and full_names.are_kept_on(@screen)
     and @areas == inputs.areas.filter(area => area.scenes?.has(scene.name) else true)
     and are_problems_of(@problems, @screen, @areas)
 }

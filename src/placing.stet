@@ -1,9 +1,15 @@
 // Gives every element of a scene its place on the screen.
+part placing_proofs
+
+import ./full_names {
+  Visible, anchored_room, keeps_full_names, least_width, lined_up_room, shown_contents, shown_width,
+}
 import ./geometry { Axis, Both, Pixels, Rect, Span }
 import ./outlines { Outline }
-import ./sizing { Label, Line, Node, Origin }
+import ./rooms { Room, is_as_tight }
+import ./sizing { Label, Line, Node, Origin, contents_width, has_used_less, widths }
 import ./spacing { Item }
-import ./style { Style }
+import ./style { Style, joint_width_grows }
 
 pub data PlacedText { label: Label, shown: Line, rect: Rect }
 
@@ -118,11 +124,14 @@ data View {
   limit: Int? = none,  // Anywhere in a row's child that crosses an edge, that child's width inside.
 }
 
+spec fn View.visible(self) -> Visible { Visible.of(@inside) }
+
 fn View.cut_to(self, span: Span) -> View { View { ..self, inside: @inside.cut_to(span) } }
 
 pub fn place_screen(take screen: Node) -> Placed {
   claim result.outline() == screen.outline()
   claim result.rect.x.start == 0 and result.rect.y.start == 0
+  claim full_names.are_kept_on(result)
 
   screen.widen(screen.size.x)
   rect = geometry.rect(0, 0, screen.size.x, screen.size.y)
@@ -134,7 +143,9 @@ fn place(take node: Node, rect: Rect, view: View) -> Placed {
   proved require suits(rect, node)
   claim result.rect == rect and result.style == node.style
   claim result.outline() == node.outline()
+  claim shows_widened(result, node, view.limit, view.visible())
 
+  spec widened = node
   if node.label is some(label) { return place_text(node, label, rect) }
 
   xs = child_spans(node, rect, :x)
@@ -153,7 +164,15 @@ fn place(take node: Node, rect: Rect, view: View) -> Placed {
   // The children add up as their spans do.
   prove flow.sum(child => child.rect.x.size) == xs.sum(span => span.size)
   prove flow.sum(child => child.rect.y.size) == ys.sum(span => span.size)
-  Placed { origin, style, rect, overflow, text: none, flow, anchored }
+  placed = Placed { origin, style, rect, overflow, text: none, flow, anchored }
+  prove placed.outline() == widened.outline()
+  prove shows_flow(placed.flow, widened, view.limit, view.visible().within_padding(placed))
+  prove every child in placed.anchored {
+    shows_anchored(child, rect.x, view.limit, view.visible().within(rect.x))
+  }
+
+  proof container_shows_widened(placed, widened, view.limit, view.visible())
+  placed
 }
 
 // Places the children that are lined up, each at its spans.
@@ -169,6 +188,7 @@ fn place_flow(take node: Node, xs: [Span], ys: [Span], view: View) -> List<Place
   }
 
   claim result.map(child => child.outline()) == node.outline().flow
+  claim shows_flow(result, node, view.limit, view.visible())
 
   is_too_narrow = node.is_too_narrow
   var flow = List<Placed>()
@@ -189,6 +209,7 @@ fn place_in_narrow_row(take node: Node, rect: Rect, inside: Span) -> Placed {
   proved require suits(rect, node)
   claim result.rect == rect and result.style == node.style
   claim result.outline() == node.outline()
+  claim shares_part_inside(result, node, Visible.of(inside))
 
   room = rect.x.cut_to(inside).size
   view = View { inside, limit: if room < rect.x.size { room } else { none } }
@@ -198,6 +219,7 @@ fn place_in_narrow_row(take node: Node, rect: Rect, inside: Span) -> Placed {
 
 fn place_anchored(take node: Node, container: Rect, view: View) -> Placed {
   claim result.outline() == node.outline()
+  claim shows_anchored(result, container.x, view.limit, view.visible())
 
   anchor = node.style.anchor else panic("only an element with an anchor is kept as anchored")
 
@@ -210,7 +232,8 @@ fn place_anchored(take node: Node, container: Rect, view: View) -> Placed {
 }
 
 fn place_text(node: Node, label: Label, rect: Rect) -> Placed {
-  proved require suits(rect, node)
+  proved require suits(rect, node), node.label == label
+  claim every limit: Int?, visible: Visible { shows_widened(result, node, limit, visible) }
 
   line = label.shown_in(rect.x.size - node.style.extents.x.padding.total())
   ink = Both {
