@@ -4,7 +4,7 @@ import ./geometry { Span }
 import ./outlines { Outline }
 import ./placing { Placed }
 import ./rooms { Room }
-import ./style { joint_width }
+import ./style { joint_width, joint_width_grows }
 
 pub spec fn are_kept_on(screen: Placed) -> Bool {
   keeps_full_names(
@@ -98,3 +98,76 @@ pub spec fn Visible.within_padding(self, placed: Placed) -> Visible {
 }
 
 pub spec fn Visible.part_of(self, span: Span) -> Int { @within(span).right - @within(span).left }
+
+// The harm, whatever the rooms are: a scene that would fit with everyone's full name shortens one.
+pub proof fn none_is_shortened_needlessly(screen: Placed) {
+  require are_kept_on(screen), fits_in_full(screen), full_width(screen) <= screen.rect.x.size
+  claim not has_short_name(screen)
+
+  is_all_in_full(screen, screen.rect.x.size, Visible.of(screen.rect.x))
+}
+
+spec fn has_short_name(placed: Placed) -> Bool {
+  (placed.text is some(text) and text.shown != text.label.full)
+    or (any child in placed.flow { has_short_name(child) })
+    or (any child in placed.anchored { has_short_name(child) })
+}
+
+// Whether, with full names, nothing is too wide for its set width or sticks out of its container.
+spec fn fits_in_full(placed: Placed) -> Bool {
+  padding = placed.style.extents.x.padding
+  padding.before + full_contents(placed) + padding.after <= full_width(placed)
+    and (every child in placed.flow { fits_in_full(child) })
+    and every child in placed.anchored {
+      fits_in_full(child)
+        and child.style.anchor is some(anchor)
+        and full_width(child) <= anchor.x.largest_in(placed.rect.x)
+    }
+}
+
+spec fn full_width(placed: Placed) -> Int { placed.style.extents.x.around(full_contents(placed)) }
+
+spec fn full_contents(placed: Placed) -> Int {
+  if placed.text is some(text) { return text.label.full.size.x }
+  joint_width(placed.origin.kind, placed.style.gap, placed.flow.map(child => full_width(child)))
+}
+
+proof fn is_all_in_full(placed: Placed, width: Int, visible: Visible) {
+  require keeps_full_names(placed, Room { width, limit: none }, visible)
+  require fits_in_full(placed), full_width(placed) <= width
+  claim not has_short_name(placed)
+
+  room = Room { width, limit: none }
+  inner = Room { ..room, width: room.inside(placed.style.extents.x) }
+  (padded, whole) = (visible.within_padding(placed), visible.within(placed.rect.x))
+  prove full_contents(placed) <= inner.width
+  is_no_wider_than_in_full(placed)
+  prove every child in placed.flow { shown_width(child) <= full_width(child) } by {
+    is_no_wider_than_in_full(child)
+  }
+
+  prove every child in placed.flow { not has_short_name(child) } by {
+    given = lined_up_room(child, placed, inner, padded)
+    prove given.limit is none and full_width(child) <= given.width
+    is_all_in_full(child, given.width, padded)
+  }
+
+  prove every child in placed.anchored { not has_short_name(child) } by {
+    is_all_in_full(child, anchored_room(child, placed.rect.x, room, whole).width, whole)
+  }
+}
+
+proof fn is_no_wider_than_in_full(placed: Placed) {
+  claim shown_contents(placed) <= full_contents(placed)
+
+  prove every child in placed.flow { shown_width(child) <= full_width(child) } by {
+    is_no_wider_than_in_full(child)
+  }
+
+  joint_width_grows(
+    placed.origin.kind,
+    placed.style.gap,
+    placed.flow.map(child => shown_width(child)),
+    placed.flow.map(child => full_width(child)),
+  )
+}

@@ -24,6 +24,8 @@ pub type Placed {
   pub readonly flow: List<Placed>,
   pub readonly anchored: List<Placed>,
 }
+  claim @text is none or (@flow.is_empty() and @anchored.is_empty())
+
   // No element gets around an overflow by growing past the size that it was set to.
   claim @style.extents.x.permits(@rect.x.size) and @style.extents.y.permits(@rect.y.size)
 
