@@ -3,21 +3,85 @@ import printf
 import ./checking { Checked, Problem }
 import ./placing { Placed }
 
+// Whether the output has each scene's section, in order, and nothing else.
+pub spec fn is_list_of(output: [u8], scenes: [Checked]) -> Bool {
+  utf8_chars(output) == scenes.flat_map(checked => printed(section(checked)))
+}
+
+// A heading, then a numbered line for each problem, and then a line for each short name.
+spec fn section(checked: Checked) -> [[u8]] {
+  [section_heading(checked)]
+    + (numbered(checked.problems) + short_names(checked.screen)).map(line => "  ".bytes + line)
+}
+
+spec fn section_heading(checked: Checked) -> [u8] {
+  count = match checked.problems.size {
+    0 => "no problems".bytes
+    1 => "1 problem".bytes
+    else => decimal_with_commas(checked.problems.size) + " problems".bytes
+  }
+
+  checked.scene.bytes + ": ".bytes + count
+}
+
+spec fn numbered(problems: [Problem]) -> [[u8]] {
+  range_list(0, problems.size).map(at => signed_decimal(at + 1) + ". ".bytes + entry(problems[at]))
+}
+
+spec fn entry(problem: Problem) -> [u8] {
+  kind = if problem.kind is :overflow { "overflow".bytes } else { "obstruction".bytes }
+  kind + ", line {problem.origin.line}: {problem.origin.title} {problem.description}".bytes
+}
+
+spec fn short_names(placed: Placed) -> [[u8]] {
+  if placed.text is some(text) and text.shown != text.label.full {
+    (line, short, full) = (placed.origin.line, text.shown.text, text.label.full.text)
+    return ["short name, line {line}: \"{short}\" for \"{full}\"".bytes]
+  }
+
+  placed.flow.flat_map(child => short_names(child))
+    + placed.anchored.flat_map(child => short_names(child))
+}
+
+// The lines as code points. A control character is replaced, so no name can start a line of its
+// own.
+spec fn printed(lines: [[u8]]) -> [Int] { lines.flat_map(line => printed_line(line)) }
+
+spec fn printed_line(line: [u8]) -> [Int] {
+  utf8_chars(line).map(code => printed_code(code)) + [10]
+}
+
+spec fn printed_code(code: Int) -> Int {
+  if 0 <= code <= 0x10ffff and Char.of(u32(code)) is some(char) and not char.is_unsafe_to_print() {
+    code
+  } else {
+    0xfffd
+  }
+}
+
 pub fn heading(checked: Checked) -> Text {
+  claim result.bytes == section_heading(checked)
+
   count = checked.problems.size
   "{checked.scene}: {if count == 0 { "no problems" } else { count.with_noun("problem", "problems") }}"
 }
 
 pub fn problem_lines(checked: Checked) -> List<Text> {
+  claim result.map(line => line.bytes) == numbered(checked.problems)
+
   List.filled_by(checked.problems.size, at => "{at + 1}. {describe(checked.problems[at])}")
 }
 
 fn describe(problem: Problem) -> Text {
+  claim result.bytes == entry(problem)
+
   "{problem.kind.name}, line {problem.origin.line}: {problem.origin.title} {problem.description}"
 }
 
 // A short name isn't a problem, but a producer will want to know of it.
 fn short_name_lines(placed: Placed) -> List<Text> {
+  claim result.map(line => line.bytes) == short_names(placed)
+
   if placed.text is some(text) and text.is_short() {
     return [
       "short name, line {placed.origin.line}: \"{text.shown.text}\" for \"{text.label.full.text}\"",
@@ -28,11 +92,46 @@ fn short_name_lines(placed: Placed) -> List<Text> {
 }
 
 pub fn text(scenes: [Checked]) -> Text {
-  var lines = List<Text>()
-  for checked in scenes {
-    lines.push(heading(checked))
-    for line in problem_lines(checked) + short_name_lines(checked.screen) { lines.push("  {line}") }
+  claim is_list_of(result.bytes, scenes)
+
+  var text = ""
+  for at, checked in scenes {
+    invariant is_list_of(text.bytes, scenes[..at])
+
+    add_lines(edit text, lines_of(checked))
   }
 
-  lines.map(line => "{printf.replace_control_chars(line)}\n").join("")
+  text
+}
+
+fn lines_of(checked: Checked) -> List<Text> {
+  claim result.map(line => line.bytes) == section(checked)
+
+  details = problem_lines(checked) + short_name_lines(checked.screen)
+  [heading(checked)] + details.map(line => "  {line}")
+}
+
+fn add_lines(edit text: Text, lines: [Text]) {
+  claim utf8_chars(text.bytes)
+    == utf8_chars((old text).bytes) + printed(lines.map(line => line.bytes))
+
+  for at, line in lines {
+    invariant utf8_chars(text.bytes)
+      == utf8_chars((old text).bytes) + printed(lines[..at].map(each => each.bytes))
+
+    add_line(edit text, line)
+  }
+}
+
+fn add_line(edit text: Text, line: Str) {
+  claim utf8_chars(text.bytes) == utf8_chars((old text).bytes) + printed_line(line.bytes)
+
+  safe = printf.replace_control_chars(line)
+  prove utf8_chars(safe.bytes) == safe.char_list().map(char => Int(u32(char)))
+  prove utf8_chars(line.bytes) == line.char_list().map(char => Int(u32(char)))
+  prove utf8_chars(safe.bytes) == utf8_chars(line.bytes).map(code => printed_code(code))
+  proof utf8_chars_join(text.bytes, safe.bytes)
+  text.add(safe)
+  proof utf8_chars_join(text.bytes, "\n")
+  text.add("\n")
 }
