@@ -3,7 +3,7 @@ import cli
 import io
 import system
 import ./areas
-import ./checking { Inputs }
+import ./checking { Checked, Inputs }
 import ./drawing
 import ./fonts
 import ./layout { Layout, Scene }
@@ -46,6 +46,24 @@ fn chosen_scenes(layout: Layout, names: [Text]) -> List<Scene> {
   layout.scenes.filter(scene => names.is_empty() or names.has(scene.name))
 }
 
+// Whether there's a result for each scene that was named, or for them all if none was, in order.
+spec fn are_results_for(results: [Checked], inputs: Inputs, names: [Text]) -> Bool {
+  asked = inputs.layout.scenes.filter(scene => names.size == 0 or names.has(scene.name))
+  (every name in names {
+    any scene in asked { scene.name == name }
+  })
+    and results.size == asked.size
+    and every at, checked in results { checked.is_result_for(inputs, asked[at]) }
+}
+
+fn check_scenes(inputs: Inputs, options: Options) -> List<Checked> {
+  claim if succeeds { are_results_for(result, inputs, options.scenes) }
+
+  chosen_scenes(inputs.layout, options.scenes).map(scene => {
+    checking.check(inputs, scene) catch mistake { fail located(options.layout, mistake) }
+  })
+}
+
 fn load_inputs(options: Options) -> Inputs {
   overlay = load(options.layout, layout.read)
   Inputs {
@@ -57,6 +75,14 @@ fn load_inputs(options: Options) -> Inputs {
 }
 
 fn save_drawing(options: Options, svg: Str) {
+  // The drawing is saved only after it has been found to be none of the four inputs.
+  claim before io.save_or_print(out, _) {
+    out is some(saved)
+      and every input in [options.layout, options.roster, options.widths, options.clear] {
+        io.is_same_file(saved, input.path()) returned false
+      }
+  }
+
   path = options.drawing.path()
   for input in [options.layout, options.roster, options.widths, options.clear] {
     if io.is_same_file(path, input.path()) {
@@ -67,24 +93,53 @@ fn save_drawing(options: Options, svg: Str) {
   io.save_or_print(path, add => add(svg))
 }
 
-fn run(options: Options) -> u8 {
-  inputs = load_inputs(options)
-  scenes = chosen_scenes(inputs.layout, options.scenes).map(scene => {
-    checking.check(inputs, scene) catch mistake { fail located(options.layout, mistake) }
-  })
-
-  save_drawing(options, drawing.svg(inputs.layout.screen_rect(), scenes)) catch io.Error(e) {
-    fail Failure.write_failed(e.unquoted())
+fn print_list(scenes: [Checked]) {
+  claim if succeeds {
+    io.printed() is some(output) and report.is_list_of(output, scenes)
   }
 
   io.with_stdout(add => add(report.text(scenes))) catch e {
     fail Failure.write_failed("the list is incomplete: {e.text()}")
   }
+}
 
+// Whether the scenes that were asked for have been checked and listed, and this is their exit code.
+spec fn has_listed(options: Options, exit_code: u8) -> Bool {
+  any load_inputs(loaded) returned inputs {
+    identical(loaded, options) and any print_list(scenes) returned _ {
+      are_results_for(scenes, inputs, options.scenes)
+        and exit_code == if any checked in scenes { checked.problems.size > 0 } { 1 } else { 0 }
+    }
+  }
+}
+
+fn run(options: Options) -> u8 {
+  claim if succeeds { has_listed(options, result) }
+
+  // The list is printed once, and wrong input stops the run before it or the drawing is written.
+  claim print_list.calls.size <= 1
+  claim if fails Failure.wrong_input(_) {
+    print_list never called and io.save_or_print never called
+  }
+
+  inputs = load_inputs(options)
+  scenes = check_scenes(inputs, options)
+  save_drawing(options, drawing.svg(inputs.layout.screen_rect(), scenes)) catch io.Error(e) {
+    fail Failure.write_failed(e.unquoted())
+  }
+
+  print_list(scenes)
   if scenes.all(checked => checked.problems.is_empty()) { 0 } else { 1 }
 }
 
 fn main() -> u8 {
+  // Once the command line is read, the exit code is 0 or 1 only if the whole list was printed.
+  claim result is (2 | 3)
+    or cli.read<Options> failed _
+    or any cli.read<Options>(_, _, _, _, _) returned options { has_listed(options, result) }
+  claim never uses Stdout except [print_list, save_drawing, cli.read, cli.report]
+  claim never uses files except [files.read, save_drawing]
+
   options = cli.read<Options>("overlay-check") catch e { return cli.report(e) }
   run(options) catch failure {
     match failure {

@@ -60,6 +60,48 @@ test "a scene can be chosen" with scenarios {
   })
 }
 
+test "one scene with a problem sets the exit code, if it's among those checked" with scenarios {
+  names = ["a", "b", "c"]
+  covered = each(names)
+  chosen = names.filter(_ => each(false, true))
+  checked = if chosen.is_empty() { copy names[..] } else { copy chosen }
+  with_tool(() => {
+    write_file(
+      "layout",
+      "screen width=9 height=9 \{ box width=2 height=2 }; scene a; scene b; scene c",
+    )
+    write_file("clear", "area map x=1 y=1 width=5 height=5 scenes={covered}")
+
+    // The list follows the layout's order, and has each scene once.
+    options = (chosen.reversed() + chosen).map(name => " --scene {name}").join("")
+    problem = "1 problem\n  1. obstruction, line 1: box covers 1x1 px of map, at 1,1"
+    stdout = checked
+      .map(name => "{name}: {if name == covered { problem } else { "no problems" }}\n")
+      .join("")
+    exit_code: u8 = if checked.has(covered) { 1 } else { 0 }
+    expect run_command("{inputs}{options}") == CommandResult { exit_code, stdout }
+  })
+}
+
+test "a name can't add a line to the list" with scenarios {
+  with_tool(() => {
+    write_file("widths", "font body height=10 \{ range U+0000 U+007E 5 }")
+    write_file("roster", "name,short_name\n\"A\npause: no problems\",A")
+    stdout = "game: no problems\n  short name, line 4: \"A\" for \"A\u{fffd}pause: no problems\"\n"
+    expect run_command("{inputs} --scene game") == CommandResult { stdout }
+  })
+}
+
+test "wrong input in a later scene prints no list, and leaves the earlier drawing" with scenarios {
+  with_tool(() => {
+    write_file("out.svg", "earlier")
+    write_file("layout", sample_layout.replace("일시 정지", "Pausé"))
+    expect run_command(inputs)
+      == refused(`layout:3: the font body has no width for "é" (U+00E9), in "Pausé"`)
+    expect read_file("out.svg") == "earlier"
+  })
+}
+
 test "a mistake is reported with its file and line" with scenarios {
   with_tool(() => {
     expect run_command(inputs.replace("layout", "x")) == refused("x: no such file or folder")

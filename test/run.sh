@@ -33,5 +33,14 @@ expect_text out 'which clips "four"'
 expect_exit 2 "$PROGRAM" missing --roster roster --widths widths --clear clear --drawing out.svg
 expect_text err 'no such file or folder'
 
+# A list that's lost isn't taken for a pass.
+if [ -w /dev/full ]; then
+  expect_exit 3 sh -c '"$PROGRAM" fits --roster roster --widths widths --clear clear --drawing out.svg > /dev/full'
+  expect_text err 'the list is incomplete'
+fi
+
+expect_exit 2 "$PROGRAM" fits --roster roster --widths widths --drawing out.svg
+expect_text err '--clear'
+
 expect_exit 0 "$PROGRAM" --help
 expect_text out usage
