@@ -1,5 +1,6 @@
 // Compares whole generated layouts with a slow model, which hands out one pixel at a time and
 // shares no code with the program.
+import arrays
 import ./fonts
 import ./layout
 import ./roster
@@ -23,6 +24,9 @@ data Shape {
   full: Letters,
   short: Letters,  // 0 if there's no short name.
   shown: Letters,
+  id: Small = 0,  // 0 if it has none.
+  is_in_block: Bool = false,
+  is_panel: Bool = true,  // Or else a panel is written as a column, or as a box if it's empty.
   children: List<Shape>,
 }
 
@@ -40,11 +44,29 @@ const line_height = 2
 
 // Writing a shape in the notation
 
-fn Shape.source(self) -> Text {
+fn Shape.keyword(self) -> Str {
+  if @sort is not :panel or @is_panel { return @sort.name }
+  if @children.is_empty() { "box" } else { "column" }
+}
+
+// A shape that's in a block is added to `blocks`, unless the same one is there already.
+fn sources(shapes: [Shape], edit blocks: List<Text>) -> Text {
+  var text = ""
+  for shape in shapes {
+    source = shape.source(edit blocks)
+    if shape.is_in_block { blocks.push_unique(source) }
+    text.add(if blocks.find(source) is some(at) { "use b{at}\n" } else { source })
+  }
+
+  text
+}
+
+fn Shape.source(self, edit blocks: List<Text>) -> Text {
   (x, y) = (@along[0], @along[1])
-  var text = "{@sort.name} padding={y.before},{x.after},{y.after},{x.before}"
+  var text = "{@keyword()} padding={y.before},{x.after},{y.after},{x.before}"
   for axis in 0..2 { text.add(@axis_source(axis)) }
   if @is_hidden() { text.add(" hidden") }
+  if @id > 0 { text.add(" id=i{@id}") }
   if @is_anchored() {
     edges = [side_word(y.edge, 1), side_word(x.edge, 0)].filter(word => word != "center")
     text.add(
@@ -53,7 +75,8 @@ fn Shape.source(self) -> Text {
   }
 
   if @sort is :name { return "each player key={@full}_{@short} \{ {text} }\n" }
-  "{text} gap={@gap} \{\n{@children.map(child => child.source()).join("")}}\n"
+  if @keyword() == "box" { return "{text}\n" }
+  "{text} gap={@gap} \{\n{sources(@children, edit blocks)}}\n"
 }
 
 fn Shape.axis_source(self, axis: Int) -> Text {
@@ -67,7 +90,8 @@ fn Shape.axis_source(self, axis: Int) -> Text {
     :at_most(length) => " {key}=..{length}"
   }
 
-  spreads = along.align is :spread and @sort is not :name and axis == @main_axis()
+  is_container = @sort is not :name and @keyword() != "box"
+  spreads = along.align is :spread and is_container and axis == @main_axis()
   "{size} align-{["x", "y"][axis]}={if spreads { "spread" } else { side_word(along.align, axis) }}"
 }
 
@@ -93,13 +117,26 @@ fn every_player() -> Text {
 
 // The model
 
+// What a scene does with each id, from i1 to i3.
+type Switch = leave | show | hide
+type Switches = [Switch; 3]
+
+fn Shape.is_in_scene(self, switches: Switches) -> Bool {
+  match if @id == 0 { Switch.leave } else { switches[@id - 1] } {
+    :leave => not @is_hidden()
+    :show => true
+    :hide => false
+  }
+}
+
 // Deletes what's hidden, and puts anchored children last, as the program lists them.
-fn visible(shapes: [Shape]) -> List<Shape> {
+fn visible(shapes: [Shape], switches: Switches = [:leave; 3]) -> List<Shape> {
   shapes
-    .filter(shape => not shape.is_hidden())
+    .filter(shape => shape.is_in_scene(switches))
     .map(shape => Shape {
       ..shape,
-      children: if shape.sort is :name { [] } else { visible(shape.children) },
+      children: if shape.sort is :name { [] } else { visible(shape.children, switches) },
+      is_panel: shape.keyword() != "column",  // A box is as visible as a panel.
     })
     .sorted_by(shape => shape.is_anchored())
 }
@@ -192,10 +229,18 @@ fn Shape.child_runs(self, run: Run, axis: Int) -> List<Run> {
   flow + @children[flow.size..].map(child => child.pinned(run, axis))
 }
 
-data Outcome { runs: List<[Run; 2]> = [], overflows: Int = 0 }
+// Where a name's letters are in its element.
+fn Shape.ink(self, run: Run, axis: Int) -> Run {
+  along = Along { ..@along[axis], rule: :exactly(@text_size(axis)) }
+  @lined_up(run, axis, [Shape { ..self, along: [along, along] }])[0]
+}
+
+data Outcome { runs: List<[Run; 2]> = [], painted: List<[Run; 2]> = [], overflows: Int = 0 }
 
 fn Shape.lay_out(self, runs: [Run; 2], edit outcome: Outcome) {
   outcome.runs.push(runs)
+  if @sort is :panel and @is_panel { outcome.painted.push(runs) }
+  if @sort is :name { outcome.painted.push([@ink(runs[0], 0), @ink(runs[1], 1)]) }
   outcome.overflows += [0, 1].count(axis => @needs(axis) > runs[axis].1)
 
   (xs, ys) = (@child_runs(runs[0], 0), @child_runs(runs[1], 1))
@@ -350,25 +395,28 @@ fn everything(placed: Placed) -> List<Placed> {
   [placed] + placed.flow.flat_map(everything) + placed.anchored.flat_map(everything)
 }
 
-fn checked_by_program(shapes: [Shape], width: Int) -> Checked {
-  body = shapes.map(shape => shape.source()).join("")
-  inputs = Inputs {
-    layout: layout.read("screen width={width} height={screen_height} font=f \{\n{body}}\nscene s"),
+// The block that's never used lets a scene name any id.
+fn inputs_for(shapes: [Shape], width: Int, scenes: Str, clear: Str) -> Inputs {
+  var blocks = List<Text>()
+  body = sources(shapes, edit blocks)
+  overlay = layout.read("""
+    block unused \{ box id=i1; box id=i2; box id=i3 }
+    {List.filled_by(blocks.size, at => "block b{at} \{ {blocks[at]} }\n").join("")}
+    screen width={width} height={screen_height} font=f \{ {body} }
+    {scenes}
+    """)
+
+  Inputs {
+    layout: overlay,
     roster: roster.read(every_player()),
     fonts: fonts.read("font f height={line_height} \{ range a z {letter_width} }"),
-    areas: [],
+    areas: areas.read(clear, overlay),
   }
-
-  check(inputs, inputs.layout.scenes[0])
 }
 
-fn compare(shapes: [Shape], width: Int) {
-  checked = checked_by_program(shapes, width)
-  elements = everything(checked.screen)
-  is_short = elements.filter_map(placed => placed.text.map(text => text.is_short()))
-
+fn screen_around(children: List<Shape>) -> Shape {
   plain = Along { rule: :contents, before: 0, after: 0, align: :start, edge: :start, offset: 0 }
-  screen = Shape {
+  Shape {
     sort: :panel,
     along: [plain, plain],
     gap: 0,
@@ -376,8 +424,23 @@ fn compare(shapes: [Shape], width: Int) {
     full: 0,
     short: 0,
     shown: 0,
-    children: visible(shapes),
+    is_panel: false,
+    children,
   }
+}
+
+fn Checked.which_are_short(self) -> List<Bool> {
+  everything(@screen).filter_map(placed => placed.text.map(text => text.is_short()))
+}
+
+fn compare(shapes: [Shape], width: Int) {
+  inputs = inputs_for(shapes, width, "scene s", "")
+  compare_scene(check(inputs, inputs.layout.scenes[0]), screen_around(visible(shapes)), width)
+}
+
+fn compare_scene(checked: Checked, screen: Shape, width: Int) {
+  elements = everything(checked.screen)
+  is_short = checked.which_are_short()
 
   // With the names that the program chose, and with what's hidden deleted, it's all in its place.
   expected = modeled(screen, width, is_short)
@@ -490,5 +553,99 @@ test "names in lineups that are cut off at either side" (
     }
 
     compare([panel], if limit is (:screen | :anchor) { room } else { least + 9 })
+  }
+}
+
+// Scenes and clear areas
+
+// A small area near a corner of some element, so that it's often covered or only just clear.
+data Zone {
+  element: Letters,
+  at_end: [Bool; 2],
+  offsets: [Offset; 2],
+  sizes: [Small; 2],
+  scenes: [Bool; 3],  // If it lists none, it applies to all.
+}
+
+fn Zone.runs(self, elements: [[Run; 2]], width: Int) -> [Run; 2] {
+  near = elements[(@element + 1) % elements.size]
+  arrays.map([0, 1], axis => {
+    screen = [width, screen_height][axis]
+    size = min(@sizes[axis] + 1, screen)
+    corner = near[axis].0 + if @at_end[axis] { near[axis].1 } else { 0 }
+    ((corner + @offsets[axis]).clamp(0, screen - size), size)
+  })
+}
+
+fn Zone.source(self, name: Str, runs: [Run; 2]) -> Text {
+  listed = [0, 1, 2].filter(scene => @scenes[scene]).map(scene => "s{scene}")
+  place = "x={runs[0].0} y={runs[1].0} width={runs[0].1} height={runs[1].1}"
+  "area {name} {place}{list_setting("scenes", listed)}\n"
+}
+
+fn scene_source(name: Str, switches: Switches) -> Text {
+  var text = "scene {name}"
+  for switch in [Switch.show, :hide] {
+    ids = [1, 2, 3].filter(id => switches[id - 1] == switch).map(id => "i{id}")
+    text.add(list_setting(switch.name, ids))
+  }
+
+  "{text}\n"
+}
+
+fn list_setting(key: Str, items: [Text]) -> Text {
+  if items.is_empty() { "" } else { " {key}={items.join(",")}" }
+}
+
+fn pixels_of(runs: [Run; 2]) -> List<(Int, Int)> {
+  (xs, ys) = (runs[0], runs[1])
+  List.filled_by(xs.1 * ys.1, at => (xs.0 + at % xs.1, ys.0 + at / xs.1))
+}
+
+fn holds_pixel(runs: [Run; 2], pixel: (Int, Int)) -> Bool {
+  0 <= pixel.0 - runs[0].0 < runs[0].1 and 0 <= pixel.1 - runs[1].0 < runs[1].1
+}
+
+fn Checked.covered_pixels(self, area: Str) -> Set<(Int, Int)> {
+  found = @problems.filter(problem => problem.description.contains(" px of {area}, at "))
+  Set.of(found.flat_map(problem => {
+    (x, y) = (problem.rect.x, problem.rect.y)
+    pixels_of([(x.start, x.size), (y.start, y.size)])
+  }))
+}
+
+test "each scene of a layout with blocks and clear areas matches the model" (
+  first: Shape,
+  others: List<Shape>,
+  length: Length,
+  scenes: [Switches; 3],
+  zones: [Zone; 3],
+) {
+  set_time_limit(120s)
+  width = length + 1
+  twice = Shape { ..first, is_in_block: true }
+  shapes = [twice] + others.first_items(3) + [twice]
+  screens = scenes.map(switches => screen_around(visible(shapes, switches)))
+  places = [0, 1, 2].map(at => {
+    zones[at].runs(modeled(screens[at], width, screens[at].names().map(_ => false)).runs, width)
+  })
+
+  inputs = inputs_for(
+    shapes,
+    width,
+    [0, 1, 2].map(at => scene_source("s{at}", scenes[at])).join(""),
+    [0, 1, 2].map(at => zones[at].source("a{at}", places[at])).join(""),
+  )
+  for scene, screen in screens {
+    checked = check(inputs, inputs.layout.scenes[scene])
+    overflowing = checked.problems.filter(problem => problem.kind is :overflow)
+    compare_scene(Checked { ..checked, problems: overflowing }, screen, width)
+
+    painted = modeled(screen, width, checked.which_are_short()).painted
+    for at, zone in zones {
+      applies = zone.scenes[scene] or not zone.scenes.has(true)
+      covered = pixels_of(places[at]).filter(pixel => painted.any(runs => holds_pixel(runs, pixel)))
+      expect checked.covered_pixels("a{at}") == if applies { Set.of(covered) } else { Set() }
+    }
   }
 }
