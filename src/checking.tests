@@ -1,6 +1,7 @@
 // Compares whole generated layouts with a slow model, which hands out one pixel at a time and
 // shares no code with the program.
 import arrays
+import ./drawing
 import ./fonts
 import ./layout
 import ./roster
@@ -614,6 +615,19 @@ fn Checked.covered_pixels(self, area: Str) -> Set<(Int, Int)> {
   }))
 }
 
+// After its background, the drawing has each element and its text, each area and each problem.
+fn Checked.expect_all_drawn(self) {
+  elements = everything(@screen).flat_map(placed => {
+    if placed.text is some(text) { [placed.rect, text.rect] } else { [placed.rect] }
+  })
+
+  rects = elements + @areas.map(area => area.rect) + @problems.map(problem => problem.rect)
+  drawn = drawing.svg(@screen.rect, [self]).split_text("<rect ").map(tag => Text(tag.cut('>').0))
+  expect drawn[2..] == rects.map(rect => {
+    "x=\"{rect.x.start}\" y=\"{rect.y.start}\" width=\"{rect.x.size}\" height=\"{rect.y.size}\""
+  })
+}
+
 test "each scene of a layout with blocks and clear areas matches the model" (
   first: Shape,
   others: List<Shape>,
@@ -638,6 +652,7 @@ test "each scene of a layout with blocks and clear areas matches the model" (
   )
   for scene, screen in screens {
     checked = check(inputs, inputs.layout.scenes[scene])
+    checked.expect_all_drawn()
     overflowing = checked.problems.filter(problem => problem.kind is :overflow)
     compare_scene(Checked { ..checked, problems: overflowing }, screen, width)
 
