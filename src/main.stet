@@ -140,7 +140,11 @@ fn main() -> u8 {
   claim never uses Stdout except [print_list, save_drawing, cli.read, cli.report]
   claim never uses files except [files.read, save_drawing]
 
-  options = cli.read<Options>("overlay-check") catch e { return cli.report(e) }
+  // With a second --clear, the first one's areas would otherwise go unchecked.
+  options = cli.read<Options>("overlay-check", reject_repeats: true) catch e {
+    return cli.report(e)
+  }
+
   run(options) catch failure {
     match failure {
       :wrong_input(message) => report_error(2, message)

@@ -102,6 +102,15 @@ test "wrong input in a later scene prints no list, and leaves the earlier drawin
   })
 }
 
+test "a second file of the same kind doesn't silently replace the first" with scenarios {
+  option = each("--clear", "--roster", "--widths", "--drawing")
+  with_tool(() => {
+    write_file("empty", "")
+    expect run_command("{inputs} {option} empty")
+      == refused("{option} was given twice (see --help)")
+  })
+}
+
 test "a mistake is reported with its file and line" with scenarios {
   with_tool(() => {
     expect run_command(inputs.replace("layout", "x")) == refused("x: no such file or folder")
