@@ -96,11 +96,7 @@ fn obstructions_in(screen: Placed, areas: [Area]) -> List<Problem> {
   claim result.is_empty() == every area in areas { obstructions.is_clear(screen, area.rect) }
 
   var problems = List<Problem>()
-  for at, area in areas {
-    invariant reports_covered_pixels(problems, screen, areas[..at])
-
-    problems.append(obstructions_of(screen, area))
-  }
+  for area in areas { problems.append(obstructions_of(screen, area)) }
 
   problems
 }

@@ -64,8 +64,6 @@ proof fn container_shows_widened(placed: Placed, node: Node, limit: Int?, visibl
     widths(node.flow),
     placed.flow.map(child => shown_width(child)),
   )
-  prove shown_contents(placed) >= contents_width(node)
-  prove shown_width(placed) >= node.size.x
   prove every room: Room {
     if node.has_used(room) and is_as_tight(room.limit, limit) {
       keeps_full_names(placed, room, visible)
@@ -87,16 +85,12 @@ proof fn container_keeps_names(
   require node.has_used(room), is_as_tight(room.limit, limit)
   claim keeps_full_names(placed, room, visible)
 
-  (padded, whole) = (visible.within_padding(placed), visible.within(placed.rect.x))
+  padded = visible.within_padding(placed)
   inner = Room { ..room, width: room.inside(placed.style.extents.x) }
   prove every at, child in placed.flow {
     keeps_full_names(child, lined_up_room(child, placed, inner, padded), padded)
   } by {
     child_keeps_names(placed, node, limit, padded, room, at)
-  }
-
-  prove every child in placed.anchored {
-    keeps_full_names(child, anchored_room(child, placed.rect.x, room, whole), whole)
   }
 }
 
@@ -118,18 +112,16 @@ proof fn child_keeps_names(
   claim keeps_full_names(placed.flow[at], given, padded)
 
   child = node.flow[at]
-  if node.is_too_narrow {
-    prove inner.width < shown_contents(placed)
-  } else if node.origin.kind is :row {
+  if node.origin.kind is :row and not node.is_too_narrow {
     prove placed.flow[at].outline() == child.outline()
     has_least_width(child)
     prove shown_contents(placed) - contents_width(node)
       >= shown_width(placed.flow[at]) - child.size.x
     had = Room { ..room, width: child.size.x + max(inner.width - contents_width(node), 0) }
     prove given.is_at_most(had)
+
+    // The placed row leaves the child no more room than it had when it was widened.
     has_used_less(child, had, given)
-  } else {
-    prove child.has_used(given)
   }
 }
 

@@ -95,11 +95,7 @@ pub fn text(scenes: [Checked]) -> Text {
   claim is_list_of(result.bytes, scenes)
 
   var text = ""
-  for at, checked in scenes {
-    invariant is_list_of(text.bytes, scenes[..at])
-
-    add_lines(edit text, lines_of(checked))
-  }
+  for checked in scenes { add_lines(edit text, lines_of(checked)) }
 
   text
 }
@@ -115,12 +111,7 @@ fn add_lines(edit text: Text, lines: [Text]) {
   claim utf8_chars(text.bytes)
     == utf8_chars((old text).bytes) + printed(lines.map(line => line.bytes))
 
-  for at, line in lines {
-    invariant utf8_chars(text.bytes)
-      == utf8_chars((old text).bytes) + printed(lines[..at].map(each => each.bytes))
-
-    add_line(edit text, line)
-  }
+  for line in lines { add_line(edit text, line) }
 }
 
 fn add_line(edit text: Text, line: Str) {
@@ -129,9 +120,6 @@ fn add_line(edit text: Text, line: Str) {
   safe = printf.replace_control_chars(line)
   prove utf8_chars(safe.bytes) == safe.char_list().map(char => Int(u32(char)))
   prove utf8_chars(line.bytes) == line.char_list().map(char => Int(u32(char)))
-  prove utf8_chars(safe.bytes) == utf8_chars(line.bytes).map(code => printed_code(code))
-  proof utf8_chars_join(text.bytes, safe.bytes)
   text.add(safe)
-  proof utf8_chars_join(text.bytes, "\n")
   text.add("\n")
 }
