@@ -89,17 +89,37 @@ An area applies to every scene, unless it lists some.
     area minimap x=1620 y=780 width=300 height=300 scenes=gameplay,replay
 
 ## What's proved
-These hold for any scene that gets placed, given its elements' measured sizes.
+The proofs start from the four files as they were read, and cover every run that gets as far as its list.
+
+**What a scene has**
+- It has exactly the elements that it should show, with those that are lined up in their order: all that isn't hidden, with its ids added and taken away, its blocks put in, and each repeat made for the right players. So a hidden element has neither a size nor a gap.
+- Each text is what the layout and the roster say, in the nearest font around it. Its width is the sum of its characters' widths, rounded up once. Measuring refuses a text if, and only if, one of its characters has no width.
+- It's checked against exactly the clear areas that list it or list no scene.
+
+**What fits**
+- No element is smaller than its set size or range. Only one that fills can be larger.
 - Along a container's direction, its overflow is exactly what its children, gaps and padding add up to beyond its size. Each child starts at least the gap after the one before. If one fills and they fit, they add up to the size exactly.
-- A scene has no problems if, and only if, no element overflows, no anchored one sticks out, and the areas that were checked are clear. Then all text is inside its element, and every element is inside its container, up to the screen.
-- The obstructions found for an area are exactly its pixels that a panel, a box or some text is on.
-- A short name is shown only if it's narrower, and the full name would overflow its element as placed. That the element was made as wide as there was room for is only tested.
-- Making room for full names never takes an element beyond the room that it's given, and never widens one that's already beyond it. How much room each is given, as in a row that's cut off, is only tested.
-- An element that a scene doesn't show adds nothing to its container's children. Which elements a scene shows is only tested.
+- A text's overflow is exactly what it and its padding add up to beyond its element.
+- A scene has no problems if, and only if, no element overflows, no anchored one sticks out, and its areas are clear. Then all text is inside its element, and every element is inside its container, up to the screen.
+- Each element that overflows or sticks out is among the problems. The obstructions are exactly the pixels of the scene's areas that a panel, a box or some text is on.
+
+**Short names**
+- A short name is shown only if it's narrower, and the full name is too wide both for its element and for the room that it could have had. In a row that fits, that room includes all that the row leaves over. In one that doesn't, it's the part of the child's width with short names that isn't cut off. An anchored element has as much as would stay in its container, or the part of it that's inside.
+- A scene that would fit with everyone's full name has no short name.
+- Making room for full names never takes an element beyond the room that it's given, and never widens one that's already beyond it. That none is given too much, so that a full name never causes an overflow, is only tested.
+
+**The list and the exit code**
+- The list has each scene that was asked for, or all of them, in the layout's order. Each has a heading with its count, a numbered line for each problem and a line for each short name, and there's nothing else.
+- Apart from `--help`, the exit code is 0 or 1 only once that list is printed, and it's 1 exactly when one of those scenes has a problem.
+- Wrong input writes neither the list nor the drawing. The drawing is saved only after it's found to be none of the four inputs.
 
 ## What's only tested
-- Sizing from contents, alignment, anchors, hiding, sharing room among names with or without an overflow, and that text or a container's other direction is never reported when it fits. These are compared with a slow model on generated layouts.
-- Reading the files, measuring text, repeating blocks, and choosing each scene's areas.
-- The list's wording, the exit code and the drawing.
+- Reading the four files and the command line, that anything misspelled is refused, and that valid input isn't.
+- Heights and final widths that come from contents, alignment, anchors, that earlier names get room before later ones, and that a container's other direction is never reported when it fits.
+- Two corners of a row that doesn't fit, where the program gives names more room than the proof asks: a child that has grown by filling, and a row that's itself in a child that's cut off.
+- What a problem's line says after its line number: the element's title, the sizes, the clipped texts and the area's name.
+- Which failures exit with 2 and which with 3, and all of the drawing.
+
+Generated layouts, with blocks, several scenes and clear areas, are compared with a slow model for every element's place, every choice of name and every pixel of each area.
 
 Arithmetic and indexes that aren't proved safe are checked at run time.
