@@ -1,6 +1,5 @@
 // Compares whole generated layouts with a slow model, which hands out one pixel at a time and
 // shares no code with the program.
-import arrays
 import ./drawing
 import ./fonts
 import ./layout
@@ -570,12 +569,13 @@ data Zone {
 
 fn Zone.runs(self, elements: [[Run; 2]], width: Int) -> [Run; 2] {
   near = elements[(@element + 1) % elements.size]
-  arrays.map([0, 1], axis => {
-    screen = [width, screen_height][axis]
-    size = min(@sizes[axis] + 1, screen)
-    corner = near[axis].0 + if @at_end[axis] { near[axis].1 } else { 0 }
-    ((corner + @offsets[axis]).clamp(0, screen - size), size)
-  })
+  [@run(near[0], 0, width), @run(near[1], 1, screen_height)]
+}
+
+fn Zone.run(self, near: Run, axis: Int, screen: Int) -> Run {
+  size = min(@sizes[axis] + 1, screen)
+  corner = near.0 + if @at_end[axis] { near.1 } else { 0 }
+  ((corner + @offsets[axis]).clamp(0, screen - size), size)
 }
 
 fn Zone.source(self, name: Str, runs: [Run; 2]) -> Text {
