@@ -105,7 +105,7 @@ The proofs start from the four files as they were read, and cover every run that
 
 **Short names**
 - A short name is shown only if it's narrower, and the full name is too wide both for its element and for the room that it could have had. In a row that fits, that room includes all that the row leaves over. In one that doesn't, it's the part of the child's width with short names that isn't cut off. An anchored element has as much as would stay in its container, or the part of it that's inside.
-- A scene that would fit with everyone's full name has no short name.
+- A scene has no short name if, with everyone's full name, nothing would be too wide for its set width or the screen, and each anchored element would stay in its container as that's placed.
 - Making room for full names never takes an element beyond the room that it's given, and never widens one that's already beyond it. That none is given too much, so that a full name never causes an overflow, is only tested.
 
 **The list and the exit code**
