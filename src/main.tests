@@ -111,6 +111,15 @@ test "a second file of the same kind doesn't silently replace the first" with sc
   })
 }
 
+test "a comment doesn't swallow the areas after it, if lines end in CR alone" with scenarios {
+  with_tool(() => {
+    write_file("layout", "screen width=9 height=9 \{ box width=2 height=2 }; scene game")
+    write_file("clear", "# Keep these clear.\rarea map x=1 y=1 width=5 height=5\r")
+    stdout = "game: 1 problem\n  1. obstruction, line 1: box covers 1x1 px of map, at 1,1\n"
+    expect run_command(inputs) == CommandResult { exit_code: 1, stdout }
+  })
+}
+
 test "a mistake is reported with its file and line" with scenarios {
   with_tool(() => {
     expect run_command(inputs.replace("layout", "x")) == refused("x: no such file or folder")
