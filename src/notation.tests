@@ -16,6 +16,29 @@ test "statements end at a new line, a semicolon or a brace" {
   expect outline(" \n# nothing") == ""
 }
 
+table LineEnd | text: Str {
+  lf          | "\n"
+  cr_lf       | "\r\n"
+  cr          | "\r"
+}
+
+data SampleLine { has_statement: Bool, has_comment: Bool, end: LineEnd }
+
+test "each line's statement is read, whatever its comment and its ending" (
+  lines: List<SampleLine>,
+) {
+  var text = "", expected = List<Text>()
+  for at, line in lines {
+    // The space keeps one line's CR apart from the next one's LF.
+    text.add(if line.has_statement { "box n={at}" } else { " " })
+    if line.has_comment { text.add(`# a "note; {`) }
+    text.add(line.end.text)
+    if line.has_statement { expected.push("{at + 1}:box n=<{at}>") }
+  }
+
+  expect outline(text) == expected.join(", ")
+}
+
 test "a quoted text can hold the notation's own marks" {
   expect outline(`text "#1 {a}; \"b\" \\" team="Gen G"`) == `1:text <#1 {a}; "b" \> team=<Gen G>`
 }
