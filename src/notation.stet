@@ -20,13 +20,15 @@ pub type Statement {
 pub const max_pixels = 1_000_000
 pub const max_nesting = 200
 
-const blanks = ascii_set(" \t\r")
-const word_ends = ascii_set(" \t\r\n\{};=#\"")
+const blanks = ascii_set(" \t")
+const word_ends = ascii_set(" \t\n\{};=#\"")
 
 type Parser { input: scan.Scanner, line: Int = 1 }
 
 pub fn parse(text: Str) -> List<Statement> {
-  var parser = Parser { input: scan.new(text.trim_prefix("\u{feff}")) }
+  // A line may end in LF, CR LF or CR, and the parser sees only LF.
+  plain = text.trim_prefix("\u{feff}").replace("\r\n", "\n").replace("\r", "\n")
+  var parser = Parser { input: scan.new(plain) }
   statements = parser.statements(depth: 0)
   if not parser.input.is_at_end() { fail parser.mistake("this } closes nothing") }
   statements
