@@ -60,6 +60,16 @@ test "a scene can be chosen" with scenarios {
   })
 }
 
+test "a Korean scene can be chosen, however its name is saved" with scenarios {
+  spellings = ["한", "\u{1112}\u{1161}\u{11ab}"]
+  (written, asked) = (each(spellings), each(spellings))
+  with_tool(() => {
+    write_file("layout", "screen width=9 height=9; scene {written}; scene other")
+    write_file("clear", "")
+    expect run_command("{inputs} --scene {asked}") == CommandResult { stdout: "한: no problems\n" }
+  })
+}
+
 test "one scene with a problem sets the exit code, if it's among those checked" with scenarios {
   names = ["a", "b", "c"]
   covered = each(names)
