@@ -2,6 +2,7 @@
 import cli
 import io
 import system
+import unicode
 import ./areas
 import ./checking { Checked, Inputs }
 import ./drawing
@@ -23,6 +24,9 @@ data Options {
 }
 
 Options is cli.Cli { layout as "LAYOUT", scenes as "--scene NAME" }
+
+// The layout's names are normalized, so these have to be too.
+fn Options.scene_names(self) -> List<Text> { @scenes.map(name => unicode.nfc(name)) }
 
 // The ways that a run can fail. Each one holds the message for the user.
 type Failure = wrong_input(Text) | write_failed(Text)
@@ -57,9 +61,9 @@ spec fn are_results_for(results: [Checked], inputs: Inputs, names: [Text]) -> Bo
 }
 
 fn check_scenes(inputs: Inputs, options: Options) -> List<Checked> {
-  claim if succeeds { are_results_for(result, inputs, options.scenes) }
+  claim if succeeds { are_results_for(result, inputs, options.scene_names()) }
 
-  chosen_scenes(inputs.layout, options.scenes).map(scene => {
+  chosen_scenes(inputs.layout, options.scene_names()).map(scene => {
     checking.check(inputs, scene) catch mistake { fail located(options.layout, mistake) }
   })
 }
@@ -107,7 +111,7 @@ fn print_list(scenes: [Checked]) {
 spec fn has_listed(options: Options, exit_code: u8) -> Bool {
   any load_inputs(loaded) returned inputs {
     identical(loaded, options) and any print_list(scenes) returned _ {
-      are_results_for(scenes, inputs, options.scenes)
+      are_results_for(scenes, inputs, options.scene_names())
         and exit_code == if any checked in scenes { checked.problems.size > 0 } { 1 } else { 0 }
     }
   }
