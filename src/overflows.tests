@@ -18,6 +18,19 @@ test "a panel names the texts that it clips, however deep they are" {
     == [`row needs 35 px of width but has 0, which clips "a", "a", "a", "a", "a" and 2 more`]
 }
 
+test "a name that's anchored in a child is clipped along with that child" {
+  card = "panel width=40 height=20 \{ name anchor=center }"
+  expect found("row id=lineup width=90 \{ each player \{ {card} } }")
+    == [`lineup needs 120 px of width but has 90, which clips "Bo"`]
+  expect found("column id=lineup height=30 \{ each player \{ {card} } }")
+    == [`lineup needs 60 px of height but has 30, which clips "이상혁", "Bo"`]
+}
+
+test "a container's overflow doesn't clip what's anchored in its own padding" {
+  expect found("panel id=card width=30 padding=5 \{ box width=21; text A anchor=top-right }")
+    == ["card needs 31 px of width but has 30"]
+}
+
 test "the screen can overflow too" {
   expect found("box height=60; box height=41") == ["screen needs 101 px of height but has 100"]
 }
