@@ -389,6 +389,45 @@ fn Shape.excess_widths(self, run: Run) -> List<Int> {
   excess
 }
 
+// The model of what the list says
+
+fn Shape.shown_text(self) -> Text {
+  if @shown == 1 { "s".repeat(@short) } else { "f".repeat(@full + 1) }
+}
+
+fn Shape.placed_children(self, runs: [Run; 2]) -> List<(Shape, [Run; 2])> {
+  (xs, ys) = (@child_runs(runs[0], 0), @child_runs(runs[1], 1))
+  List.filled_by(@children.size, at => (@children[at], [xs[at], ys[at]]))
+}
+
+// Every name in this shape, with where its letters are on one axis.
+fn Shape.letters(self, runs: [Run; 2], axis: Int) -> List<(Text, Run)> {
+  if @sort is :name { return [(@shown_text(), @ink(runs[axis], axis))] }
+  @placed_children(runs).flat_map(((child, inner)) => child.letters(inner, axis))
+}
+
+// An overflow clips each name that ends past the padding, apart from those in the element's own
+// anchored children, which ignore that padding.
+fn Shape.clipped(self, runs: [Run; 2], axis: Int) -> List<Text> {
+  end = runs[axis].0 + runs[axis].1 - @along[axis].after
+  Shape { ..self, children: @flow() }.letters(runs, axis)
+    .filter(((_, ink)) => ink.0 + ink.1 > end)
+    .map(((text, _)) => "\"{text}\"")
+}
+
+// What's said of each element that's too small.
+fn Shape.shortfalls(self, runs: [Run; 2]) -> List<Text> {
+  own = [0, 1].filter(axis => @needs(axis) > runs[axis].1).map(axis => {
+    names = @clipped(runs, axis)
+    var line = "needs {@needs(axis)} px of {["width", "height"][axis]} but has {runs[axis].1}"
+    if names.size > 0 { line.add(", which clips {names.first_items(5).join(", ")}") }
+    if names.size > 5 { line.add(" and {names.size - 5} more") }
+    line
+  })
+
+  own + @placed_children(runs).flat_map(((child, inner)) => child.shortfalls(inner))
+}
+
 // The comparison
 
 fn everything(placed: Placed) -> List<Placed> {
@@ -460,6 +499,12 @@ fn compare_scene(checked: Checked, screen: Shape, width: Int) {
   chosen = screen.with_names(is_short)
   chosen.expect_no_needless_short_name((0, width), [])
   expect is_short == chosen.must_be_short((0, width), Room { width, bounds: [] })
+
+  // Each element that's too small is listed with its sizes, and with all the names that it clips.
+  expect checked.problems
+      .map(problem => problem.description)
+      .filter(description => description.starts_with("needs "))
+    == chosen.shortfalls([(0, width), (0, screen_height)])
 
   // No full name causes an overflow, or adds to one.
   expect chosen.excess_widths((0, width)) == screen.shortest().excess_widths((0, width))
