@@ -68,19 +68,30 @@ pub fn find(placed: Placed) -> List<Overflow> {
 
 fn too_small(placed: Placed, axis: Axis) -> Overflow {
   limit = placed.rect.on(axis).end() - placed.style.extents.on(axis).padding.after
-  reason = Reason.too_small(axis, placed.overflow.on(axis), texts_past(placed, axis, limit))
+
+  // Its own anchored children are no part of what overflows, but those further in spill with it.
+  clipped = own_text_past(placed, axis, limit) + texts_past(placed.flow, axis, limit)
+  reason = Reason.too_small(axis, placed.overflow.on(axis), clipped)
   Overflow { origin: placed.origin, rect: placed.rect, reason }
 }
 
+fn texts_past(elements: [Placed], axis: Axis, limit: Int) -> List<Text> {
+  elements.flat_map(placed => {
+    own_text_past(placed, axis, limit)
+      + texts_past(placed.flow, axis, limit)
+      + texts_past(placed.anchored, axis, limit)
+  })
+}
+
 // Contents that don't fit spill to the right or down, so only that side can clip them.
-fn texts_past(placed: Placed, axis: Axis, limit: Int) -> List<Text> {
+fn own_text_past(placed: Placed, axis: Axis, limit: Int) -> List<Text> {
   if placed.text is some(text)
       and not text.shown.text.is_empty()
       and text.rect.on(axis).end() > limit {
     return [text.shown.text]
   }
 
-  placed.flow.flat_map(child => texts_past(child, axis, limit))
+  []
 }
 
 const max_listed_texts = 5
