@@ -7,12 +7,18 @@ test "a roster is read as a spreadsheet saves it" {
   expect roster.players[1].cell("team") == "GEN"
 }
 
+test "a blank row is skipped above the headings too, and whatever its length" {
+  text =
+    each(",\nname,short_name\nAnn,", "name,short_name\nAnn,\n  \n", "name,short_name\n,,,\nAnn,")
+  expect read(text).players.map(player => player.name()) == ["Ann"]
+}
+
 test "Korean letters are joined into syllables" {
   expect read("name,short_name\n\u{1112}\u{1161}\u{11ab},").players[0].name() == "한"
 }
 
 test "columns with no heading are allowed" {
-  expect read("name,short_name,,\nAnn,,,").players.size == 1
+  expect read("name,short_name{each(",,", ", , ")}\nAnn,,,").players.size == 1
 }
 
 test "a wrong roster is refused" {
