@@ -13,6 +13,36 @@ test "a blank row is skipped above the headings too, and whatever its length" {
   expect read(text).players.map(player => player.name()) == ["Ann"]
 }
 
+type Spaces = Int where 0 <= it <= 2
+
+// Each of `blanks` is the blank rows at one place, and each of those is its cells.
+test "blank rows and spaces around cells change nothing" (
+  blanks: [List<List<Spaces>>; 4],
+  around: Spaces,
+) {
+  rows = ["name,,short_name,,team", "Ann,,A,,T1", "Bo,,,,GEN"]
+  margin = " ".repeat(around)
+  var text = ""
+  for at, blank_rows in blanks {
+    for cells in blank_rows {
+      text.add("{cells.map(spaces => " ".repeat(spaces)).join(",")}\n")
+    }
+
+    if rows.get(at) is some(row) {
+      text.add("{margin}{row.replace(",", "{margin},{margin}")}\n")
+    }
+  }
+
+  expect read(text) == read(rows.join("\n"))
+}
+
+test "a row with a cell too many or too few is refused at its own line" {
+  expect read(",\nname,short_name\n \nAnn{each("", ",A,", ",A,T1")}") fails Mistake {
+    line: 4,
+    message: "a row has a different number of cells than the header",
+  }
+}
+
 test "Korean letters are joined into syllables" {
   expect read("name,short_name\n\u{1112}\u{1161}\u{11ab},").players[0].name() == "한"
 }
