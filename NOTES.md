@@ -15,7 +15,7 @@
 
 ## Other rules
 - A text's width is the exact sum of its characters' widths, which have up to 6 decimals, rounded up once. There's no kerning or wrapping.
-- Text is normalized to NFC, so Korean that's saved as separate letters is measured as syllables, and matches in any file and in `--scene`. Roster cells are trimmed, and blank rows are skipped.
+- Text is normalized to NFC, so Korean that's saved as separate letters is measured as syllables, and matches in any file and in `--scene`. Roster cells are trimmed, and blank rows of any length are skipped, above the headings too.
 - In all but the roster, a line may end in LF, CR LF or CR. The roster refuses a CR by itself.
 - Nothing is squeezed. Contents that don't fit keep their sizes, and spill right or down whatever the alignment. Text that reaches into the padding counts as clipped.
 - An overflow names the texts that it clips, also those that are anchored inside its lined-up children. An element that sticks out is listed with the pixels at each side, and without its texts.

@@ -24,21 +24,29 @@ pub fn read(text: Str) -> Roster {
   }
 }
 
+// csv.named_reader would judge the headings and each row's length before they're tidied.
 fn read_rows(text: Str) -> Roster {
-  var reader = csv.named_reader(text, ',')
-  reader.rename_columns(column => tidy(column))
+  var reader = csv.reader(text, ',')
+  columns = next_row(edit reader) else []
+  headings = columns.filter(column => not column.is_empty())
+  if Set.of(headings).size < headings.size {
+    fail csv.ParseError { line: reader.line, kind: :duplicate_column }
+  }
+
   for column in ["name", "short_name"] {
-    if not reader.names.has(column) {
+    if not columns.has(column) {
       fail Mistake { line: reader.line, message: "the roster needs a column named {column}" }
     }
   }
 
   var players = List<Player>()
-  while reader.next() {
-    if reader.row.all(cell => tidy(cell).is_empty()) { continue }  // Spreadsheets leave such rows.
+  while next_row(edit reader) is some(cells) {
+    if cells.size != columns.size {
+      fail csv.ParseError { line: reader.line, kind: :wrong_cell_count }
+    }
 
     var player = Player { cells: Map() }
-    for at, column in reader.names { player.cells[column] = tidy(reader.row[at]) }
+    for at, column in columns { player.cells[column] = cells[at] }
     if player.name().is_empty() {
       fail Mistake { line: reader.line, message: "this player has no name" }
     }
@@ -50,7 +58,17 @@ fn read_rows(text: Str) -> Roster {
     fail Mistake { line: 1, message: "the roster has no players" }
   }
 
-  Roster { columns: reader.names, players }
+  Roster { columns, players }
+}
+
+// Skips blank rows, which spreadsheets leave.
+fn next_row(edit reader: csv.Reader) -> List<Text>? {
+  while reader.next() {
+    cells = reader.row.map(cell => tidy(cell))
+    if cells.any(cell => not cell.is_empty()) { return cells }
+  }
+
+  none
 }
 
 // Korean can be saved as syllables or as their separate letters, and widths are given by syllable.
