@@ -1,3 +1,4 @@
+import ./checking { ProblemKind }
 import ./geometry { rect }
 import ./samples { screen_with }
 
@@ -30,4 +31,29 @@ test "areas and problems are drawn and named" {
   expect picture.contains(`<rect x="150" y="60" width="50" height="40"><title>map</title>`)
   expect picture.contains(`<rect x="150" y="60" width="3" height="4"><title>covers</title>`)
   expect picture.contains(">1. obstruction, line 1: screen covers</text>")
+}
+
+data Disc { x: Int, y: Int, radius: Int }
+
+fn attribute(tag: Str, name: Str) -> Int {
+  tag.cut_text(" {name}=\"").1?.cut('"').0.to_int() else panic("a circle has {name}")
+}
+
+// The discs that the numbers are on, for overflows or obstructions at these places.
+fn number_discs(places: [(ProblemKind, Rect)]) -> List<Disc> {
+  origin = screen_with("").origin
+  problems = places.map(((kind, rect)) => Problem { kind, origin, rect, description: "" })
+  drawn("", [], problems).lines().filter(line => line.starts_with("<circle")).map(tag => {
+    Disc { x: attribute(tag, "cx"), y: attribute(tag, "cy"), radius: attribute(tag, "r") }
+  })
+}
+
+fn Disc.is_apart_from(self, other: Disc) -> Bool {
+  (@x - other.x).pow(2) + (@y - other.y).pow(2) >= (@radius + other.radius).pow(2)
+}
+
+test "a panel that's too narrow and too low shows both of its numbers" {
+  panel = rect(50, 50, 10, 10)
+  discs = number_discs([(:overflow, panel), (:overflow, panel)])
+  expect discs[0].is_apart_from(discs[1])
 }
