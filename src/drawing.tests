@@ -57,3 +57,27 @@ test "a panel that's too narrow and too low shows both of its numbers" {
   discs = number_discs([(:overflow, panel), (:overflow, panel)])
   expect discs[0].is_apart_from(discs[1])
 }
+
+// The screen is 200 by 100, so some of these are off it, and many are close together.
+type Across = Int where -20 <= it <= 220
+type Down = Int where -20 <= it <= 30
+
+test "every number is on the screen, and no other hides it" (
+  corners: [(ProblemKind, Across, Down); 8],
+) {
+  discs = number_discs(corners.map(((kind, x, y)) => (kind, rect(x, y, 0, 0))))
+  expect discs.size == corners.size
+  for at, disc in discs {
+    expect 0 <= disc.x <= 200 and 0 <= disc.y <= 100
+    expect discs[..at].all(earlier => disc.is_apart_from(earlier))
+  }
+}
+
+test "numbers that have room stay at their problems' corners" {
+  discs = number_discs([(:overflow, rect(50, 50, 30, 12)), (:overflow, rect(50, 62, 30, 12))])
+  expect discs.map(disc => (disc.x, disc.y)) == [(47, 47), (47, 59)]
+}
+
+test "a number is still drawn when its line of the screen is full" {
+  expect number_discs(List.filled(40, (ProblemKind.overflow, rect(0, 0, 5, 5)))).size == 40
+}
