@@ -35,6 +35,7 @@
 - Fonts, columns and widths are looked up only for what a checked scene shows. Both of a player's names have to be measurable.
 - A filter's value has to occur somewhere in the roster, but a combination of filters may find nobody. Players that no `each` picks aren't checked.
 - A clear area has to be wholly on the screen. The file may be empty.
+- In the drawing, a problem's number moves sideways if it would hide an earlier one, unless that line of the screen is full.
 - Numbers go up to 1,000,000 px, and nesting to 200 levels.
 - An option that names a file can be given only once. `--scene` can be repeated, and its scenes are listed once each, in the layout's order.
 - Wrong input stops the run at its first mistake, and leaves an earlier drawing as it was. The drawing never replaces an input.

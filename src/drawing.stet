@@ -4,7 +4,8 @@ import markup
 import unicode
 import ./areas { Area }
 import ./checking { Checked, Problem }
-import ./geometry { Rect }
+import ./discs { Discs }
+import ./geometry { Both, Rect }
 import ./placing { Placed, PlacedText }
 import ./report
 
@@ -13,6 +14,7 @@ data Sheet { screen: Rect, em: Int }
 
 fn Sheet.margin(self) -> Int { 2 * @em }
 fn Sheet.line_height(self) -> Int { @em * 3 / 2 }
+fn Sheet.disc_radius(self) -> Int { @em * 2 / 3 }
 
 pub fn svg(screen: Rect, scenes: [Checked]) -> Text {
   sheet = Sheet { screen, em: max(screen.x.size / 96, 10) }
@@ -52,7 +54,9 @@ fn Sheet.scene(self, checked: Checked, top: Int) -> Html {
   var parts = List<Html>()
   draw_element(edit parts, checked.screen)
   for area in checked.areas { parts.push(@area(area)) }
-  for at, problem in checked.problems { parts.push(@problem(problem, at + 1)) }
+
+  var discs = Discs(2 * @disc_radius(), @screen.x.size)
+  for at, problem in checked.problems { parts.push(@problem(problem, at + 1, edit discs)) }
 
   width = @screen.x.size + 2 * @margin()
   height = @screen.y.size + 2 * @em
@@ -103,22 +107,23 @@ fn Sheet.area(self, area: Area) -> Html {
 
 // The number is kept on the screen, even if the problem isn't. Each kind has its own corner, since
 // one panel often has both.
-fn Sheet.problem(self, problem: Problem, number: Int) -> Html {
+fn Sheet.problem(self, problem: Problem, number: Int, edit discs: Discs) -> Html {
   shape = outline(problem.rect, problem.description)
   marked: Html = match problem.kind {
     :overflow => "<g fill='none' stroke='#ff5252' stroke-width='2'>{shape}</g>"
     :obstruction => "<g fill='#ff5252' fill-opacity='0.4' stroke='#ff5252'>{shape}</g>"
   }
 
-  radius = @em * 2 / 3
+  radius = @disc_radius()
   beside = if problem.kind is :overflow {
     problem.rect.x.start - radius / 2
   } else {
     problem.rect.x.end() + radius / 2
   }
 
-  x = beside.clamp(0, @screen.x.size)
-  y = (problem.rect.y.start - radius / 2).clamp(0, @screen.y.size)
+  above = problem.rect.y.start - radius / 2
+  corner = Both { x: beside.clamp(0, @screen.x.size), y: above.clamp(0, @screen.y.size) }
+  Both { x, y } = discs.add(corner)
   """
     {marked}
     <circle cx="{x}" cy="{y}" r="{radius}" fill="#d92d2d"></circle>
