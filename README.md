@@ -101,7 +101,7 @@ The proofs start from the four files as they were read, and cover every run that
 - Along a container's direction, its overflow is exactly what its children, gaps and padding add up to beyond its size. Each child starts at least the gap after the one before. If one fills and they fit, they add up to the size exactly.
 - A text's overflow is exactly what it and its padding add up to beyond its element.
 - A scene has no problems if, and only if, no element overflows, no anchored one sticks out, and its areas are clear. Then all text is inside its element, and every element is inside its container, up to the screen.
-- Each element that overflows or sticks out is among the problems. The obstructions are exactly the pixels of the scene's areas that a panel, a box or some text is on.
+- Each element that overflows or sticks out is among the problems. The obstructions are exactly the pixels of the scene's areas that a panel, a box or some text is on, and each gives the line of an element that's on all of its pixels.
 
 **Short names**
 - A short name is shown only if it's narrower, and the full name is too wide both for its element and for the room that it could have had. In a row that fits, that room includes all that the row leaves over. In one that doesn't, it's the part of the child's width with short names that isn't cut off. An anchored element has as much as would stay in its container, or the part of it that's inside.

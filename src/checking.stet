@@ -4,7 +4,7 @@ import ./fonts { Font }
 import ./full_names
 import ./geometry { Rect }
 import ./layout { Layout, Scene }
-import ./obstructions { has_pixel, paints }
+import ./obstructions { has_pixel, is_to_blame, paints }
 import ./overflows
 import ./placing { Placed }
 import ./resolving
@@ -37,6 +37,13 @@ spec fn are_problems_of(problems: [Problem], screen: Placed, areas: [Area]) -> B
   problems.filter(each => each.kind is :overflow).map(each => (each.origin, each.rect))
       == overflows.culprits(screen)
     and reports_covered_pixels(problems, screen, areas)
+    and blames_what_covers(problems, screen)
+}
+
+spec fn blames_what_covers(problems: [Problem], screen: Placed) -> Bool {
+  every problem in problems {
+    if problem.kind is :obstruction { is_to_blame(screen, problem.origin, problem.rect) }
+  }
 }
 
 spec fn reports_covered_pixels(problems: [Problem], screen: Placed, areas: [Area]) -> Bool {
@@ -92,7 +99,7 @@ fn overflows_in(screen: Placed) -> List<Problem> {
 
 fn obstructions_in(screen: Placed, areas: [Area]) -> List<Problem> {
   claim every problem in result { problem.kind is :obstruction }
-  claim reports_covered_pixels(result, screen, areas)
+  claim reports_covered_pixels(result, screen, areas) and blames_what_covers(result, screen)
   claim result.is_empty() == every area in areas { obstructions.is_clear(screen, area.rect) }
 
   var problems = List<Problem>()
@@ -108,6 +115,7 @@ fn obstructions_of(screen: Placed, area: Area) -> List<Problem> {
   }
 
   claim result.is_empty() == obstructions.is_clear(screen, area.rect)
+  claim blames_what_covers(result, screen)
 
   obstructions.find(screen, area.rect).map(found => {
     description = found.description(area.name)

@@ -23,6 +23,19 @@ pub spec fn is_clear(screen: Placed, area: Rect) -> Bool {
   every x: Int, y: Int { not (has_pixel(area, x, y) and paints(screen, x, y)) }
 }
 
+// Whether an element from `origin` is itself drawn on all of the rectangle.
+pub spec fn is_to_blame(placed: Placed, origin: Origin, rect: Rect) -> Bool {
+  (placed.origin == origin and placed.origin.kind is (:panel | :box) and covers(placed.rect, rect))
+    or (placed.origin == origin and placed.text is some(text) and covers(text.rect, rect))
+    or (any child in placed.flow { is_to_blame(child, origin, rect) })
+    or (any child in placed.anchored { is_to_blame(child, origin, rect) })
+}
+
+spec fn covers(outer: Rect, inner: Rect) -> Bool {
+  has_pixel(outer, inner.x.start, inner.y.start)
+    and has_pixel(outer, inner.x.start + inner.x.size - 1, inner.y.start + inner.y.size - 1)
+}
+
 spec fn lists(found: [Obstruction], x: Int, y: Int) -> Bool {
   any obstruction in found { has_pixel(obstruction.rect, x, y) }
 }
@@ -34,6 +47,7 @@ pub fn find(screen: Placed, area: Rect) -> List<Obstruction> {
   }
 
   claim result.is_empty() == is_clear(screen, area)
+  claim every each in result { is_to_blame(screen, each.origin, each.rect) }
 
   find_beyond(screen, area, geometry.rect(0, 0, 0, 0))
 }
@@ -50,6 +64,8 @@ fn find_beyond(placed: Placed, area: Rect, reported: Rect) -> List<Obstruction> 
       lists(result, x, y) or has_pixel(reported, x, y)
     }
   }
+
+  claim every each in result { is_to_blame(placed, each.origin, each.rect) }
 
   var found = List<Obstruction>(), latest = reported
   if placed.origin.kind.is_painted
@@ -81,6 +97,10 @@ fn find_among(children: [Placed], area: Rect, reported: Rect) -> List<Obstructio
         lists(result, x, y) or has_pixel(reported, x, y)
       }
     }
+  }
+
+  claim every each in result {
+    any child in children { is_to_blame(child, each.origin, each.rect) }
   }
 
   var found = List<Obstruction>()
