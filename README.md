@@ -99,6 +99,7 @@ The proofs start from the four files as they were read, and cover every run that
 **What fits**
 - No element is smaller than its set size or range. Only one that fills can be larger.
 - Along a container's direction, its overflow is exactly what its children, gaps and padding add up to beyond its size. Each child starts at least the gap after the one before. If one fills and they fit, they add up to the size exactly.
+- Across that direction, its overflow is exactly what its largest child and its padding need beyond its size.
 - A text's overflow is exactly what it and its padding add up to beyond its element.
 - A scene has no problems if, and only if, no element overflows, no anchored one sticks out, and its areas are clear. Then all text is inside its element, and every element is inside its container, up to the screen.
 - Each element that overflows or sticks out is among the problems. The obstructions are exactly the pixels of the scene's areas that a panel, a box or some text is on, and each gives the line of an element that's on all of its pixels.
@@ -115,7 +116,7 @@ The proofs start from the four files as they were read, and cover every run that
 
 ## What's only tested
 - Reading the four files and the command line, that anything misspelled is refused, and that valid input isn't.
-- Heights and final widths that come from contents, alignment, anchors, that earlier names get room before later ones, and that a container's other direction is never reported when it fits.
+- Heights and final widths that come from contents, alignment, anchors, and that earlier names get room before later ones.
 - Two corners of a row that doesn't fit, where the program gives names more room than the proof asks: a child that has grown by filling, and a row that's itself in a child that's cut off.
 - What a problem's line says after its line number: the element's title, the sizes, the clipped texts and the area's name.
 - Which failures exit with 2 and which with 3, and all of the drawing.

@@ -46,6 +46,19 @@ pub type Placed {
     )
   }
 
+  // Across its direction, it's exactly what the largest child and the padding need beyond it.
+  claim every axis: Axis {
+    if @text is none and axis != @origin.kind.direction {
+      padding = @style.extents.on(axis).padding
+      most = @rect.on(axis).size + @overflow.on(axis) - padding.before - padding.after
+      most >= 0
+        and (every child in @flow { child.rect.on(axis).size <= most })
+        and (@overflow.on(axis) == 0
+          or most == 0
+          or any child in @flow { child.rect.on(axis).size == most })
+    }
+  }
+
   // If a child fills, no pixel is left over.
   claim if @flow.any(child => child.style.extents.on(@origin.kind.direction).fills) {
     added_up(@flow, @style, @origin.kind.direction) >= @rect.on(@origin.kind.direction).size
