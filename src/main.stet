@@ -87,6 +87,10 @@ fn save_drawing(options: Options, svg: Str) {
       }
   }
 
+  // It writes in no other way.
+  claim never uses files except [files.read, io.save_or_print]
+  claim never uses Stdout except [io.save_or_print]
+
   path = options.drawing.path()
   for input in [options.layout, options.roster, options.widths, options.clear] {
     if io.is_same_file(path, input.path()) {
@@ -137,9 +141,9 @@ fn run(options: Options) -> u8 {
 }
 
 fn main() -> u8 {
-  // Once the command line is read, the exit code is 0 or 1 only if the whole list was printed.
+  // Apart from --help, the exit code is 0 or 1 only if the whole list was printed.
   claim result is (2 | 3)
-    or cli.read<Options> failed _
+    or cli.read<Options> failed cli.Error { reason: :help, .. }
     or any cli.read<Options>(_, _, _, _, _) returned options { has_listed(options, result) }
   claim never uses Stdout except [print_list, save_drawing, cli.read, cli.report]
   claim never uses files except [files.read, save_drawing]
