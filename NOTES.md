@@ -1,8 +1,13 @@
 # Notes
 
 ## Open questions
-- **Does a set width keep a name whole in a child that crosses an edge?** A container's doesn't: a name that's wider than the child's part inside gives way. A name's own does: if `name width=120` or `name width=fill` has room for the full name, it's shown whole, and the overflow that cuts it off is reported.
-- **Does a child that crosses an edge still need the padding that's cut off?** If it's sized by its contents, yes, as in a scene that fits. With 48 px inside and `padding=2`, its names have 44 px.
+In the examples, the full name is 45 px wide and the short one 20.
+- **Does a set width keep a name whole in a child that crosses an edge?** A container's doesn't: `row width=30 { panel width=45 { name } }` shows the short name. A name's own does, and so does `width=fill`: `row width=30 { name width=45 }` shows the full name, and reports it as clipped. The alternative is that it gives way too.
+- **How much of its padding does a child that crosses an edge need?** If it's sized by its contents, all of it, so `row width=48 { panel padding=2 { box width=50; name } }` shortens a name that would be wholly visible. If it has a set width, none, so `row width=45 { panel width=80 padding=10 { name } }` shows a full name and reports it as clipped. The alternative for both is to count just the padding that isn't cut off.
+- **Should a full name give way when it causes a problem elsewhere?** It doesn't. In `row width=100 { name; panel width=fill { box anchor=left width=70 } }` it leaves the panel too narrow for its box, and it can widen a panel into a clear area. Both are reported, though the short name would avoid them.
+- **Should a player that no `each` picks be reported?** They aren't checked, since they may be a substitute. So a roster with `Red` for `red` in one row passes without that player.
+- **Should a scene be refused if it shows an id that can't appear?** It's accepted, and checked without that element, if the id is only in a block that's never used or inside something hidden.
+- **Should a scene have a limit on its elements?** It has none. Twenty blocks that each use the one before twice make a million elements and take 850 MB, and each further one doubles that.
 
 ## Rules that must always hold
 1. Children, gaps and padding add up to their container's size in whole pixels, or an overflow is reported.
@@ -16,6 +21,7 @@
 ## Other rules
 - A text's width is the exact sum of its characters' widths, which have up to 6 decimals, rounded up once. There's no kerning or wrapping.
 - Text is normalized to NFC, so Korean that's saved as separate letters is measured as syllables, and matches in any file and in `--scene`. Roster cells are trimmed, and blank rows of any length are skipped, above the headings too.
+- The widths file is normalized too, apart from its `U+` codes. So a width for the Kelvin sign is a width for K, and a letter with a combining mark after it is one character.
 - In all but the roster, a line may end in LF, CR LF or CR. The roster refuses a CR by itself.
 - Nothing is squeezed. Contents that don't fit keep their sizes, and spill right or down whatever the alignment. Text that reaches into the padding counts as clipped.
 - An overflow names the texts that it clips, also those that are anchored inside its lined-up children. An element that sticks out is listed with the pixels at each side, and without its texts.
@@ -24,7 +30,7 @@
 - A panel that covers an area is listed once, and its contents only where they reach beyond it.
 - Spare pixels aren't reported. They go to children that fill, or else to the padding or the gaps, as the alignment says.
 - Children that fill come out as equal as their contents allow. Odd pixels go to the earliest children or gaps, and centering rounds left and up.
-- Full names get spare room before children that fill do, and earlier names before later ones. Names don't give way to clear areas, or to what's anchored inside a neighbor.
+- Full names get spare room before children that fill do, and earlier names before later ones.
 - In a row that's too narrow even for short names, each child keeps the width that it needs with them. The full names in it share as much of that width as isn't cut off by a container's padding or edge, or by the screen. An exact fit counts.
 - Only the amount that's inside counts, and not where in the child a name sits.
 - A row that fits in a container with a set width has that room, even if the container sticks out.
@@ -33,7 +39,7 @@
 - An anchor ignores its container's padding, and adds nothing to its size. An anchored element that leaves its container is an overflow.
 - What's inside a hidden element stays hidden, even if the scene shows its id. A container whose children are all hidden keeps its own padding and gap.
 - Fonts, columns and widths are looked up only for what a checked scene shows. Both of a player's names have to be measurable.
-- A filter's value has to occur somewhere in the roster, but a combination of filters may find nobody. Players that no `each` picks aren't checked.
+- A filter's value has to occur somewhere in the roster, but a combination of filters may find nobody.
 - A clear area has to be wholly on the screen. The file may be empty.
 - In the drawing, a problem's number moves sideways if it would hide an earlier one, unless that line of the screen is full.
 - Numbers go up to 1,000,000 px, and nesting to 200 levels.

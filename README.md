@@ -18,7 +18,7 @@ prints
 
 Where a row overflows, the full names in each of its children still have the part of that child that isn't cut off.
 
-Add `--scene NAME` to check only that scene. The exit code is 0 if there are no problems, 1 if there are, 2 for wrong input, and 3 if the drawing or the list can't be written.
+Add `--scene NAME` to check only that scene. The exit code is 0 if there are no problems, 1 if there are, 2 for wrong input, and 3 if the drawing or the list can't be written. A closed pipe, as with `| head`, ends it with 141.
 
 In the drawing, panels are blue, clear areas green, short names yellow, and problems red and numbered. In a browser, rest the pointer on an element to see its size and position.
 
@@ -107,7 +107,7 @@ The proofs start from the four files as they were read, and cover every run that
 **Short names**
 - A short name is shown only if it's narrower, and the full name is too wide both for its element and for the room that it could have had. In a row that fits, that room includes all that the row leaves over. In one that doesn't, it's the part of the child's width with short names that isn't cut off. An anchored element has as much as would stay in its container, or the part of it that's inside.
 - A scene has no short name if, with everyone's full name, nothing would be too wide for its set width or the screen, and each anchored element would stay in its container as that's placed.
-- Making room for full names never takes an element beyond the room that it's given, and never widens one that's already beyond it. That none is given too much, so that a full name never causes an overflow, is only tested.
+- Making room for full names never takes an element beyond the room that it's given, and never widens one that's already beyond it. That none is given too much, so that a full name never makes any contents too wide for their element, is only tested. A full name can still leave too little room for what's anchored in a neighbor that fills, and that's reported.
 
 **The list and the exit code**
 - The list has each scene that was asked for, or all of them, in the layout's order. Each has a heading with its count, a numbered line for each problem and a line for each short name, and there's nothing else.
@@ -121,6 +121,6 @@ The proofs start from the four files as they were read, and cover every run that
 - What a problem's line says after its line number: the element's title, the sizes, the clipped texts and the area's name.
 - Which failures exit with 2 and which with 3, and all of the drawing.
 
-Generated layouts, with blocks, several scenes and clear areas, are compared with a slow model for every element's place, every choice of name and every pixel of each area.
+Generated layouts, with blocks, several scenes and clear areas, are compared with a slow model for every element's place, every choice of name, the sizes and clipped names of each element that's too small, and every pixel of each area.
 
 Arithmetic and indexes that aren't proved safe are checked at run time.

@@ -144,6 +144,17 @@ test "a child that crosses an edge has to fit its padding in too" {
   expect shown_on_screen("row width=48 \{ panel padding=2 \{ {lineup} } }") == "Alex"
 }
 
+test "a child with a set width that crosses an edge needs none of its padding" {
+  card = "panel width=80 padding=10 \{ name }"
+  expect shown_on_screen("row width=45 \{ {card} }") == "Alexander"
+  expect shown_on_screen("row width=44 \{ {card} }") == "Alex"
+}
+
+test "a name doesn't give way to what's anchored in a neighbor that fills" {
+  neighbor = "panel width=fill \{ box anchor=left width=70 }"
+  expect shown_on_screen("row width=100 \{ name; {neighbor} }") == "Alexander"
+}
+
 test "a child with a set width has only the part inside, for anchored names too" {
   child = each("panel width=60 \{ name }", "panel width=60 \{ name anchor=left }")
   expect shown_on_screen("row width=45 \{ {child} }") == "Alexander"
