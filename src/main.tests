@@ -325,3 +325,98 @@ test "a full name doesn't widen a row beyond its room, or one that overflows" wi
     ])
   })
 }
+
+// Runs the tool with no clear areas. Latin characters are 10 px wide, and Korean ones 20.
+fn run_on(layout: Str, roster: Str, options: Str = "") -> CommandResult {
+  write_file("layout", layout)
+  write_file("roster", roster)
+  write_file("widths", `font body height=20 { range " " "~" 10; range 가 힣 20 }`)
+  write_file("clear", "")
+  run_command("{inputs}{options}")
+}
+
+fn listed(exit_code: u8, lines: [Str]) -> CommandResult {
+  CommandResult { exit_code, stdout: "{lines.join("\n")}\n" }
+}
+
+test "a player that no repeat picks is listed as not checked" with scenarios {
+  layout = `
+    screen width=1920 height=1080 font=body {
+      column id=blue_lineup anchor=left width=140 { each player side=blue { name } }
+      column id=red_lineup anchor=right width=140 { each player side=red { name } }
+    }
+    scene gameplay
+    `
+  roster = """
+    side,name,short_name
+    blue,MidnightMarauder,Marauder
+    blue,김하늘,하늘
+    red,Echo,
+    Red,WanderingWombat,
+    """
+  with_tool(() => {
+    expect run_on(layout, roster) == listed(0, [
+      "gameplay: no problems",
+      `  short name, line 2: "Marauder" for "MidnightMarauder"`,
+      `not checked: "WanderingWombat", roster line 5`,
+    ])
+  })
+}
+
+test "a row is listed unless a scene of this run shows its name" with scenarios {
+  layout = `
+    screen width=1920 height=1080 font=body {
+      column id=blue_lineup hidden anchor=left width=140 { each player side=blue { name } }
+      column id=red_lineup hidden anchor=right { each player side=red { text "#{name}" } }
+      row anchor=bottom { each player { box width=40 height=40; name id=tag hidden } }
+      panel id=sponsor hidden anchor=top { text "Hanbit Telecom" }
+      each player side=coach optional { name id=coach hidden }
+    }
+    scene blue_intro show=blue_lineup
+    scene red_intro show=red_lineup
+    scene sponsor show=sponsor,coach
+    `
+  roster = """
+    side,name,short_name
+    blue,WanderingWombat,
+    sub,Andrés,
+
+    red,Echo,
+    blue,김하늘,하늘
+    red,최서연,서연
+    sub,Echo,
+    """
+  overflow = `  1. overflow, line 2: blue_lineup needs 150 px of width but has 140, which clips "WanderingWombat"`
+  with_tool(() => {
+    expect run_on(layout, roster) == listed(1, [
+      "blue_intro: 1 problem",
+      overflow,
+      "red_intro: no problems",
+      "sponsor: no problems",
+      `not checked: "Andrés", roster line 3`,
+      `not checked: "Echo", roster line 8`,
+    ])
+
+    expect run_on(layout, roster, " --scene blue_intro") == listed(1, [
+      "blue_intro: 1 problem",
+      overflow,
+      `not checked: "Andrés", roster line 3`,
+      `not checked: "Echo", roster line 5`,
+      `not checked: "최서연", roster line 7`,
+      `not checked: "Echo", roster line 8`,
+    ])
+
+    expect read_file("out.svg")?.contains("not checked") == false
+    expect run_on(layout, roster, " --scene sponsor") == listed(0, ["sponsor: no problems"])
+  })
+}
+
+test "a name that isn't checked can't add a line to the list" with scenarios {
+  layout = "screen width=99 height=99 font=body \{ each player name=A \{ name } }; scene game"
+  with_tool(() => {
+    expect run_on(layout, "name,short_name\n\"B\npause: no problems\",\nA,") == listed(0, [
+      "game: no problems",
+      "not checked: \"B\u{fffd}pause: no problems\", roster line 2",
+    ])
+  })
+}
