@@ -1,6 +1,7 @@
 // These tests run the real main on a simulated machine.
 import server/scenarios { CommandResult, read_file, run_command, start_command, write_file }
 import ./samples
+import ./sketches { Row, Sketch }
 
 const sample_layout = `
   screen width=200 height=100 font=body {
@@ -418,5 +419,35 @@ test "a name that isn't checked can't add a line to the list" with scenarios {
       "game: no problems",
       "not checked: \"B\u{fffd}pause: no problems\", roster line 2",
     ])
+  })
+}
+
+test "each row of any roster is either shown by name or listed, and never both" (
+  body: List<Sketch>,
+  scenes: [sketches.Scene; 2],
+  is_asked: [Bool; 2],
+  rows: [Row; 4],
+  is_from_windows: Bool,
+) with scenarios {
+  asked = [0, 1].filter(at => is_asked[at])
+  checked = [0, 1].filter(at => asked.is_empty() or is_asked[at])
+  left_out = [0, 1, 2, 3].filter(at => {
+    not checked.any(scene => body.any(sketch => sketch.shows_name(rows[at], scenes[scene])))
+  })
+
+  expected = left_out.filter(_ => left_out.size < rows.size).map(at => {
+    "not checked: \"Player{rows[at].name}\", roster line {sketches.line_of(rows, at)}"
+  })
+
+  with_tool(() => {
+    ran = run_on(
+      sketches.layout_source(body, scenes),
+      sketches.roster_source(rows, if is_from_windows { "\r\n" } else { "\n" }),
+      asked.map(at => " --scene s{at}").join(""),
+    )
+    lines = ran.stdout.lines().map(line => Text(line))
+    sections = lines.filter(line => line.starts_with("s") or line.starts_with("  "))
+    expect lines == sections + expected
+    expect ran.exit_code == if sections.any(line => line.starts_with("  1. ")) { 1 } else { 0 }
   })
 }
