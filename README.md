@@ -18,6 +18,12 @@ prints
 
 Where a row overflows, the full names in each of its children still have the part of that child that isn't cut off.
 
+After the last scene comes a line for each roster row whose name no checked scene shows, by `name` or by `{name}` in a text, clipped or not. With `Red` for `red` in WanderingWombat's row, gameplay has no problems, and the list ends with
+
+    not checked: "WanderingWombat", roster line 9
+
+That may be a slip or a substitute, so it isn't a problem, and **exit code 0 says nothing of these players.** If the checked scenes show nobody's name, there are no such lines.
+
 Add `--scene NAME` to check only that scene. The exit code is 0 if there are no problems, 1 if there are, 2 for wrong input, and 3 if the drawing or the list can't be written. A closed pipe, as with `| head`, ends it with 141.
 
 In the drawing, panels are blue, clear areas green, short names yellow, and problems red and numbered. In a browser, rest the pointer on an element to see its size and position.

@@ -10,7 +10,7 @@ import ./fonts
 import ./layout { Layout, Scene }
 import ./notation { Mistake }
 import ./report
-import ./roster
+import ./roster { Roster }
 
 // Lays out each scene of a broadcast overlay, and lists its overflows and obstructions.
 // Exits with 0 if there are none, 1 if there are some, 2 for wrong input, or 3 if it can't write.
@@ -101,12 +101,12 @@ fn save_drawing(options: Options, svg: Str) {
   io.save_or_print(path, add => add(svg))
 }
 
-fn print_list(scenes: [Checked]) {
+fn print_list(scenes: [Checked], players: Roster) {
   claim if succeeds {
     io.printed() is some(output) and report.is_list_of(output, scenes)
   }
 
-  io.with_stdout(add => add(report.text(scenes))) catch e {
+  io.with_stdout(add => add(report.text(scenes, players))) catch e {
     fail Failure.write_failed("the list is incomplete: {e.text()}")
   }
 }
@@ -114,7 +114,7 @@ fn print_list(scenes: [Checked]) {
 // Whether the scenes that were asked for have been checked and listed, and this is their exit code.
 spec fn has_listed(options: Options, exit_code: u8) -> Bool {
   any load_inputs(loaded) returned inputs {
-    identical(loaded, options) and any print_list(scenes) returned _ {
+    identical(loaded, options) and any print_list(scenes, _) returned _ {
       are_results_for(scenes, inputs, options.scene_names())
         and exit_code == if any checked in scenes { checked.problems.size > 0 } { 1 } else { 0 }
     }
@@ -136,7 +136,7 @@ fn run(options: Options) -> u8 {
     fail Failure.write_failed(e.unquoted())
   }
 
-  print_list(scenes)
+  print_list(scenes, inputs.roster)
   if scenes.all(checked => checked.problems.is_empty()) { 0 } else { 1 }
 }
 

@@ -2,6 +2,8 @@
 import printf
 import ./checking { Checked, Problem }
 import ./placing { Placed }
+import ./roster { Player, Roster }
+import ./unchecked
 
 // Whether the output has each scene's section, in order, and nothing else.
 pub spec fn is_list_of(output: [u8], scenes: [Checked]) -> Bool {
@@ -91,11 +93,19 @@ fn short_name_lines(placed: Placed) -> List<Text> {
   placed.flow.flat_map(short_name_lines) + placed.anchored.flat_map(short_name_lines)
 }
 
-pub fn text(scenes: [Checked]) -> Text {
+fn not_checked_line(player: Player) -> Text {
+  "not checked: \"{player.name()}\", roster line {player.line}"
+}
+
+pub fn text(scenes: [Checked], roster: Roster) -> Text {
   claim is_list_of(result.bytes, scenes)
 
   var text = ""
   for checked in scenes { add_lines(edit text, lines_of(checked)) }
+  add_lines(
+    edit text,
+    unchecked.rows(roster, scenes).map(row => not_checked_line(roster.players[row])),
+  )
 
   text
 }

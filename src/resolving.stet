@@ -188,17 +188,23 @@ fn Resolver.label(self, element: Element, scope: Scope) -> Label? {
   }
 
   match element.kind {
-    :text => Label { full: @measure(@filled_in(element, scope), element, scope) }
+    :text => @text_label(element, scope)
     :name => @name_label(element, scope)
     :screen | :panel | :row | :column | :box => none
   }
+}
+
+fn Resolver.text_label(self, element: Element, scope: Scope) -> Label {
+  var label = Label { full: @measure(@filled_in(element, scope), element, scope) }
+  if element.text.has(:column("name")) { label.named_rows = scope.rows[..] }
+  label
 }
 
 fn Resolver.name_label(self, element: Element, scope: Scope) -> Label {
   [row] = scope.rows[..] else fail mistake(element, "name has to be inside `each player`")
   player = @player(row)
 
-  var label = Label { full: @measure(player.name(), element, scope) }
+  var label = Label { full: @measure(player.name(), element, scope), named_rows: [row] }
   if player.short_name() is some(short) { label.short = @measure(short, element, scope) }
   label
 }

@@ -4,7 +4,8 @@ import csv
 import unicode
 import ./notation { Mistake }
 
-pub data Player { cells: Map<Text, Text> }
+// `line` is where the player's row begins in the file.
+pub data Player { line: Int, cells: Map<Text, Text> }
 
 pub data Roster { columns: List<Text>, players: List<Player> }
 
@@ -45,7 +46,7 @@ fn read_rows(text: Str) -> Roster {
       fail csv.ParseError { line: reader.line, kind: :wrong_cell_count }
     }
 
-    var player = Player { cells: Map() }
+    var player = Player { line: reader.line, cells: Map() }
     for at, column in columns { player.cells[column] = cells[at] }
     if player.name().is_empty() {
       fail Mistake { line: reader.line, message: "this player has no name" }

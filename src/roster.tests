@@ -16,13 +16,13 @@ test "a blank row is skipped above the headings too, and whatever its length" {
 type Spaces = Int where 0 <= it <= 2
 
 // Each of `blanks` is the blank rows at one place, and each of those is its cells.
-test "blank rows and spaces around cells change nothing" (
+test "blank rows and spaces around cells change only the line numbers" (
   blanks: [List<List<Spaces>>; 4],
   around: Spaces,
 ) {
   rows = ["name,,short_name,,team", "Ann,,A,,T1", "Bo,,,,GEN"]
   margin = " ".repeat(around)
-  var text = ""
+  var text = "", lines = List<Int>()
   for at, blank_rows in blanks {
     for cells in blank_rows {
       text.add("{cells.map(spaces => " ".repeat(spaces)).join(",")}\n")
@@ -30,10 +30,13 @@ test "blank rows and spaces around cells change nothing" (
 
     if rows.get(at) is some(row) {
       text.add("{margin}{row.replace(",", "{margin},{margin}")}\n")
+      lines.push(text.count("\n"))
     }
   }
 
-  expect read(text) == read(rows.join("\n"))
+  var expected = read(rows.join("\n"))
+  for at, edit player in expected.players { player.line = lines[at + 1] }
+  expect read(text) == expected
 }
 
 test "a row with a cell too many or too few is refused at its own line" {

@@ -16,7 +16,11 @@ pub spec fn Line.measured(self) -> Measured {
 }
 
 // What a text or a name can show. Only a player's name has a short form.
-pub data Label { full: Line, short: Line? = none }
+pub data Label {
+  full: Line,
+  short: Line? = none,
+  named_rows: List<Int> = [],  // The roster's rows whose name it shows, in either form.
+}
 
 // The full form if it fits, and otherwise whichever form is narrower.
 pub fn Label.shown_in(self, room: Int) -> read Line {
