@@ -116,7 +116,8 @@ The proofs start from the four files as they were read, and cover every run that
 - Making room for full names never takes an element beyond the room that it's given, and never widens one that's already beyond it. That none is given too much, so that a full name never makes any contents too wide for their element, is only tested. A full name can still leave too little room for what's anchored in a neighbor that fills, and that's reported.
 
 **The list and the exit code**
-- The list has each scene that was asked for, or all of them, in the layout's order. Each has a heading with its count, a numbered line for each problem and a line for each short name, and there's nothing else.
+- The list has each scene that was asked for, or all of them, in the layout's order. Each has a heading with its count, a numbered line for each problem and a line for each short name. After them come the players who weren't checked, and there's nothing else.
+- If those scenes show anybody's name, by `name` or `{name}`, the players listed are exactly the roster's other rows, in order. Otherwise none is. That each has the right line of the file is only tested.
 - Apart from `--help`, the exit code is 0 or 1 only once that list is printed, and it's 1 exactly when one of those scenes has a problem.
 - Wrong input writes neither the list nor the drawing. The drawing is saved only after it's found to be none of the four inputs.
 

@@ -103,7 +103,7 @@ fn save_drawing(options: Options, svg: Str) {
 
 fn print_list(scenes: [Checked], players: Roster) {
   claim if succeeds {
-    io.printed() is some(output) and report.is_list_of(output, scenes)
+    io.printed() is some(output) and report.is_list_of(output, scenes, players)
   }
 
   io.with_stdout(add => add(report.text(scenes, players))) catch e {
@@ -114,8 +114,9 @@ fn print_list(scenes: [Checked], players: Roster) {
 // Whether the scenes that were asked for have been checked and listed, and this is their exit code.
 spec fn has_listed(options: Options, exit_code: u8) -> Bool {
   any load_inputs(loaded) returned inputs {
-    identical(loaded, options) and any print_list(scenes, _) returned _ {
+    identical(loaded, options) and any print_list(scenes, players) returned _ {
       are_results_for(scenes, inputs, options.scene_names())
+        and identical(players, inputs.roster)
         and exit_code == if any checked in scenes { checked.problems.size > 0 } { 1 } else { 0 }
     }
   }

@@ -8,6 +8,7 @@ pub spec data Outline {
   style: Style,
   full: Measured?,
   short: Measured?,
+  named_rows: List<Int>,  // The roster's rows whose name it shows.
   flow: List<Outline>,
   anchored: List<Outline>,
 }

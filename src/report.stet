@@ -5,9 +5,22 @@ import ./placing { Placed }
 import ./roster { Player, Roster }
 import ./unchecked
 
-// Whether the output has each scene's section, in order, and nothing else.
-pub spec fn is_list_of(output: [u8], scenes: [Checked]) -> Bool {
-  utf8_chars(output) == scenes.flat_map(checked => printed(section(checked)))
+// Whether the output has each scene's section, in order, then a line for each player who was left
+// out, and nothing else.
+pub spec fn is_list_of(output: [u8], scenes: [Checked], roster: Roster) -> Bool {
+  utf8_chars(output)
+    == scenes.flat_map(checked => printed(section(checked))) + printed(not_checked(roster, scenes))
+}
+
+spec fn not_checked(roster: Roster, scenes: [Checked]) -> [[u8]] {
+  unchecked.left_out(roster, scenes).map(row => player_entry(roster.players[row]))
+}
+
+spec fn player_entry(player: Player) -> [u8] {
+  "not checked: \"".bytes
+    + (player.cells.get("name") else "").bytes
+    + "\", roster line ".bytes
+    + signed_decimal(player.line)
 }
 
 // A heading, then a numbered line for each problem, and then a line for each short name.
@@ -93,19 +106,24 @@ fn short_name_lines(placed: Placed) -> List<Text> {
   placed.flow.flat_map(short_name_lines) + placed.anchored.flat_map(short_name_lines)
 }
 
-fn not_checked_line(player: Player) -> Text {
+fn not_checked_lines(roster: Roster, scenes: [Checked]) -> List<Text> {
+  claim result.map(line => line.bytes) == not_checked(roster, scenes)
+
+  unchecked.rows(roster, scenes).map(row => describe_player(roster.players[row]))
+}
+
+fn describe_player(player: Player) -> Text {
+  claim result.bytes == player_entry(player)
+
   "not checked: \"{player.name()}\", roster line {player.line}"
 }
 
 pub fn text(scenes: [Checked], roster: Roster) -> Text {
-  claim is_list_of(result.bytes, scenes)
+  claim is_list_of(result.bytes, scenes, roster)
 
   var text = ""
   for checked in scenes { add_lines(edit text, lines_of(checked)) }
-  add_lines(
-    edit text,
-    unchecked.rows(roster, scenes).map(row => not_checked_line(roster.players[row])),
-  )
+  add_lines(edit text, not_checked_lines(roster, scenes))
 
   text
 }

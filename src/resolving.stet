@@ -187,6 +187,10 @@ fn Resolver.label(self, element: Element, scope: Scope) -> Label? {
       == if element.kind is :name { @showing().short_name(scope.around()) } else { none }
   }
 
+  claim if succeeds {
+    (result?.named_rows else []) == if showing.has_name(element) { scope.around().rows } else { [] }
+  }
+
   match element.kind {
     :text => @text_label(element, scope)
     :name => @name_label(element, scope)

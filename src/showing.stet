@@ -28,6 +28,7 @@ pub spec fn Showing.element(self, element: Element, outer: Around) -> Outline {
     style: element.style,
     full: @full_text(element, around),
     short: if element.kind is :name { @short_name(around) } else { none },
+    named_rows: if has_name(element) { around.rows } else { [] },
     flow: children.filter(child => child.style.anchor is none),
     anchored: children.filter(child => child.style.anchor is not none),
   }
@@ -100,6 +101,13 @@ pub spec fn Showing.full_text(self, element: Element, around: Around) -> Measure
   @measured(element.text.flat_map(piece => @filled_in(piece, around.rows)), around)
 }
 
+// Whether the element shows the name of the rows that are seen there.
+pub spec fn has_name(element: Element) -> Bool {
+  element.kind is :name
+    or (element.kind is :text
+      and any piece in element.text { piece is :column(column) and column == "name" })
+}
+
 pub spec fn Showing.short_name(self, around: Around) -> Measured? {
   short = @cell(try around.rows.first(), "short_name")
   if short.is_empty() { none } else { @measured(short.chars.remaining(), around) }
@@ -133,6 +141,7 @@ spec fn too_deep() -> Outline {
     style: Style {},
     full: refused(),
     short: none,
+    named_rows: [],
     flow: [],
     anchored: [],
   }

@@ -118,6 +118,7 @@ pub spec fn Node.outline(self) -> Outline {
     style: @style,
     full: @label?.full.measured(),
     short: @label?.short?.measured(),
+    named_rows: @label?.named_rows else [],
     flow: @flow.map(child => child.outline()),
     anchored: @anchored.map(child => child.outline()),
   }

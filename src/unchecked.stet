@@ -1,18 +1,56 @@
 // Finds the players whose names no checked scene shows. Each is a substitute or a slip, and only a
 // person can tell which.
 import ./checking { Checked }
+import ./outlines { Outline }
 import ./placing { Placed }
 import ./roster { Roster }
 
-// Returns their positions in the roster. There are none if the scenes show nobody's name.
-pub fn rows(roster: Roster, scenes: [Checked]) -> List<Int> {
-  named = Set.of(scenes.flat_map(checked => named_in(checked.screen)))
-  if named.is_empty() { return [] }
+// Their positions in the roster. There are none if the scenes show nobody's name.
+pub spec fn left_out(roster: Roster, scenes: [Checked]) -> [Int] {
+  if not any row: Int { is_named(row, scenes) } { return [] }
+  range_list(0, roster.players.size).filter(row => not is_named(row, scenes))
+}
 
+spec fn is_named(row: Int, scenes: [Checked]) -> Bool {
+  any checked in scenes { names(checked.screen.outline(), row) }
+}
+
+spec fn names(outline: Outline, row: Int) -> Bool {
+  outline.named_rows.has(row)
+    or (any child in outline.flow { names(child, row) })
+    or (any child in outline.anchored { names(child, row) })
+}
+
+pub fn rows(roster: Roster, scenes: [Checked]) -> List<Int> {
+  claim result == left_out(roster, scenes)
+
+  var named = Set<Int>()
+  for at, checked in scenes {
+    invariant every row: Int { named.has(row) == is_named(row, scenes[..at]) }
+
+    add_named(edit named, checked.screen)
+  }
+
+  if named.is_empty() { return [] }
   List.filled_by(roster.players.size, row => row).filter(row => not named.has(row))
 }
 
-fn named_in(placed: Placed) -> List<Int> {
-  if placed.text is some(text) { return text.label.named_rows }
-  placed.flow.flat_map(named_in) + placed.anchored.flat_map(named_in)
+fn add_named(edit named: Set<Int>, placed: Placed) {
+  claim every row: Int {
+    named.has(row) == ((old named).has(row) or names(placed.outline(), row))
+  }
+
+  if placed.text is some(text) { named.extend(text.label.named_rows) }
+  add_all_named(edit named, placed.flow)
+  add_all_named(edit named, placed.anchored)
+}
+
+fn add_all_named(edit named: Set<Int>, elements: [Placed]) {
+  claim every row: Int {
+    named.has(row)
+      == ((old named).has(row)
+        or any outline in elements.map(placed => placed.outline()) { names(outline, row) })
+  }
+
+  for placed in elements { add_named(edit named, placed) }
 }
