@@ -451,3 +451,39 @@ test "each row of any roster is either shown by name or listed, and never both" 
     expect ran.exit_code == if sections.any(line => line.starts_with("  1. ")) { 1 } else { 0 }
   })
 }
+
+fn cannot_show(line: Int, id: Str) -> CommandResult {
+  refused(
+    "layout:{line}: this scene can't show {id}, which is only in a block that's never used or inside something hidden"
+  )
+}
+
+const one_player = "name,short_name\nNightingale,Night"
+
+test "a scene can't show what's inside something hidden, even if it isn't checked" with scenarios {
+  layout = `
+    screen width=1920 height=1080 font=body {
+      panel id=sponsor hidden anchor=top { box id=badge hidden width=3000 height=40 }
+    }
+    scene gameplay
+    scene replay show=badge
+    `
+  options = each("", " --scene gameplay")
+  with_tool(() => {
+    expect run_on(layout, one_player, options) == cannot_show(5, "badge")
+  })
+}
+
+test "a scene can't show what's in a block that the screen never uses" with scenarios {
+  layout = `
+    block promo { box id=badge hidden width=3000 height=40 }
+    block corner { use promo }
+    screen width=1920 height=1080 font=body { text "12 : 9" }
+    scene replay show=badge
+    `
+  with_tool(() => {
+    expect run_on(layout, one_player) == cannot_show(4, "badge")
+    expect run_on(layout.replace("show=", "hide="), one_player)
+      == listed(0, ["replay: no problems"])
+  })
+}
