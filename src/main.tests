@@ -441,7 +441,7 @@ test "each row of any roster is either shown by name or listed, and never both" 
 
   with_tool(() => {
     ran = run_on(
-      sketches.layout_source(body, scenes),
+      sketches.layout_source(body, scenes, extra: sketches.ids_for_nobody),
       sketches.roster_source(rows, if is_from_windows { "\r\n" } else { "\n" }),
       asked.map(at => " --scene s{at}").join(""),
     )
@@ -485,5 +485,35 @@ test "a scene can't show what's in a block that the screen never uses" with scen
     expect run_on(layout, one_player) == cannot_show(4, "badge")
     expect run_on(layout.replace("show=", "hide="), one_player)
       == listed(0, ["replay: no problems"])
+  })
+}
+
+test "a scene of any layout is refused, or has each id that it shows unless a repeat found nobody" (
+  body: List<Sketch>,
+  unused: List<Sketch>,
+  scenes: [sketches.Scene; 2],
+  is_second_asked: Bool,
+  rows: [Row; 2],
+) with scenarios {
+  asked = if is_second_asked { 1 } else { 0 }
+  missing = [0, 1].flat_map(at => {
+    scenes[at].ids(:show)
+      .filter(id => not body.any(sketch => sketch.has_id(id, scenes[at])))
+      .map(id => cannot_show(at + 1, "i{id}"))
+  })
+
+  with_tool(() => {
+    layout = sketches.layout_source(body, scenes, unused)
+    ran = run_on(layout, sketches.roster_source(rows, "\n"), " --scene s{asked}")
+    if missing.first() is some(refusal) {
+      expect ran == refusal and read_file("out.svg") is none
+      return
+    }
+
+    drawing = read_file("out.svg") else panic("it wasn't refused")
+    for id in scenes[asked].ids(:show) {
+      expect drawing.contains("i{id}: ")
+        == body.any(sketch => sketch.has_id(id, scenes[asked], copy rows[..]))
+    }
   })
 }

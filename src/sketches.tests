@@ -39,7 +39,7 @@ pub data Sketch {
 }
 
 // What a scene does with each id, from i1 to i3.
-type Switch = leave | show | hide
+pub type Switch = leave | show | hide
 pub data Scene { switches: [Switch; 3] }
 
 pub fn Scene.ids(self, switch: Switch) -> List<Int> {
@@ -56,17 +56,23 @@ fn Scene.source(self, name: Str) -> Text {
   "{text}\n"
 }
 
-// The scenes are s0, s1 and so on, from line 1.
-pub fn layout_source(sketches: [Sketch], scenes: [Scene]) -> Text {
+// Any scene may show these, though they never appear.
+pub const ids_for_nobody = "each player side=nobody optional \{ box id=i1; box id=i2; box id=i3 }"
+
+// The scenes are s0, s1 and so on, from line 1. Each id is at least in a block that's never used.
+pub fn layout_source(
+  sketches: [Sketch],
+  scenes: [Scene],
+  unused: [Sketch] = [],
+  extra: Str = "",
+) -> Text {
   var blocks = List<Text>()
-  body = sources(sketches, edit blocks)
+  (body, unused_body) = (sources(sketches, edit blocks), sources(unused, edit blocks))
   """
     {List.filled_by(scenes.size, at => scenes[at].source("s{at}")).join("")}
     {List.filled_by(blocks.size, at => "block b{at} \{ {blocks[at]} }\n").join("")}
-    screen width=1920 height=1080 font=body \{
-      each player side=nobody optional \{ box id=i1; box id=i2; box id=i3 }
-      {body}
-    }
+    block unused \{ box id=i1; box id=i2; box id=i3; {unused_body} }
+    screen width=1920 height=1080 font=body \{ {extra}; {body} }
     """
 }
 
@@ -109,6 +115,14 @@ fn Sketch.is_in(self, scene: Scene) -> Bool {
 }
 
 fn Sketch.picks(self, row: Row) -> Bool { @sort is :panel or @only is none or @only == row.side }
+
+// With `rows`, a repeat has to find one of them. Without, it's judged from the layout alone.
+pub fn Sketch.has_id(self, id: Int, scene: Scene, rows: List<Row>? = none) -> Bool {
+  picked = rows.map(seen => seen.filter(row => @picks(row)))
+  if not @is_in(scene) or picked?.size == 0 { return false }
+  if @sort is not :repeat and @id == id { return true }
+  @sort is (:panel | :repeat) and @children.any(child => child.has_id(id, scene, picked))
+}
 
 pub fn Sketch.shows_name(self, row: Row, scene: Scene) -> Bool {
   @is_in(scene) and @picks(row) and match @sort {
