@@ -5,7 +5,6 @@ In the examples, the full name is 45 px wide and the short one 20.
 - **Does a set width keep a name whole in a child that crosses an edge?** A container's doesn't: `row width=30 { panel width=45 { name } }` shows the short name. A name's own does, and so does `width=fill`: `row width=30 { name width=45 }` shows the full name, and reports it as clipped. The alternative is that it gives way too.
 - **How much of its padding does a child that crosses an edge need?** If it's sized by its contents, all of it, so `row width=48 { panel padding=2 { box width=50; name } }` shortens a name that would be wholly visible. If it has a set width, none, so `row width=45 { panel width=80 padding=10 { name } }` shows a full name and reports it as clipped. The alternative for both is to count just the padding that isn't cut off.
 - **Should a full name give way when it causes a problem elsewhere?** It doesn't. In `row width=100 { name; panel width=fill { box anchor=left width=70 } }` it leaves the panel too narrow for its box, and it can widen a panel into a clear area. Both are reported, though the short name would avoid them.
-- **Should a scene be refused if it shows an id that can't appear?** It's accepted, and checked without that element, if the id is only in a block that's never used or inside something hidden.
 - **Should a scene have a limit on its elements?** It has none. Twenty blocks that each use the one before twice make a million elements and take 850 MB, and each further one doubles that.
 
 ## Rules that must always hold
@@ -17,6 +16,7 @@ In the examples, the full name is 45 px wide and the short one 20.
 6. Showing a name in full never makes a row wider than its room, or an overflowing row wider than it was.
 7. A width is never guessed, and a misspelled keyword, setting, id, scene, font or column is refused, and not skipped.
 8. If a run shows anybody's name, each roster row is either shown by name or listed as not checked, and never both.
+9. A scene that's checked has every id that it shows, unless a repeat found nobody.
 
 ## Other rules
 - A text's width is the exact sum of its characters' widths, which have up to 6 decimals, rounded up once. There's no kerning or wrapping.
@@ -37,7 +37,7 @@ In the examples, the full name is 45 px wide and the short one 20.
 - An anchored element that sticks out has at least the part of it that's inside for its full names.
 - A short name that's no narrower than the full name is never used. If neither fits, the narrower is shown and the overflow is reported. `{name}` in a text is always the full name.
 - An anchor ignores its container's padding, and adds nothing to its size. An anchored element that leaves its container is an overflow.
-- What's inside a hidden element stays hidden, even if the scene shows its id. A container whose children are all hidden keeps its own padding and gap.
+- What's inside a hidden element stays hidden, even if the scene shows its id for another element. A container whose children are all hidden keeps its own padding and gap.
 - Fonts, columns and widths are looked up only for what a checked scene shows. Both of a player's names have to be measurable.
 - Players are listed as not checked by rows, so of two rows with one name, just one may be. A `{name}` shows every row that's seen where it stands, such as both of them inside `each name`. `{short_name}` shows none.
 - A filter's value has to occur somewhere in the roster, but a combination of filters may find nobody.

@@ -60,7 +60,7 @@ All are UTF-8. In all but the roster, a statement ends at a new line or `;`, a c
 | `each COLUMN { … }` | Repeats for each value of a column, such as `team`. Inside, only those players are seen. |
 | `each … side=blue` | Keeps only the players with these values. A value that nobody has is refused, unless you add `optional`. |
 | `block NAME { … }`, `use NAME` | Defines some elements once, above where they're used. |
-| `scene NAME show=a,b hide=c` | A scene to check. It has all that isn't `hidden`, with these ids added and taken away. |
+| `scene NAME show=a,b hide=c` | A scene to check. It has all that isn't `hidden`, with these ids added and taken away. It's refused, whatever `--scene` says, if an id that it shows is only in blocks that the screen never uses, or inside what the scene hides or leaves hidden. |
 
 | Setting | Meaning |
 |-|-|
@@ -123,6 +123,7 @@ The proofs start from the four files as they were read, and cover every run that
 
 ## What's only tested
 - Reading the four files and the command line, that anything misspelled is refused, and that valid input isn't.
+- That a scene is refused exactly when it shows an id that can't appear. An id in a repeat that finds nobody is accepted.
 - Heights and final widths that come from contents, alignment, anchors, and that earlier names get room before later ones.
 - Two corners of a row that doesn't fit, where the program gives names more room than the proof asks: a child that has grown by filling, and a row that's itself in a child that's cut off.
 - What a problem's line says after its line number: the element's title, the sizes, the clipped texts and the area's name.

@@ -434,14 +434,16 @@ fn everything(placed: Placed) -> List<Placed> {
   [placed] + placed.flow.flat_map(everything) + placed.anchored.flat_map(everything)
 }
 
-// The block that's never used lets a scene name any id.
+// The repeat that finds nobody lets a scene name any id.
 fn inputs_for(shapes: [Shape], width: Int, scenes: Str, clear: Str) -> Inputs {
   var blocks = List<Text>()
   body = sources(shapes, edit blocks)
   overlay = layout.read("""
-    block unused \{ box id=i1; box id=i2; box id=i3 }
     {List.filled_by(blocks.size, at => "block b{at} \{ {blocks[at]} }\n").join("")}
-    screen width={width} height={screen_height} font=f \{ {body} }
+    screen width={width} height={screen_height} font=f \{
+      each player key=nobody optional \{ box id=i1; box id=i2; box id=i3 }
+      {body}
+    }
     {scenes}
     """)
 

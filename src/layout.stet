@@ -64,15 +64,55 @@ pub fn read(text: Str) -> Layout {
 
   screen = reader.screen else fail Mistake { line: 1, message: "the layout has no screen" }
   if reader.scenes.is_empty() { fail Mistake { line: 1, message: "the layout has no scene" } }
-  for scene in reader.scenes {
+
+  layout = Layout { screen, blocks: reader.blocks, scenes: reader.scenes }
+  for scene in layout.scenes {
     for id in scene.shows + scene.hides {
       if not reader.ids.has(id) {
         fail Mistake { line: scene.line, message: "nothing has id={id}" }
       }
     }
+
+    if layout.missing_id(scene) is some(id) {
+      fail Mistake {
+        line: scene.line,
+        message: "this scene can't show {id}, which is only in a block that's never used or inside something hidden",
+      }
+    }
   }
 
-  Layout { screen, blocks: reader.blocks, scenes: reader.scenes }
+  layout
+}
+
+// The first id that the scene asks to show and wouldn't have, even if every repeat found somebody.
+fn Layout.missing_id(self, scene: Scene) -> Text? {
+  if scene.shows.is_empty() { return none }
+
+  var reached = Reached {}
+  reached.add(@screen.body, scene)
+
+  // A block is used only below its end, so going up the file finds each one's uses before it.
+  for name in reverse @blocks.keys() {
+    if reached.blocks.has(name) { reached.add(@blocks[name], scene) }
+  }
+
+  scene.shows.first_where(id => not reached.ids.has(id))
+}
+
+// The ids and the blocks that a scene has been found to have.
+type Reached { ids: Set<Text> = Set(), blocks: Set<Text> = Set() }
+
+fn Reached.add(edit self, body: [Part], scene: Scene) {
+  for part in body {
+    match part {
+      :element(element) => if scene.is_showing(element) {
+        if element.id is some(id) { @ids.add(id) }
+        @add(element.body, scene)
+      }
+      :repeat(repeat) => @add(repeat.body, scene)
+      :use(block, _) => @blocks.add(block)
+    }
+  }
 }
 
 fn Reader.add_screen(edit self, take statement: Statement) {

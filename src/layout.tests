@@ -42,6 +42,22 @@ test "a wrong scene is refused" {
   expect with_body("", "") fails Mistake { message: "the layout has no scene", .. }
 }
 
+test "a scene may show an id if any one element with it can appear" {
+  inside = "panel id=outer hidden \{ box id=a hidden }"
+  expect with_body(inside, "scene s show=a,outer").scenes.size == 1
+  expect with_body("{inside}; box id=a hidden", "scene s show=a").scenes.size == 1
+  expect with_body(
+    inside.replace("outer hidden", "outer"),
+    "scene s show=a hide=outer",
+  ) fails Mistake { line: 4, .. }
+}
+
+test "an id is looked for in each block once, however often that's used" {
+  blocks = List.filled_by(5000, at => "block b{at + 1} \{ use b{at}; use b{at} }\n").join("")
+  text = "block b0 \{ box id=a }\n{blocks}screen width=9 height=9 \{ use b5000 }\nscene s show=a"
+  expect read(text).scenes.size == 1
+}
+
 test "there's one screen, of a fixed size" {
   screen = each(
     "",

@@ -25,7 +25,8 @@ test "a hidden panel takes no space, and no gap" {
 }
 
 test "what's inside a hidden panel stays hidden" {
-  expect resolved(`row { panel hidden { box id=logo width=5 } }`, "show=logo").size.x == 0
+  body = `row { panel hidden { box id=logo width=5 } }; box id=logo`
+  expect resolved(body, "show=logo").size.x == 0
 }
 
 test "text that can't be measured is refused" {
