@@ -517,3 +517,26 @@ test "a scene of any layout is refused, or has each id that it shows unless a re
     }
   })
 }
+
+test "a child that crosses an edge has the space within its padding that isn't cut off"
+    with scenarios {
+  card = each(
+    "panel padding=10 \{ box width=200 height=60; each player \{ name } }",
+    "panel width=220 padding=10 \{ each player \{ name } }",
+  )
+  layout = """
+    screen width=1920 height=1080 font=body \{
+      row id=exact width=120 \{ {card} }
+      row id=tight width=119 \{ {card} }
+    }
+    scene intro
+    """
+  with_tool(() => {
+    expect run_on(layout, one_player) == listed(1, [
+      "intro: 2 problems",
+      "  1. overflow, line 2: exact needs 220 px of width but has 120",
+      "  2. overflow, line 3: tight needs 220 px of width but has 119",
+      `  short name, line 3: "Night" for "Nightingale"`,
+    ])
+  })
+}

@@ -139,13 +139,36 @@ test "a row in a row is cut off at the side that sticks out" {
   expect shown_on_screen("row \{ box width=106; {pair} }") == "Alexander Alex"
 }
 
-test "a child that crosses an edge has to fit its padding in too" {
-  expect shown_on_screen("row width=49 \{ panel padding=2 \{ {lineup} } }") == "Alexander"
-  expect shown_on_screen("row width=48 \{ panel padding=2 \{ {lineup} } }") == "Alex"
+test "a child that crosses an edge doesn't need the padding that's cut off" {
+  expect shown_on_screen("row width=47 \{ panel padding=2 \{ {lineup} } }") == "Alexander"
+  expect shown_on_screen("row width=46 \{ panel padding=2 \{ {lineup} } }") == "Alex"
 }
 
-test "a child with a set width that crosses an edge needs none of its padding" {
-  card = "panel width=80 padding=10 \{ name }"
+test "a child with a set width that crosses an edge needs the padding that isn't cut off" {
+  card = "panel width=80 padding=10 \{ {each("name", "panel width=60 \{ name }")} }"
+  expect shown_on_screen("row width=55 \{ {card} }") == "Alexander"
+  expect shown_on_screen("row width=54 \{ {card} }") == "Alex"
+}
+
+test "a child that's cut off at the left needs its padding at the right" {
+  card = "panel {each("", "width=80")} padding=0,3,0,20 \{ {lineup} }"
+  expect shown_on_screen("row anchor=right \{ {card}; box width=152 }") == "Alexander"
+  expect shown_on_screen("row anchor=right \{ {card}; box width=153 }") == "Alex"
+}
+
+test "padding further inside a child that crosses an edge counts whole, or not if its width is set" {
+  sized = "panel padding=2 \{ panel padding=3 \{ {lineup} } }"
+  expect shown_on_screen("row width=53 \{ {sized} }") == "Alexander"
+  expect shown_on_screen("row width=52 \{ {sized} }") == "Alex"
+
+  set = "panel padding=2 \{ panel width=80 padding=3 \{ name } }"
+  expect shown_on_screen("row width=47 \{ {set} }") == "Alexander"
+  expect shown_on_screen("row width=46 \{ {set} }") == "Alex"
+}
+
+test "what's anchored in a child that crosses an edge ignores that child's padding" {
+  anchored = each("name anchor=left", "panel width=60 \{ name anchor=left }")
+  card = "panel width=80 padding=10 \{ {anchored} }"
   expect shown_on_screen("row width=45 \{ {card} }") == "Alexander"
   expect shown_on_screen("row width=44 \{ {card} }") == "Alex"
 }
