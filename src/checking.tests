@@ -299,8 +299,13 @@ fn pixels_inside(run: Run, bounds: [Run]) -> Int {
 }
 
 // How wide an element may be, and what cuts it off. Anywhere in a child of an overflowing row that
-// crosses an edge, `part_inside` is how much of that child isn't cut off.
-data Room { width: Int, bounds: List<Run>, part_inside: Int? = none }
+// crosses an edge, `part_inside` is how much of that child isn't cut off, and `for_contents` is how
+// much of that is within the child's padding, which what's anchored ignores.
+data Room { width: Int, bounds: List<Run>, part_inside: Int? = none, for_contents: Int? = none }
+
+fn Shape.within_padding(self, run: Run) -> Run {
+  (run.0 + @along[0].before, max(run.1 - @along[0].before - @along[0].after, 0))
+}
 
 // Says for each name whether it has to be short, given the names before it as they're shown.
 fn Shape.must_be_short(self, run: Run, room: Room) -> List<Bool> {
@@ -313,7 +318,7 @@ fn Shape.must_be_short(self, run: Run, room: Room) -> List<Bool> {
   }
 
   padding = along.before + along.after
-  width = min(allowed, (room.part_inside else allowed) + padding)
+  width = min(allowed, (room.for_contents else allowed) + padding)
   if @sort is :name {
     own = if along.rule is :fill { run.1 } else { @shortest().size(0) }
     return [@can_shorten() and @with_names([false]).needs(0) > max(width, own)]
@@ -330,8 +335,11 @@ fn Shape.must_be_short(self, run: Run, room: Room) -> List<Bool> {
       child.anchored_room(run, room)
     } else if @sort is not :row {
       Room { ..room, width: width - padding, bounds }
+    } else if overflows and inside < runs[at].1 {
+      for_contents = pixels_inside(child.within_padding(runs[at]), bounds)
+      Room { width: runs[at].1, bounds, part_inside: inside, for_contents }
     } else if overflows {
-      Room { width: inside, bounds, part_inside: if inside < runs[at].1 { inside } else { none } }
+      Room { width: inside, bounds }
     } else {
       Room { ..room, width: least + spare, bounds }
     }
@@ -349,7 +357,7 @@ fn Shape.anchored_room(self, container: Run, room: Room) -> Room {
   filler = Along { ..@along[0], rule: :fill, before: 0, after: 0 }
   empty = Shape { ..self, sort: :panel, along: [filler, filler], children: [] }
   width = max(empty.pinned(container, 0).1, pixels_inside(@pinned(container, 0), bounds))
-  Room { ..room, width, bounds }
+  Room { ..room, width, bounds, for_contents: room.part_inside }
 }
 
 // The harm, whatever the rule: a short name in a row's child that's wholly inside, though the full

@@ -39,20 +39,28 @@ pub spec fn lined_up_room(child: Placed, container: Placed, inner: Room, visible
   if spare >= 0 { return Room { ..inner, width: shown_width(child) + spare } }
 
   // Otherwise it has the width that it needs with short names, as far as that isn't cut off.
-  part = visible.part_of(child.rect.x)
-  limit = if part < child.rect.x.size {
-    some(min(part, inner.limit else part))
-  } else {
-    inner.limit
-  }
+  cut_off(Room { ..inner, width: least_width(child.outline()) }, child, visible)
+}
 
-  Room { width: min(part, least_width(child.outline())), limit }
+// If the child crosses an edge, its contents have the part of the space within its padding that
+// isn't cut off. What's anchored in it ignores that padding.
+pub spec fn cut_off(room: Room, child: Placed, visible: Visible) -> Room {
+  part = visible.part_of(child.rect.x)
+  if part == child.rect.x.size { return room }
+
+  padded = visible.within_padding(child).width()
+  Room {
+    ..room,
+    limit: min(padded, room.limit else padded),
+    anchored_limit: min(part, room.anchored_limit else part),
+  }
 }
 
 // It has as much as would stay in its container, or else the part of it that isn't cut off.
 pub spec fn anchored_room(child: Placed, container: Span, room: Room, visible: Visible) -> Room {
   anchor = child.style.anchor else return room
-  Room { ..room, width: max(anchor.x.largest_in(container), visible.part_of(child.rect.x)) }
+  width = max(anchor.x.largest_in(container), visible.part_of(child.rect.x))
+  Room { ..room, width, limit: room.anchored_limit }
 }
 
 // The width that an element needs with the names that it shows.
@@ -97,7 +105,8 @@ pub spec fn Visible.within_padding(self, placed: Placed) -> Visible {
   @between(span.start + padding.before, span.start + span.size - padding.after)
 }
 
-pub spec fn Visible.part_of(self, span: Span) -> Int { @within(span).right - @within(span).left }
+spec fn Visible.width(self) -> Int { @right - @left }
+spec fn Visible.part_of(self, span: Span) -> Int { @within(span).width() }
 
 // The harm, whatever the rooms are: a scene that would fit with everyone's full name shortens one.
 pub proof fn none_is_shortened_needlessly(screen: Placed) {

@@ -2,7 +2,8 @@
 part placing_proofs
 
 import ./full_names {
-  Visible, anchored_room, keeps_full_names, least_width, lined_up_room, shown_contents, shown_width,
+  Visible, anchored_room, cut_off, keeps_full_names, least_width, lined_up_room, shown_contents,
+  shown_width,
 }
 import ./geometry { Axis, Both, Pixels, Rect, Span }
 import ./outlines { Outline }

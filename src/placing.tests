@@ -173,6 +173,28 @@ test "what's anchored in a child that crosses an edge ignores that child's paddi
   expect shown_on_screen("row width=44 \{ {card} }") == "Alex"
 }
 
+type Margin = Int where 0 <= it <= 12
+type Width = Int where 40 <= it <= 80
+
+// The harm, whatever the rule: a name is shortened though it would be whole, or clipped needlessly.
+test "a card in an overflowing row has its full name exactly if all of that would be seen" (
+  lead: Margin,
+  before: Margin,
+  after: Margin,
+  width: Width,
+  is_set: Bool,
+) {
+  size: Text = if is_set { "width={width} \{" } else { "\{ box width={width};" }
+  card = "panel padding=0,{after},0,{before} {size} name }"
+  for room in 30..=100 {
+    row = "row width={room} \{ box width={lead}; {card}; box width=100 }"
+    panel = screen_with("each player name=Alexander \{ {row} }").flow[0].flow[1]
+    text = panel.flow.last()?.text else panic("the card ends with its name")
+    would_be_seen = text.rect.x.start + 45 <= min(room, panel.rect.x.end() - after)
+    expect text.shown.text == if would_be_seen { "Alexander" } else { "Alex" }
+  }
+}
+
 test "a name doesn't give way to what's anchored in a neighbor that fills" {
   neighbor = "panel width=fill \{ box anchor=left width=70 }"
   expect shown_on_screen("row width=100 \{ name; {neighbor} }") == "Alexander"

@@ -2,10 +2,11 @@
 // shows each one that has its room.
 part of placing
 
-// Whether placing the node showed all the full names that widening it had made room for.
+// Whether placing the node showed all the full names that widening it had made room for. `limit` is
+// for what's anchored in it, which is widened as it's placed.
 spec fn shows_widened(placed: Placed, node: Node, limit: Int?, visible: Visible) -> Bool {
   shown_width(placed) >= node.size.x and every room: Room {
-    if node.has_used(room) and is_as_tight(room.limit, limit) {
+    if node.has_used(room) and is_as_tight(room.anchored_limit, limit) {
       keeps_full_names(placed, room, visible)
     }
   }
@@ -13,10 +14,8 @@ spec fn shows_widened(placed: Placed, node: Node, limit: Int?, visible: Visible)
 
 // Whether the full names in a child of a row that's too narrow have all of it that isn't cut off.
 spec fn shares_part_inside(placed: Placed, node: Node, visible: Visible) -> Bool {
-  inside = visible.part_of(placed.rect.x)
-  limit = if inside < placed.rect.x.size { some(inside) } else { none }
-  shown_width(placed) >= node.size.x
-    and keeps_names_up_to(placed, Room { width: inside, limit }, visible)
+  most = cut_off(Room { width: node.size.x, limit: none }, placed, visible)
+  shown_width(placed) >= node.size.x and keeps_names_up_to(placed, most, visible)
 }
 
 spec fn shows_flow(flow: [Placed], node: Node, limit: Int?, visible: Visible) -> Bool {
@@ -33,7 +32,12 @@ spec fn shows_anchored(placed: Placed, container: Span, limit: Int?, visible: Vi
   placed.style.anchor is not none
     and keeps_names_up_to(
       placed,
-      anchored_room(placed, container, Room { width: 0, limit }, visible),
+      anchored_room(
+        placed,
+        container,
+        Room { width: 0, limit: none, anchored_limit: limit },
+        visible,
+      ),
       visible,
     )
 }
@@ -65,7 +69,7 @@ proof fn container_shows_widened(placed: Placed, node: Node, limit: Int?, visibl
     placed.flow.map(child => shown_width(child)),
   )
   prove every room: Room {
-    if node.has_used(room) and is_as_tight(room.limit, limit) {
+    if node.has_used(room) and is_as_tight(room.anchored_limit, limit) {
       keeps_full_names(placed, room, visible)
     }
   } by {
@@ -82,7 +86,7 @@ proof fn container_keeps_names(
 ) {
   require shows_children(placed, node, limit, visible),
     shown_contents(placed) >= contents_width(node)
-  require node.has_used(room), is_as_tight(room.limit, limit)
+  require node.has_used(room), is_as_tight(room.anchored_limit, limit)
   claim keeps_full_names(placed, room, visible)
 
   padded = visible.within_padding(placed)
@@ -105,16 +109,16 @@ proof fn child_keeps_names(
   require node.label is none, placed.text is none, placed.outline() == node.outline()
   require shows_flow(placed.flow, node, limit, padded), 0 <= at < placed.flow.size
   require shown_contents(placed) >= contents_width(node)
-  require node.has_used(room), is_as_tight(room.limit, limit)
+  require node.has_used(room), is_as_tight(room.anchored_limit, limit)
 
   spec inner = Room { ..room, width: room.inside(placed.style.extents.x) }
   spec given = lined_up_room(placed.flow[at], placed, inner, padded)
   claim keeps_full_names(placed.flow[at], given, padded)
 
   child = node.flow[at]
+  prove placed.flow[at].outline() == child.outline()
+  has_least_width(child)
   if node.origin.kind is :row and not node.is_too_narrow {
-    prove placed.flow[at].outline() == child.outline()
-    has_least_width(child)
     prove shown_contents(placed) - contents_width(node)
       >= shown_width(placed.flow[at]) - child.size.x
     had = Room { ..room, width: child.size.x + max(inner.width - contents_width(node), 0) }
