@@ -3,7 +3,6 @@
 ## Open questions
 In the examples, the full name is 45 px wide and the short one 20.
 - **Does a set width keep a name whole in a child that crosses an edge?** A container's doesn't: `row width=30 { panel width=45 { name } }` shows the short name. A name's own does, and so does `width=fill`: `row width=30 { name width=45 }` shows the full name, and reports it as clipped. The alternative is that it gives way too.
-- **How much of its padding does a child that crosses an edge need?** If it's sized by its contents, all of it, so `row width=48 { panel padding=2 { box width=50; name } }` shortens a name that would be wholly visible. If it has a set width, none, so `row width=45 { panel width=80 padding=10 { name } }` shows a full name and reports it as clipped. The alternative for both is to count just the padding that isn't cut off.
 - **Should a full name give way when it causes a problem elsewhere?** It doesn't. In `row width=100 { name; panel width=fill { box anchor=left width=70 } }` it leaves the panel too narrow for its box, and it can widen a panel into a clear area. Both are reported, though the short name would avoid them.
 - **Should a scene have a limit on its elements?** It has none. Twenty blocks that each use the one before twice make a million elements and take 850 MB, and each further one doubles that.
 
@@ -32,6 +31,7 @@ In the examples, the full name is 45 px wide and the short one 20.
 - Children that fill come out as equal as their contents allow. Odd pixels go to the earliest children or gaps, and centering rounds left and up.
 - Full names get spare room before children that fill do, and earlier names before later ones.
 - In a row that's too narrow even for short names, each child keeps the width that it needs with them. The full names in it share as much of that width as isn't cut off by a container's padding or edge, or by the screen. An exact fit counts.
+- If such a child crosses an edge, its contents have the part of the space within its padding that isn't cut off, whether its width is set or not. Further inside it, a container that's sized by its contents needs all of its padding, and one with a set width needs none out of that part, unless it's such a child itself. What's anchored in it can use all of the child that isn't cut off, padding included.
 - Only the amount that's inside counts, and not where in the child a name sits.
 - A row that fits in a container with a set width has that room, even if the container sticks out.
 - An anchored element that sticks out has at least the part of it that's inside for its full names.

@@ -16,7 +16,7 @@ prints
     replay: 1 problem
       1. obstruction, line 50: sponsor covers 40x88 px of minimap, at 1620,968
 
-Where a row overflows, the full names in each of its children still have the part of that child that isn't cut off.
+Where a row overflows, the full names in each of its children still have the space within that child's padding, as far as that isn't cut off.
 
 After the last scene comes a line for each roster row whose name no checked scene shows, by `name` or by `{name}` in a text, clipped or not. With `Red` for `red` in WanderingWombat's row, gameplay has no problems, and the list ends with
 
@@ -111,7 +111,7 @@ The proofs start from the four files as they were read, and cover every run that
 - Each element that overflows or sticks out is among the problems. The obstructions are exactly the pixels of the scene's areas that a panel, a box or some text is on, and each gives the line of an element that's on all of its pixels.
 
 **Short names**
-- A short name is shown only if it's narrower, and the full name is too wide both for its element and for the room that it could have had. In a row that fits, that room includes all that the row leaves over. In one that doesn't, it's the part of the child's width with short names that isn't cut off. An anchored element has as much as would stay in its container, or the part of it that's inside.
+- A short name is shown only if it's narrower, and the full name is too wide both for its element and for the room that it could have had. In a row that fits, that room includes all that the row leaves over. In one that doesn't, it's the child's width with short names, and if the child crosses an edge, no more than the space within its padding that isn't cut off. An anchored element has as much as would stay in its container, or the part of it that's inside.
 - A scene has no short name if, with everyone's full name, nothing would be too wide for its set width or the screen, and each anchored element would stay in its container as that's placed.
 - Making room for full names never takes an element beyond the room that it's given, and never widens one that's already beyond it. That none is given too much, so that a full name never makes any contents too wide for their element, is only tested. A full name can still leave too little room for what's anchored in a neighbor that fills, and that's reported.
 
@@ -125,6 +125,7 @@ The proofs start from the four files as they were read, and cover every run that
 - Reading the four files and the command line, that anything misspelled is refused, and that valid input isn't.
 - That a scene is refused exactly when it shows an id that can't appear. An id in a repeat that finds nobody is accepted.
 - Heights and final widths that come from contents, alignment, anchors, and that earlier names get room before later ones.
+- That a full name does give way where it's cut off and the short one would help.
 - Two corners of a row that doesn't fit, where the program gives names more room than the proof asks: a child that has grown by filling, and a row that's itself in a child that's cut off.
 - What a problem's line says after its line number: the element's title, the sizes, the clipped texts and the area's name.
 - Which failures exit with 2 and which with 3, and all of the drawing.

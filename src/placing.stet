@@ -137,8 +137,9 @@ spec fn suits_along(span: Span, node: Node, axis: Axis) -> Bool {
 
 // What cuts an element off at the left and right.
 data View {
-  inside: Span,        // What the screen and the containers around it leave.
-  limit: Int? = none,  // Anywhere in a row's child that crosses an edge, that child's width inside.
+  inside: Span,  // What the screen and the containers around it leave.
+  // For what's anchored anywhere in a row's child that crosses an edge, that child's width inside.
+  limit: Int? = none,
 }
 
 spec fn View.visible(self) -> Visible { Visible.of(@inside) }
@@ -221,17 +222,19 @@ fn place_flow(take node: Node, xs: [Span], ys: [Span], view: View) -> List<Place
   flow
 }
 
-// The child keeps its place, and its full names share as much of that as isn't cut off.
+// The child keeps its place, and its full names share the space within its padding that isn't cut
+// off. Those that are anchored ignore that padding.
 fn place_in_narrow_row(take node: Node, rect: Rect, inside: Span) -> Placed {
   proved require suits(rect, node)
   claim result.rect == rect and result.style == node.style
   claim result.outline() == node.outline()
   claim shares_part_inside(result, node, Visible.of(inside))
 
-  room = rect.x.cut_to(inside).size
-  view = View { inside, limit: if room < rect.x.size { room } else { none } }
-  node.widen(room, view.limit)
-  place(node, rect, view)
+  whole = rect.x.cut_to(inside).size
+  padded = node.style.extents.x.padding.inside(rect.x).cut_to(inside).size
+  is_cut_off = whole < rect.x.size
+  node.widen(rect.x.size, limit: if is_cut_off { padded } else { none })
+  place(node, rect, View { inside, limit: if is_cut_off { whole } else { none } })
 }
 
 fn place_anchored(take node: Node, container: Rect, view: View) -> Placed {
