@@ -1,10 +1,7 @@
 # Notes
 
 ## Open questions
-In the examples, the full name is 45 px wide and the short one 20.
-- **Does a set width keep a name whole in a child that crosses an edge?** A container's doesn't: `row width=30 { panel width=45 { name } }` shows the short name. A name's own does, and so does `width=fill`: `row width=30 { name width=45 }` shows the full name, and reports it as clipped. The alternative is that it gives way too.
-- **Should a full name give way when it causes a problem elsewhere?** It doesn't. In `row width=100 { name; panel width=fill { box anchor=left width=70 } }` it leaves the panel too narrow for its box, and it can widen a panel into a clear area. Both are reported, though the short name would avoid them.
-- **Should a scene have a limit on its elements?** It has none. Twenty blocks that each use the one before twice make a million elements and take 850 MB, and each further one doubles that.
+None.
 
 ## Rules that must always hold
 1. Children, gaps and padding add up to their container's size in whole pixels, or an overflow is reported.
@@ -30,8 +27,10 @@ In the examples, the full name is 45 px wide and the short one 20.
 - Spare pixels aren't reported. They go to children that fill, or else to the padding or the gaps, as the alignment says.
 - Children that fill come out as equal as their contents allow. Odd pixels go to the earliest children or gaps, and centering rounds left and up.
 - Full names get spare room before children that fill do, and earlier names before later ones.
+- A full name that fits doesn't give way to avoid a problem elsewhere, such as a neighbor left too narrow for what's anchored in it, or a panel widened into a clear area. That problem is reported.
 - In a row that's too narrow even for short names, each child keeps the width that it needs with them. The full names in it share as much of that width as isn't cut off by a container's padding or edge, or by the screen. An exact fit counts.
 - If such a child crosses an edge, its contents have the part of the space within its padding that isn't cut off, whether its width is set or not. Further inside it, a container that's sized by its contents needs all of its padding, and one with a set width needs none out of that part, unless it's such a child itself. What's anchored in it can use all of the child that isn't cut off, padding included.
+- In a child that crosses an edge, a container's set width doesn't keep a name whole, and a name's own width or `width=fill` does. That name is then reported as clipped.
 - Only the amount that's inside counts, and not where in the child a name sits.
 - A row that fits in a container with a set width has that room, even if the container sticks out.
 - An anchored element that sticks out has at least the part of it that's inside for its full names.
@@ -43,6 +42,6 @@ In the examples, the full name is 45 px wide and the short one 20.
 - A filter's value has to occur somewhere in the roster, but a combination of filters may find nobody.
 - A clear area has to be wholly on the screen. The file may be empty.
 - In the drawing, a problem's number moves sideways if it would hide an earlier one, unless that line of the screen is full.
-- Numbers go up to 1,000,000 px, and nesting to 200 levels.
+- Numbers go up to 1,000,000 px, and nesting to 200 levels. A scene has no limit on its elements.
 - An option that names a file can be given only once. `--scene` can be repeated, and its scenes are listed once each, in the layout's order.
 - Wrong input stops the run at its first mistake, and leaves an earlier drawing as it was. The drawing never replaces an input.
