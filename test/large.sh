@@ -49,3 +49,17 @@ expect_problem 'sticks out of screen by 1000000 px at the left'
   echo 'scene game'
 } > layout
 expect_problem 'screen needs 1975 px of width but has 1920'
+
+# All but the first team are left out.
+echo 'screen width=10 height=1080 font=body { each player team=team0 { name } }; scene game' > layout
+expect_problem 'not checked: "선수19999", roster line 20001'
+[ "$(grep -c '^not checked: ' out)" = 19995 ]
+
+# The id that the scene shows is at the end of a long chain of blocks.
+{
+  echo 'block b0 { box id=badge hidden }'
+  awk 'BEGIN { for (n = 0; n < 50000; n++) print "block b" n + 1 " { use b" n "; use b" n " }" }'
+  echo 'screen width=10 height=1080 font=body { text wide; each player team=none optional { use b50000 } }'
+  echo 'scene game show=badge'
+} > layout
+expect_problem 'screen needs 20 px of width but has 10'
