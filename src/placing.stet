@@ -100,7 +100,7 @@ pub spec fn Placed.outline(self) -> Outline {
     style: @style,
     full: @text?.label.full.measured(),
     short: @text?.label.short?.measured(),
-    named_rows: @text?.label.named_rows else [],
+    named_rows: @text?.label.named() else [],
     flow: @flow.map(child => child.outline()),
     anchored: @anchored.map(child => child.outline()),
   }

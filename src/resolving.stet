@@ -188,7 +188,7 @@ fn Resolver.label(self, element: Element, scope: Scope) -> Label? {
   }
 
   claim if succeeds {
-    (result?.named_rows else []) == if showing.has_name(element) { scope.around().rows } else { [] }
+    (result?.named() else []) == if showing.has_name(element) { scope.around().rows } else { [] }
   }
 
   match element.kind {
@@ -200,7 +200,7 @@ fn Resolver.label(self, element: Element, scope: Scope) -> Label? {
 
 fn Resolver.text_label(self, element: Element, scope: Scope) -> Label {
   var label = Label { full: @measure(@filled_in(element, scope), element, scope) }
-  if element.text.has(:column("name")) { label.named_rows = scope.rows[..] }
+  if element.text.has(:column("name")) { label.named_rows = scope.rows }
   label
 }
 
@@ -208,7 +208,7 @@ fn Resolver.name_label(self, element: Element, scope: Scope) -> Label {
   [row] = scope.rows[..] else fail mistake(element, "name has to be inside `each player`")
   player = @player(row)
 
-  var label = Label { full: @measure(player.name(), element, scope), named_rows: [row] }
+  var label = Label { full: @measure(player.name(), element, scope), named_rows: scope.rows }
   if player.short_name() is some(short) { label.short = @measure(short, element, scope) }
   label
 }

@@ -19,7 +19,11 @@ pub spec fn Line.measured(self) -> Measured {
 pub data Label {
   full: Line,
   short: Line? = none,
-  named_rows: List<Int> = [],  // The roster's rows whose name it shows, in either form.
+  named_rows: Frozen<List<Int>>? = none,  // The roster's rows whose name it shows, in either form.
+}
+
+pub spec fn Label.named(self) -> [Int] {
+  if @named_rows is some(rows) { rows[..] } else { [] }
 }
 
 // The full form if it fits, and otherwise whichever form is narrower.
@@ -118,7 +122,7 @@ pub spec fn Node.outline(self) -> Outline {
     style: @style,
     full: @label?.full.measured(),
     short: @label?.short?.measured(),
-    named_rows: @label?.named_rows else [],
+    named_rows: @label?.named() else [],
     flow: @flow.map(child => child.outline()),
     anchored: @anchored.map(child => child.outline()),
   }

@@ -40,7 +40,7 @@ fn add_named(edit named: Set<Int>, placed: Placed) {
     named.has(row) == ((old named).has(row) or names(placed.outline(), row))
   }
 
-  if placed.text is some(text) { named.extend(text.label.named_rows) }
+  if placed.text is some(text) and text.label.named_rows is some(shown) { named.extend(shown[..]) }
   add_all_named(edit named, placed.flow)
   add_all_named(edit named, placed.anchored)
 }
