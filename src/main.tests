@@ -496,24 +496,21 @@ test "a scene of any layout is refused, or has each id that it shows unless a re
   rows: [Row; 2],
 ) with scenarios {
   asked = if is_second_asked { 1 } else { 0 }
-  missing = [0, 1].flat_map(at => {
-    scenes[at].ids(:show)
-      .filter(id => not body.any(sketch => sketch.has_id(id, scenes[at])))
-      .map(id => cannot_show(at + 1, "i{id}"))
-  })
-
+  missing =
+    [0, 1].flat_map(at => scenes[at].missing_ids(body).map(id => cannot_show(at + 1, "i{id}")))
+  possible = scenes.map(scene => scene.without_missing_ids(body))
   with_tool(() => {
-    layout = sketches.layout_source(body, scenes, unused)
-    ran = run_on(layout, sketches.roster_source(rows, "\n"), " --scene s{asked}")
+    (roster, options) = (sketches.roster_source(rows, "\n"), " --scene s{asked}")
     if missing.first() is some(refusal) {
-      expect ran == refusal and read_file("out.svg") is none
-      return
+      expect run_on(sketches.layout_source(body, scenes, unused), roster, options) == refusal
+      expect read_file("out.svg") is none
     }
 
-    drawing = read_file("out.svg") else panic("it wasn't refused")
-    for id in scenes[asked].ids(:show) {
+    _ = run_on(sketches.layout_source(body, possible, unused), roster, options)
+    drawing = read_file("out.svg") else panic("it's accepted without the missing ids")
+    for id in possible[asked].ids(:show) {
       expect drawing.contains("i{id}: ")
-        == body.any(sketch => sketch.has_id(id, scenes[asked], copy rows[..]))
+        == body.any(sketch => sketch.has_id(id, possible[asked], copy rows[..]))
     }
   })
 }

@@ -124,6 +124,15 @@ pub fn Sketch.has_id(self, id: Int, scene: Scene, rows: List<Row>? = none) -> Bo
   @sort is (:panel | :repeat) and @children.any(child => child.has_id(id, scene, picked))
 }
 
+pub fn Scene.missing_ids(self, body: [Sketch]) -> List<Int> {
+  @ids(:show).filter(id => not body.any(sketch => sketch.has_id(id, self)))
+}
+
+pub fn Scene.without_missing_ids(take self, body: [Sketch]) -> Scene {
+  for id in @missing_ids(body) { @switches[id - 1] = :leave }
+  self
+}
+
 pub fn Sketch.shows_name(self, row: Row, scene: Scene) -> Bool {
   @is_in(scene) and @picks(row) and match @sort {
     :panel | :repeat => @children.any(child => child.shows_name(row, scene))
