@@ -30,7 +30,7 @@ None.
 - A full name that fits doesn't give way to avoid a problem elsewhere, such as a neighbor left too narrow for what's anchored in it, or a panel widened into a clear area. That problem is reported.
 - In a row that's too narrow even for short names, each child keeps the width that it needs with them. The full names in it share as much of that width as isn't cut off by a container's padding or edge, or by the screen. An exact fit counts.
 - If such a child crosses an edge, its contents have the part of the space within its padding that isn't cut off, whether its width is set or not. Further inside it, a container that's sized by its contents needs all of its padding, and one with a set width needs none out of that part, unless it's such a child itself. What's anchored in it can use all of the child that isn't cut off, padding included.
-- In a child that crosses an edge, a container's set width doesn't keep a name whole, and a name's own width or `width=fill` does. That name is then reported as clipped.
+- In a child that crosses an edge, a container's set width doesn't keep a name whole, and a name's own width or `width=fill` does.
 - Only the amount that's inside counts, and not where in the child a name sits.
 - A row that fits in a container with a set width has that room, even if the container sticks out.
 - An anchored element that sticks out has at least the part of it that's inside for its full names.
