@@ -1,7 +1,8 @@
 # Notes
 
 ## Open questions
-None.
+1. In a league, is an element that sticks out at the left in one match, and at the left and right in another, one problem? Its lines differ in words and not only in pixels, so it's two for now.
+2. If no match of a league shows anybody's name, as with `--scene sponsor`, should every row be listed as not checked? None is for now, as in a run of one match.
 
 ## Rules that must always hold
 1. Children, gaps and padding add up to their container's size in whole pixels, or an overflow is reported.
@@ -13,6 +14,9 @@ None.
 7. A width is never guessed, and a misspelled keyword, setting, id, scene, font or column is refused, and not skipped.
 8. If a run shows anybody's name, each roster row is either shown by name or listed as not checked, and never both.
 9. A scene that's checked has every id that it shows, unless a repeat found nobody.
+10. Each problem that any match has when checked alone is counted in the league's list, and is no worse than the line shown for it.
+11. Each line of a league's list is a real problem of the match named under it.
+12. Memory doesn't grow with matches that bring nothing new to the list.
 
 ## Other rules
 - A text's width is the exact sum of its characters' widths, which have up to 6 decimals, rounded up once. There's no kerning or wrapping.
@@ -39,9 +43,13 @@ None.
 - What's inside a hidden element stays hidden, even if the scene shows its id for another element. A container whose children are all hidden keeps its own padding and gap.
 - Fonts, columns and widths are looked up only for what a checked scene shows. Both of a player's names have to be measurable.
 - Players are listed as not checked by rows, so of two rows with one name, just one may be. A `{name}` shows every row that's seen where it stands, such as both of them inside `each name`. `{short_name}` shows none.
-- A filter's value has to occur somewhere in the roster, but a combination of filters may find nobody.
+- A filter's value has to occur somewhere in the roster, but a combination of filters may find nobody. In a league, that's the whole league's roster, with both sides.
 - A clear area has to be wholly on the screen. The file may be empty.
 - In the drawing, a problem's number moves sideways if it would hide an earlier one, unless that line of the screen is full.
 - Numbers go up to 1,000,000 px, and nesting to 200 levels. A scene has no limit on its elements.
-- An option that names a file can be given only once. `--scene` can be repeated, and its scenes are listed once each, in the layout's order.
+- Only `--scene` can be given more than once, and its scenes are listed once each, in the layout's order.
 - Wrong input stops the run at its first mistake, and leaves an earlier drawing as it was. The drawing never replaces an input.
+- A league is checked a match at a time, so the mistake that stops it is in the earliest match that has one.
+- The sides of `--league` are normalized and trimmed, like the roster cells that they become. The column of `--one-per` is only normalized, and can't be one with no heading.
+- A league's problems are compared by what their lines say. So two areas with one name count as one, and clipped texts after the fifth matter only by their number.
+- In a league's drawing, a match's problems keep that match's order, and those that are one problem in the list share its number.
