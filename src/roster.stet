@@ -7,7 +7,7 @@ import ./notation { Mistake }
 // `line` is where the player's row begins in the file.
 pub data Player { line: Int, cells: Map<Text, Text> }
 
-pub data Roster { columns: List<Text>, players: List<Player> }
+pub data Roster { heading_line: Int, columns: List<Text>, players: List<Player> }
 
 // The column has to be one of the roster's.
 pub fn Player.cell(self, column: Str) -> Str { @cells[column] }
@@ -29,6 +29,7 @@ pub fn read(text: Str) -> Roster {
 fn read_rows(text: Str) -> Roster {
   var reader = csv.reader(text, ',')
   columns = next_row(edit reader) else []
+  heading_line = reader.line
   headings = columns.filter(column => not column.is_empty())
   if Set.of(headings).size < headings.size {
     fail csv.ParseError { line: reader.line, kind: :duplicate_column }
@@ -59,7 +60,7 @@ fn read_rows(text: Str) -> Roster {
     fail Mistake { line: 1, message: "the roster has no players" }
   }
 
-  Roster { columns, players }
+  Roster { heading_line, columns, players }
 }
 
 // Skips blank rows, which spreadsheets leave.

@@ -35,6 +35,7 @@ test "blank rows and spaces around cells change only the line numbers" (
   }
 
   var expected = read(rows.join("\n"))
+  expected.heading_line = lines[0]
   for at, edit player in expected.players { player.line = lines[at + 1] }
   expect read(text) == expected
 }

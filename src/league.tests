@@ -1,0 +1,75 @@
+fn league_of(rows: Str, one_per: Text? = "role") -> League {
+  League(roster.read("team,role,name,short_name\n{rows}"), one_per)
+}
+
+fn League.match_names(self) -> List<Text> {
+  List.filled_by(@match_count, number => @match_name(number))
+}
+
+test "each team meets each other team on either side, as they first appear" {
+  league = league_of("B,top,Ann,\nA,top,Bo,\nC,top,Cy,\nB,top,Di,", one_per: none)
+  expect league.team_count() == 3
+  expect league.match_names() == ["B vs A", "B vs C", "A vs B", "A vs C", "C vs B", "C vs A"]
+}
+
+test "substitutes are named in the lineup's order, and its last place changes fastest" {
+  league = league_of("A,top,Ash,\nA,mid,Elm,\nB,mid,Echo,\nA,mid,Fern,\nA,top,Moss,")
+  lineups = ["A", "A (with Fern)", "A (with Moss)", "A (with Moss, Fern)"]
+  expect league.match_names()
+    == lineups.map(lineup => "{lineup} vs B") + lineups.map(lineup => "B vs {lineup}")
+}
+
+test "a roster that isn't a league's is refused" {
+  expect League(roster.read("\nside,team,name,short_name\nred,A,Ann,"), none) fails Mistake {
+    line: 2,
+    message: "--league fills in the sides, so the roster can't have a column named side",
+  }
+
+  expect League(roster.read("\nname,short_name\nAnn,"), none) fails Mistake {
+    line: 2,
+    message: `the roster needs a column named "team" for --league`,
+  }
+
+  expect league_of("A,top,Ann,\n ,top,Bo,") fails Mistake {
+    line: 3,
+    message: "this player has no team",
+  }
+
+  expect league_of("A,top,Ann,\nA,top,Bo,") fails Mistake {
+    line: 1,
+    message: "a league needs at least two teams",
+  }
+}
+
+test "the column that lineups go by needs a heading, and no blank cell" {
+  column = each("job", "side", "")
+  unnamed = roster.read("team,,name,short_name\nA,x,Ann,\nB,x,Bo,")
+  message = "the roster needs a column named \"{column}\" for --one-per"
+  expect League(unnamed, column) fails Mistake { line: 1, message: said } and said == message
+
+  expect league_of("A,top,Ann,\nB,,Bo,", one_per: none).match_count == 2
+  expect league_of("A,top,Ann,\nB,,Bo,") fails Mistake {
+    line: 3,
+    message: "this player has no role",
+  }
+}
+
+// A team with this many players for each of its roles.
+fn team_rows(team: Str, role_sizes: [Int]) -> Text {
+  List.filled_by(role_sizes.size, at => "{team},r{at},P,\n".repeat(role_sizes[at])).join("")
+}
+
+test "a league can have 1,000,000 matches and no more" {
+  at_limit = team_rows("A", [10, 10, 10]) + team_rows("B", [10, 10, 5])
+  expect league_of(at_limit).match_count == 1_000_000
+
+  too_many = each(
+    team_rows("A", [53, 53]) + team_rows("B", [2, 89]),  // 1,000,004
+    team_rows("A", [1]) + team_rows("B", [2; 64]),
+    List.filled_by(1001, team => team_rows("T{team}", [1])).join(""),
+  )
+  expect league_of(too_many) fails Mistake {
+    line: 1,
+    message: "this league has more than 1,000,000 matches",
+  }
+}
