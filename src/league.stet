@@ -1,9 +1,18 @@
 // A league: its teams, the lineups that they can field, and the matches between those. A match is
 // known by its number, from 0, and is worked out only when it's asked for.
 import ./notation { Mistake }
-import ./roster { Roster }
+import ./roster { ColumnValues, Player, Roster }
 
 const max_matches = 1_000_000
+
+pub type Sides { names: [Text; 2] }
+
+// Reads text such as "blue,red". The names become cells, so they're tidied as those are.
+pub fn Sides.read(text: Str) -> Sides? {
+  [first, second] = text.split(',').map(side => roster.tidy(side)) else return none
+  if first.is_empty() or second.is_empty() or first == second { return none }
+  Sides { names: [first, second] }
+}
 
 // Each place in a team's lineup has the rows of the roster that can take it, the starter first.
 data Team { name: Text, places: List<List<Int>>, lineup_count: Int }
@@ -14,12 +23,14 @@ data Before { lineups: Int = 0, matches: Int = 0 }
 pub type League {
   pub readonly roster: Roster,
   pub readonly match_count: Int,
+  sides: Sides,
+  values: Frozen<ColumnValues>,
   teams: List<Team>,
   before: List<Before>,  // One for each team.
 }
 
 // A Mistake's line is in the roster.
-pub fn League.new(take roster: Roster, one_per: Text?) -> League {
+pub fn League.new(take roster: Roster, take sides: Sides, one_per: Text?) -> League {
   if roster.columns.has("side") {
     fail Mistake {
       line: roster.heading_line,
@@ -54,7 +65,8 @@ pub fn League.new(take roster: Roster, one_per: Text?) -> League {
     if total.matches > max_matches { fail too_many_matches() }
   }
 
-  League { roster, match_count: total.matches, teams, before }
+  values = Frozen.of(column_values(roster, sides))
+  League { roster, match_count: total.matches, sides, values, teams, before }
 }
 
 fn require_filled(roster: Roster, column: Str, option: Str) {
@@ -72,6 +84,15 @@ fn require_filled(roster: Roster, column: Str, option: Str) {
 
 fn grouped(roster: Roster, rows: [Int], column: Str) -> Map<Text, List<Int>> {
   rows.group_by(row => Text(roster.players[row].cell(column)))
+}
+
+fn column_values(roster: Roster, sides: Sides) -> ColumnValues {
+  var values = Map.of(roster.columns, column => {
+    (column, Set.of(roster.players.map(player => Text(player.cell(column)))))
+  })
+
+  values["side"] = Set.of(sides.names)
+  values
 }
 
 // Every lineup plays, so counting stops at the limit on matches, long before it could overflow.
@@ -130,4 +151,19 @@ pub fn League.match_name(self, number: Int) -> Text {
 fn League.lineup_name(self, lineup: Lineup) -> Text {
   if lineup.substitutes.is_empty() { return lineup.team }
   "{lineup.team} (with {lineup.substitutes.map(row => @roster.players[row].name()).join(", ")})"
+}
+
+// The first side's lineup and then the second's. Each player keeps their line in the league's file.
+pub fn League.match_roster(self, number: Int) -> Roster {
+  var players = List<Player>()
+  for side, lineup in @lineups_in(number) {
+    for row in lineup.rows {
+      var player = @roster.players[row]
+      player.cells["side"] = @sides.names[side]
+      players.push(player)
+    }
+  }
+
+  columns = @roster.columns + ["side"]
+  Roster { heading_line: @roster.heading_line, columns, players, league_values: @values }
 }

@@ -1,5 +1,7 @@
+fn blue_and_red() -> Sides { Sides { names: ["blue", "red"] } }
+
 fn league_of(rows: Str, one_per: Text? = "role") -> League {
-  League(roster.read("team,role,name,short_name\n{rows}"), one_per)
+  League(roster.read("team,role,name,short_name\n{rows}"), blue_and_red(), one_per)
 }
 
 fn League.match_names(self) -> List<Text> {
@@ -20,12 +22,16 @@ test "substitutes are named in the lineup's order, and its last place changes fa
 }
 
 test "a roster that isn't a league's is refused" {
-  expect League(roster.read("\nside,team,name,short_name\nred,A,Ann,"), none) fails Mistake {
+  expect League(
+    roster.read("\nside,team,name,short_name\nred,A,Ann,"),
+    blue_and_red(),
+    none,
+  ) fails Mistake {
     line: 2,
     message: "--league fills in the sides, so the roster can't have a column named side",
   }
 
-  expect League(roster.read("\nname,short_name\nAnn,"), none) fails Mistake {
+  expect League(roster.read("\nname,short_name\nAnn,"), blue_and_red(), none) fails Mistake {
     line: 2,
     message: `the roster needs a column named "team" for --league`,
   }
@@ -45,7 +51,8 @@ test "the column that lineups go by needs a heading, and no blank cell" {
   column = each("job", "side", "")
   unnamed = roster.read("team,,name,short_name\nA,x,Ann,\nB,x,Bo,")
   message = "the roster needs a column named \"{column}\" for --one-per"
-  expect League(unnamed, column) fails Mistake { line: 1, message: said } and said == message
+  expect League(unnamed, blue_and_red(), column) fails Mistake { line: 1, message: said }
+    and said == message
 
   expect league_of("A,top,Ann,\nB,,Bo,", one_per: none).match_count == 2
   expect league_of("A,top,Ann,\nB,,Bo,") fails Mistake {
@@ -72,4 +79,27 @@ test "a league can have 1,000,000 matches and no more" {
     line: 1,
     message: "this league has more than 1,000,000 matches",
   }
+}
+
+test "the sides are two different names, tidied like the roster's cells" {
+  expect Sides.read(each("blue,red", " blue , red ")) == blue_and_red()
+  expect Sides.read("\u{1112}\u{1161}\u{11ab},red")?.names[0] == "한"
+  expect Sides.read(
+    each("", "a", "a,", " ,b", "a,b,", "a,b,c", "a,a", "한,\u{1112}\u{1161}\u{11ab}")
+  ) is none
+}
+
+const three_teams = "A,top,Ash,\nA,mid,Elm,\nB,mid,Echo,\nA,top,Moss,\nC,coach,Lumi,"
+
+test "a match's roster has the first side and then the second, with substitutes in place" {
+  league = league_of(three_teams)
+  expect league.match_name(5) == "B vs A (with Moss)"
+  expect league.match_roster(5).players.map(each => "{each.cell("side")} {each.name()} {each.line}")
+    == ["blue Echo 4", "red Moss 5", "red Elm 3"]
+}
+
+test "a match's roster knows the values of the whole league" {
+  first = league_of(three_teams).match_roster(0)
+  expect first.knows("role", "coach") and first.knows("name", "Moss") and first.knows("side", "red")
+  expect not first.knows("role", "Moss") and not first.knows("side", "green")
 }

@@ -107,7 +107,7 @@ fn Resolver.rows_for(self, repeat: Repeat, scope: Scope) -> List<Int> {
 
   for column, value in repeat.filters {
     @require_column(column, repeat.line)
-    if not repeat.is_optional and not @roster.players.any(player => player.cell(column) == value) {
+    if not repeat.is_optional and not @roster.knows(column, value) {
       fail Mistake {
         line: repeat.line,
         message: "no player has {column}={value}. If that's expected, add the word optional",

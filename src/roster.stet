@@ -7,7 +7,20 @@ import ./notation { Mistake }
 // `line` is where the player's row begins in the file.
 pub data Player { line: Int, cells: Map<Text, Text> }
 
-pub data Roster { heading_line: Int, columns: List<Text>, players: List<Player> }
+pub data Roster {
+  heading_line: Int,
+  columns: List<Text>,
+  players: List<Player>,
+  league_values: Frozen<ColumnValues>? = none,  // The whole league's, if this is one match of it.
+}
+
+pub type ColumnValues = Map<Text, Set<Text>>
+
+// Whether anybody has this value, here or elsewhere in the league. The column has to exist.
+pub fn Roster.knows(self, column: Str, value: Str) -> Bool {
+  if @league_values is some(values) { return values[column].has(value) }
+  @players.any(player => player.cell(column) == value)
+}
 
 // The column has to be one of the roster's.
 pub fn Player.cell(self, column: Str) -> Str { @cells[column] }
@@ -74,4 +87,4 @@ fn next_row(edit reader: csv.Reader) -> List<Text>? {
 }
 
 // Korean can be saved as syllables or as their separate letters, and widths are given by syllable.
-fn tidy(cell: Str) -> Text { unicode.nfc(unicode.trim(cell)) }
+pub fn tidy(cell: Str) -> Text { unicode.nfc(unicode.trim(cell)) }
