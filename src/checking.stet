@@ -16,7 +16,21 @@ pub data Inputs { layout: Layout, roster: Roster, fonts: Map<Text, Font>, areas:
 
 pub type ProblemKind = overflow | obstruction
 
-pub data Problem { kind: ProblemKind, origin: Origin, rect: Rect, description: Text }
+pub data Problem {
+  kind: ProblemKind,
+  origin: Origin,
+  rect: Rect,
+  description: Text,
+  pattern: Text,  // The description without its pixel sizes and positions.
+  pixels: Int,    // How many are missing, stick out or are covered.
+}
+
+// All that a problem's line says, apart from pixels. In a league, problems with one key are one.
+pub data ProblemKey { line: Int, title: Text, pattern: Text }
+
+pub fn Problem.key(self) -> ProblemKey {
+  ProblemKey { line: @origin.line, title: @origin.title, pattern: @pattern }
+}
 
 pub data Checked { scene: Text, screen: Placed, areas: List<Area>, problems: List<Problem> }
 
@@ -92,8 +106,14 @@ fn overflows_in(screen: Placed) -> List<Problem> {
   claim result.map(each => (each.origin, each.rect)) == overflows.culprits(screen)
 
   overflows.find(screen).map(found => {
-    description = found.description()
-    Problem { kind: :overflow, origin: found.origin, rect: found.rect, description }
+    Problem {
+      kind: :overflow,
+      origin: found.origin,
+      rect: found.rect,
+      description: found.description(),
+      pattern: found.pattern(),
+      pixels: found.pixels(),
+    }
   })
 }
 
@@ -118,7 +138,13 @@ fn obstructions_of(screen: Placed, area: Area) -> List<Problem> {
   claim blames_what_covers(result, screen)
 
   obstructions.find(screen, area.rect).map(found => {
-    description = found.description(area.name)
-    Problem { kind: :obstruction, origin: found.origin, rect: found.rect, description }
+    Problem {
+      kind: :obstruction,
+      origin: found.origin,
+      rect: found.rect,
+      description: found.description(area.name),
+      pattern: found.pattern(area.name),
+      pixels: found.pixels(),
+    }
   })
 }

@@ -7,6 +7,10 @@ fn drawn(body: Str, areas: [Area] = [], problems: [Problem] = []) -> Text {
   svg(screen.rect, [Checked { scene: "game", screen, areas, problems }])
 }
 
+fn problem_at(kind: ProblemKind, place: Rect, description: Str) -> Problem {
+  Problem { kind, origin: screen_with("").origin, rect: place, description, pattern: "", pixels: 1 }
+}
+
 test "an element is drawn where it was placed" {
   expect drawn("panel id=score anchor=top y=4 padding=2 \{ text Hi }").contains(
     `<rect x="93" y="4" width="14" height="14"><title>score: 14x14 at 93,4</title></rect>`
@@ -25,9 +29,7 @@ test "a short name stands out" {
 
 test "areas and problems are drawn and named" {
   area = Area { name: "map", rect: rect(150, 60, 50, 40), scenes: none }
-  origin = screen_with("").origin
-  problem = Problem { kind: :obstruction, origin, rect: rect(150, 60, 3, 4), description: "covers" }
-  picture = drawn("", [area], [problem])
+  picture = drawn("", [area], [problem_at(:obstruction, rect(150, 60, 3, 4), "covers")])
   expect picture.contains(`<rect x="150" y="60" width="50" height="40"><title>map</title>`)
   expect picture.contains(`<rect x="150" y="60" width="3" height="4"><title>covers</title>`)
   expect picture.contains(">1. obstruction, line 1: screen covers</text>")
@@ -41,8 +43,7 @@ fn attribute(tag: Str, name: Str) -> Int {
 
 // The discs that the numbers are on, for overflows or obstructions at these places.
 fn number_discs(places: [(ProblemKind, Rect)]) -> List<Disc> {
-  origin = screen_with("").origin
-  problems = places.map(((kind, rect)) => Problem { kind, origin, rect, description: "" })
+  problems = places.map(((kind, rect)) => problem_at(kind, rect, ""))
   drawn("", [], problems).lines().filter(line => line.starts_with("<circle")).map(tag => {
     Disc { x: attribute(tag, "cx"), y: attribute(tag, "cy"), radius: attribute(tag, "r") }
   })

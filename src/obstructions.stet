@@ -108,6 +108,16 @@ fn find_among(children: [Placed], area: Rect, reported: Rect) -> List<Obstructio
   found
 }
 
+pub fn Obstruction.pixels(self) -> Int { @rect.x.size * @rect.y.size }
+
 pub fn Obstruction.description(self, area_name: Str) -> Text {
-  "covers {@rect.x.size}x{@rect.y.size} px of {area_name}, at {@rect.x.start},{@rect.y.start}"
+  @worded(area_name, pixels => "{pixels}")
+}
+
+// The description, with # for each size and position.
+pub fn Obstruction.pattern(self, area_name: Str) -> Text { @worded(area_name, _ => "#") }
+
+fn Obstruction.worded(self, area_name: Str, number: fn(Int) -> Text) -> Text {
+  size = "{number(@rect.x.size)}x{number(@rect.y.size)}"
+  "covers {size} px of {area_name}, at {number(@rect.x.start)},{number(@rect.y.start)}"
 }

@@ -30,3 +30,9 @@ test "what spills out of a panel covers an area too" {
 test "what has no size covers nothing" {
   expect found(`panel x=160 y=70 height=9; text "" x=160 y=70`).is_empty()
 }
+
+test "a pattern leaves out the size and the position" {
+  covered = find(screen_with("panel width=153 height=64"), geometry.rect(150, 60, 50, 40))[0]
+  expect covered.pattern("cam 2") == "covers #x# px of cam 2, at #,#"
+  expect covered.pixels() == 12
+}

@@ -1,5 +1,5 @@
 // Finds what doesn't fit in a scene that has been placed.
-import ./geometry { Axis, Both, Pixels, Rect, Span, is_inside }
+import ./geometry { Axis, Both, Pixels, Rect, is_inside }
 import ./placing { Placed }
 import ./sizing { Origin }
 
@@ -94,20 +94,34 @@ fn own_text_past(placed: Placed, axis: Axis, limit: Int) -> List<Text> {
   []
 }
 
-const max_listed_texts = 5
+// The pixels that are missing, or that stick out over all sides together.
+pub fn Overflow.pixels(self) -> Int {
+  match @reason {
+    :too_small(_, missing, _) => missing
+    :sticks_out(_, outer) => sides_past(@rect, outer).sum(((pixels, _)) => pixels)
+  }
+}
 
-pub fn Overflow.description(self) -> Text {
+pub fn Overflow.description(self) -> Text { @worded(pixels => "{pixels}") }
+
+// The description, with # for each number of pixels.
+pub fn Overflow.pattern(self) -> Text { @worded(_ => "#") }
+
+fn Overflow.worded(self, number: fn(Int) -> Text) -> Text {
   match @reason {
     :too_small(axis, missing, clipped) => {
       size = @rect.on(axis).size
-      "needs {size + missing} px of {axis.dimension} but has {size}{describe_clipped(clipped)}"
+      (needed, had) = (number(size + missing), number(size))
+      "needs {needed} px of {axis.dimension} but has {had}{describe_clipped(clipped)}"
     }
     :sticks_out(container, outer) => {
-      sides = sides_past(@rect.x, outer.x, :x) + sides_past(@rect.y, outer.y, :y)
+      sides = sides_past(@rect, outer).map(((pixels, side)) => "{number(pixels)} px at the {side}")
       "sticks out of {container} by {sides.join(" and ")}"
     }
   }
 }
+
+const max_listed_texts = 5
 
 fn describe_clipped(texts: [Text]) -> Text {
   if texts.is_empty() { return "" }
@@ -122,8 +136,11 @@ fn describe_clipped(texts: [Text]) -> Text {
   ", which clips {listed}{more}"
 }
 
-fn sides_past(inner: Span, outer: Span, axis: Axis) -> List<Text> {
-  [(outer.start - inner.start, axis.start_side), (inner.end() - outer.end(), axis.end_side)]
-    .filter(((pixels, _)) => pixels > 0)
-    .map(((pixels, side)) => "{pixels} px at the {side}")
+fn sides_past(inner: Rect, outer: Rect) -> List<(Int, Str)> {
+  [
+    (outer.x.start - inner.x.start, Axis.x.start_side),
+    (inner.x.end() - outer.x.end(), Axis.x.end_side),
+    (outer.y.start - inner.y.start, Axis.y.start_side),
+    (inner.y.end() - outer.y.end(), Axis.y.end_side),
+  ].filter(((pixels, _)) => pixels > 0)
 }

@@ -42,3 +42,14 @@ test "an anchored element is reported if it leaves its container" {
   expect found("panel id=card width=9 height=9 \{ box x=5 y=-1 width=9 }")
     == ["card > box sticks out of card by 5 px at the right and 1 px at the top"]
 }
+
+fn patterns(body: Str) -> List<Text> {
+  find(screen_with(body)).map(overflow => "{overflow.pixels()}: {overflow.pattern()}")
+}
+
+test "a pattern leaves out the pixels, but not the numbers in a text or a title" {
+  expect patterns(`text "15 px" width=15`)
+    == [`10: needs # px of width but has #, which clips "15 px"`]
+  expect patterns("panel id=p5 width=9 height=9 \{ box x=5 y=-1 width=9 }")
+    == ["6: sticks out of p5 by # px at the right and # px at the top"]
+}
