@@ -94,7 +94,7 @@ fn describe(problem: Problem) -> Text {
 }
 
 // A short name isn't a problem, but a producer will want to know of it.
-fn short_name_lines(placed: Placed) -> List<Text> {
+pub fn short_name_lines(placed: Placed) -> List<Text> {
   claim result.map(line => line.bytes) == short_names(placed)
 
   if placed.text is some(text) and text.is_short() {

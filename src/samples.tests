@@ -1,6 +1,8 @@
 // Helpers that several modules' tests share.
+import ./areas
+import ./checking { Checked, Inputs }
 import ./fonts
-import ./layout
+import ./layout { Layout }
 import ./placing { Placed }
 import ./resolving
 import ./roster
@@ -15,10 +17,27 @@ pub const players = """
   GEN,top,Bo,
   """
 
+fn layout_with(body: Str) -> Layout {
+  layout.read("screen width=200 height=100 font=body \{\n{body}\n}\nscene game")
+}
+
 // Places these elements on a screen of 200 by 100.
 pub fn screen_with(body: Str) -> Placed {
-  read = layout.read("screen width=200 height=100 font=body \{\n{body}\n}\nscene game")
+  read = layout_with(body)
   placing.place_screen(
     resolving.resolve(read, read.scenes[0], roster.read(players), fonts.read(widths))
   )
+}
+
+// Checks that screen against the areas in `clear`.
+pub fn checked(body: Str, clear: Str) -> Checked {
+  read = layout_with(body)
+  inputs = Inputs {
+    layout: read,
+    roster: roster.read(players),
+    fonts: fonts.read(widths),
+    areas: areas.read(clear, read),
+  }
+
+  checking.check(inputs, read.scenes[0])
 }
