@@ -17,32 +17,50 @@ fn Sheet.line_height(self) -> Int { @em * 3 / 2 }
 fn Sheet.disc_radius(self) -> Int { @em * 2 / 3 }
 
 pub fn svg(screen: Rect, scenes: [Checked]) -> Text {
-  sheet = Sheet { screen, em: max(screen.x.size / 96, 10) }
-  var parts = List<Html>(), top = 0, width: Int = screen.x.size
+  var drawing = Drawing(screen)
   for checked in scenes {
-    top += sheet.margin()
-    heading = report.heading(checked)
-    parts.push("<text x='{sheet.margin()}' y='{top}' font-weight='bold'>{heading}</text>\n")
-    parts.push(sheet.scene(checked, top))
-    top += screen.y.size + 2 * sheet.margin()
-
-    lines = report.problem_lines(checked)
-    for line in lines {
-      parts.push("<text x='{sheet.margin()}' y='{top}' fill='#ff8a8a'>{line}</text>\n")
-      top += sheet.line_height()
-    }
-
-    // A column of the captions' font is under two thirds of an em.
-    for line in lines + [heading] {
-      width = max(width, unicode.display_width(line) * sheet.em * 2 / 3)
-    }
+    numbers = List.filled_by(checked.problems.size, at => at + 1)
+    drawing.add(report.heading(checked), checked, numbers)
   }
 
-  width += 2 * sheet.margin()
+  drawing.finish()
+}
+
+// What has been drawn so far. The width is without the margins.
+type Drawing { sheet: Sheet, width: Int, height: Int = 0, parts: List<Html> = [] }
+
+fn Drawing.new(screen: Rect) -> Drawing {
+  Drawing { sheet: Sheet { screen, em: max(screen.x.size / 96, 10) }, width: screen.x.size }
+}
+
+// `numbers` has each problem's number in the list.
+fn Drawing.add(edit self, heading: Str, checked: Checked, numbers: [Int]) {
+  margin = @sheet.margin()
+  @height += margin
+  @parts.push("<text x='{margin}' y='{@height}' font-weight='bold'>{heading}</text>\n")
+  @widen_for(heading)
+  @parts.push(@sheet.scene(checked, numbers, @height))
+  @height += @sheet.screen.y.size + 2 * margin
+
+  for at, problem in checked.problems {
+    line = report.problem_line(numbers[at], problem)
+    @parts.push("<text x='{margin}' y='{@height}' fill='#ff8a8a'>{line}</text>\n")
+    @widen_for(line)
+    @height += @sheet.line_height()
+  }
+}
+
+// A column of the captions' font is under two thirds of an em.
+fn Drawing.widen_for(edit self, caption: Str) {
+  @width = max(@width, unicode.display_width(caption) * @sheet.em * 2 / 3)
+}
+
+fn Drawing.finish(self) -> Text {
+  width = @width + 2 * @sheet.margin()
   page: Html = """
-    <svg xmlns="http://www.w3.org/2000/svg" viewBox="0 0 {width} {top}" font-family="sans-serif" font-size="{sheet.em}" fill="#e8edf4">
-    <rect width="{width}" height="{top}" fill="#0d1117"></rect>
-    {parts}</svg>
+    <svg xmlns="http://www.w3.org/2000/svg" viewBox="0 0 {width} {@height}" font-family="sans-serif" font-size="{@sheet.em}" fill="#e8edf4">
+    <rect width="{width}" height="{@height}" fill="#0d1117"></rect>
+    {@parts}</svg>
 
     """
   page.xml()
@@ -50,13 +68,13 @@ pub fn svg(screen: Rect, scenes: [Checked]) -> Text {
 
 // The inner svg shows a margin around the screen, and keeps what's further out off the other
 // scenes.
-fn Sheet.scene(self, checked: Checked, top: Int) -> Html {
+fn Sheet.scene(self, checked: Checked, numbers: [Int], top: Int) -> Html {
   var parts = List<Html>()
   draw_element(edit parts, checked.screen)
   for area in checked.areas { parts.push(@area(area)) }
 
   var discs = Discs(2 * @disc_radius(), @screen.x.size)
-  for at, problem in checked.problems { parts.push(@problem(problem, at + 1, edit discs)) }
+  for at, problem in checked.problems { parts.push(@problem(problem, numbers[at], edit discs)) }
 
   width = @screen.x.size + 2 * @margin()
   height = @screen.y.size + 2 * @em

@@ -81,10 +81,16 @@ pub fn heading(checked: Checked) -> Text {
   "{checked.scene}: {if count == 0 { "no problems" } else { count.with_noun("problem", "problems") }}"
 }
 
-pub fn problem_lines(checked: Checked) -> List<Text> {
+fn problem_lines(checked: Checked) -> List<Text> {
   claim result.map(line => line.bytes) == numbered(checked.problems)
 
-  List.filled_by(checked.problems.size, at => "{at + 1}. {describe(checked.problems[at])}")
+  List.filled_by(checked.problems.size, at => problem_line(at + 1, checked.problems[at]))
+}
+
+pub fn problem_line(number: Int, problem: Problem) -> Text {
+  claim result.bytes == signed_decimal(number) + ". ".bytes + entry(problem)
+
+  "{number}. {describe(problem)}"
 }
 
 fn describe(problem: Problem) -> Text {
