@@ -20,7 +20,7 @@ pub fn svg(screen: Rect, scenes: [Checked]) -> Text {
   var drawing = Drawing(screen)
   for checked in scenes {
     numbers = List.filled_by(checked.problems.size, at => at + 1)
-    drawing.add(report.heading(checked), checked, numbers)
+    drawing.add(report.heading(checked.scene, checked.problems.size), checked, numbers)
   }
 
   drawing.finish()

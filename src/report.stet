@@ -25,18 +25,18 @@ spec fn player_entry(player: Player) -> [u8] {
 
 // A heading, then a numbered line for each problem, and then a line for each short name.
 spec fn section(checked: Checked) -> [[u8]] {
-  [section_heading(checked)]
+  [section_heading(checked.scene, checked.problems.size)]
     + (numbered(checked.problems) + short_names(checked.screen)).map(line => "  ".bytes + line)
 }
 
-spec fn section_heading(checked: Checked) -> [u8] {
-  count = match checked.problems.size {
+pub spec fn section_heading(scene: Str, problem_count: Size) -> [u8] {
+  count = match problem_count {
     0 => "no problems".bytes
     1 => "1 problem".bytes
-    else => decimal_with_commas(checked.problems.size) + " problems".bytes
+    else => decimal_with_commas(problem_count) + " problems".bytes
   }
 
-  checked.scene.bytes + ": ".bytes + count
+  scene.bytes + ": ".bytes + count
 }
 
 spec fn numbered(problems: [Problem]) -> [[u8]] {
@@ -74,11 +74,10 @@ spec fn printed_code(code: Int) -> Int {
   }
 }
 
-pub fn heading(checked: Checked) -> Text {
-  claim result.bytes == section_heading(checked)
+pub fn heading(scene: Str, count: Size) -> Text {
+  claim result.bytes == section_heading(scene, count)
 
-  count = checked.problems.size
-  "{checked.scene}: {if count == 0 { "no problems" } else { count.with_noun("problem", "problems") }}"
+  "{scene}: {if count == 0 { "no problems" } else { count.with_noun("problem", "problems") }}"
 }
 
 fn problem_lines(checked: Checked) -> List<Text> {
@@ -118,7 +117,7 @@ fn not_checked_lines(roster: Roster, scenes: [Checked]) -> List<Text> {
   unchecked.rows(roster, scenes).map(row => describe_player(roster.players[row]))
 }
 
-fn describe_player(player: Player) -> Text {
+pub fn describe_player(player: Player) -> Text {
   claim result.bytes == player_entry(player)
 
   "not checked: \"{player.name()}\", roster line {player.line}"
@@ -138,10 +137,10 @@ fn lines_of(checked: Checked) -> List<Text> {
   claim result.map(line => line.bytes) == section(checked)
 
   details = problem_lines(checked) + short_name_lines(checked.screen)
-  [heading(checked)] + details.map(line => "  {line}")
+  [heading(checked.scene, checked.problems.size)] + details.map(line => "  {line}")
 }
 
-fn add_lines(edit text: Text, lines: [Text]) {
+pub fn add_lines(edit text: Text, lines: [Text]) {
   claim utf8_chars(text.bytes)
     == utf8_chars((old text).bytes) + printed(lines.map(line => line.bytes))
 

@@ -24,6 +24,14 @@ spec fn names(outline: Outline, row: Int) -> Bool {
 pub fn rows(roster: Roster, scenes: [Checked]) -> List<Int> {
   claim result == left_out(roster, scenes)
 
+  named = named_rows(scenes)
+  if named.is_empty() { return [] }
+  List.filled_by(roster.players.size, row => row).filter(row => not named.has(row))
+}
+
+pub fn named_rows(scenes: [Checked]) -> Set<Int> {
+  claim every row: Int { result.has(row) == is_named(row, scenes) }
+
   var named = Set<Int>()
   for at, checked in scenes {
     invariant every row: Int { named.has(row) == is_named(row, scenes[..at]) }
@@ -31,8 +39,7 @@ pub fn rows(roster: Roster, scenes: [Checked]) -> List<Int> {
     add_named(edit named, checked.screen)
   }
 
-  if named.is_empty() { return [] }
-  List.filled_by(roster.players.size, row => row).filter(row => not named.has(row))
+  named
 }
 
 fn add_named(edit named: Set<Int>, placed: Placed) {
