@@ -8,6 +8,7 @@ import ./discs { Discs }
 import ./geometry { Both, Rect }
 import ./placing { Placed, PlacedText }
 import ./report
+import ./season { Season }
 
 // `em` is the size of the drawing's own captions, which grows with the screen.
 data Sheet { screen: Rect, em: Int }
@@ -21,6 +22,18 @@ pub fn svg(screen: Rect, scenes: [Checked]) -> Text {
   for checked in scenes {
     numbers = List.filled_by(checked.problems.size, at => at + 1)
     drawing.add(report.heading(checked.scene, checked.problems.size), checked, numbers)
+  }
+
+  drawing.finish()
+}
+
+pub fn league_svg(screen: Rect, season: Season) -> Text {
+  var drawing = Drawing(screen)
+  for tally in season.tallies {
+    for drawn in tally.matches_to_draw() {
+      numbers = drawn.checked.problems.map(problem => tally.number_of(problem))
+      drawing.add("{tally.scene}: {season.league.match_name(drawn.number)}", drawn.checked, numbers)
+    }
   }
 
   drawing.finish()

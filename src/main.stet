@@ -8,22 +8,32 @@ import ./checking { Checked, Inputs }
 import ./drawing
 import ./fonts
 import ./layout { Layout, Scene }
+import ./league { League, Sides }
+import ./league_report
 import ./notation { Mistake }
 import ./report
 import ./roster { Roster }
+import ./season { Season }
 
 // Lays out each scene of a broadcast overlay, and lists its overflows and obstructions.
 // Exits with 0 if there are none, 1 if there are some, 2 for wrong input, or 3 if it can't write.
 data Options {
   layout: cli.File,
-  roster: cli.File,    // the players, as CSV
-  widths: cli.File,    // the fonts' character widths
-  clear: cli.File,     // the screen areas that must stay clear
-  drawing: cli.File,   // where to write the wireframe, as SVG
+  roster: cli.File,  // the players, as CSV
+  widths: cli.File,  // the fonts' character widths
+  clear: cli.File,  // the screen areas that must stay clear
+  drawing: cli.File,  // where to write the wireframe, as SVG
   scenes: List<Text>,  // check only this scene
-}
+  sides: Text?,  // check every match between the roster's teams, on two sides such as blue,red
+  one_per: Text?,  // in a league, check every lineup with one player for each value of this column
+} where one_per is none or sides is not none, "--one-per needs --league"
 
-Options is cli.Cli { layout as "LAYOUT", scenes as "--scene NAME" }
+Options is cli.Cli {
+  layout as "LAYOUT",
+  scenes as "--scene NAME",
+  sides as "--league SIDES",
+  one_per as "--one-per COLUMN"
+}
 
 // The layout's names are normalized, so these have to be too.
 fn Options.scene_names(self) -> List<Text> { @scenes.map(name => unicode.nfc(name)) }
@@ -68,6 +78,16 @@ fn check_scenes(inputs: Inputs, options: Options) -> List<Checked> {
   })
 }
 
+fn check_league(inputs: Inputs, options: Options, sides: Sides) -> Season {
+  one_per = options.one_per.map(column => unicode.nfc(column))
+  teams = League(inputs.roster, sides, one_per) catch mistake {
+    fail located(options.roster, mistake)
+  }
+
+  scenes = chosen_scenes(inputs.layout, options.scene_names())
+  season.check(inputs, teams, scenes) catch mistake { fail located(options.layout, mistake) }
+}
+
 fn load_inputs(options: Options) -> Inputs {
   overlay = load(options.layout, layout.read)
   Inputs {
@@ -106,7 +126,13 @@ fn print_list(scenes: [Checked], players: Roster) {
     io.printed() is some(output) and report.is_list_of(output, scenes, players)
   }
 
-  io.with_stdout(add => add(report.text(scenes, players))) catch e {
+  print(report.text(scenes, players))
+}
+
+fn print_league_list(checked: Season) { print(league_report.text(checked)) }
+
+fn print(list: Str) {
+  io.with_stdout(add => add(list)) catch e {
     fail Failure.write_failed("the list is incomplete: {e.text()}")
   }
 }
@@ -131,6 +157,10 @@ fn run(options: Options) -> u8 {
     print_list never called and io.save_or_print never called
   }
 
+  if options.sides is some(sides) { run_league(options, sides) } else { run_match(options) }
+}
+
+fn run_match(options: Options) -> u8 {
   inputs = load_inputs(options)
   scenes = check_scenes(inputs, options)
   save_drawing(options, drawing.svg(inputs.layout.screen_rect(), scenes)) catch io.Error(e) {
@@ -141,12 +171,28 @@ fn run(options: Options) -> u8 {
   if scenes.all(checked => checked.problems.is_empty()) { 0 } else { 1 }
 }
 
+fn run_league(options: Options, side_names: Str) -> u8 {
+  sides = Sides.read(side_names)
+    else fail Failure.wrong_input("--league needs two different sides, such as blue,red")
+  inputs = load_inputs(options)
+  checked = check_league(inputs, options, sides)
+  save_drawing(
+    options,
+    drawing.league_svg(inputs.layout.screen_rect(), checked),
+  ) catch io.Error(e) {
+    fail Failure.write_failed(e.unquoted())
+  }
+
+  print_league_list(checked)
+  if checked.has_problems() { 1 } else { 0 }
+}
+
 fn main() -> u8 {
   // Apart from --help, the exit code is 0 or 1 only if the whole list was printed.
   claim result is (2 | 3)
     or cli.read<Options> failed cli.Error { reason: :help, .. }
     or any cli.read<Options>(_, _, _, _, _) returned options { has_listed(options, result) }
-  claim never uses Stdout except [print_list, save_drawing, cli.read, cli.report]
+  claim never uses Stdout except [print_list, print_league_list, save_drawing, cli.read, cli.report]
   claim never uses files except [files.read, save_drawing]
 
   // With a second --clear, the first one's areas would otherwise go unchecked.

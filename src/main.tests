@@ -327,12 +327,12 @@ test "a full name doesn't widen a row beyond its room, or one that overflows" wi
   })
 }
 
-// Runs the tool with no clear areas. Latin characters are 10 px wide, and Korean ones 20.
-fn run_on(layout: Str, roster: Str, options: Str = "") -> CommandResult {
+// Runs the tool on these files. Latin characters are 10 px wide, and Korean ones 20.
+fn run_on(layout: Str, roster: Str, options: Str = "", clear: Str = "") -> CommandResult {
   write_file("layout", layout)
   write_file("roster", roster)
   write_file("widths", `font body height=20 { range " " "~" 10; range 가 힣 20 }`)
-  write_file("clear", "")
+  write_file("clear", clear)
   run_command("{inputs}{options}")
 }
 
@@ -535,5 +535,226 @@ test "a child that crosses an edge has the space within its padding that isn't c
       "  2. overflow, line 3: tight needs 220 px of width but has 119",
       `  short name, line 3: "Night" for "Nightingale"`,
     ])
+  })
+}
+
+const as_league = " --league blue,red"
+const by_role = " --league blue,red --one-per role"
+
+test "a league lists each problem once, with its worst match" with scenarios {
+  layout = `
+    screen width=1920 height=1080 font=body {
+      panel id=score anchor=top width=300 {
+        row { each team side=blue { text "{team}" }; box width=150 height=20; each team side=red { text "{team}" } }
+      }
+      column id=blue_lineup anchor=left width=140 { each player side=blue { name } }
+      column id=red_lineup anchor=right width=150 { each player side=red { name } }
+    }
+    scene gameplay
+    scene pause hide=score,blue_lineup
+    `
+  roster = """
+    team,name,short_name
+    Tigers,MidnightMarauder,Marauder
+    부산 파도,김하늘,하늘
+    Night Owls,WanderingWombat,
+    Tigers,Lumi,
+    """
+  with_tool(() => {
+    expect run_on(layout, roster, as_league) == listed(1, [
+      "league: 3 teams, 6 matches",
+      "gameplay: 4 problems",
+      `  1. overflow, line 2: score needs 340 px of width but has 300, which clips "Night Owls"`,
+      "     in 2 matches, worst in 부산 파도 vs Night Owls",
+      `  2. overflow, line 2: score needs 310 px of width but has 300, which clips "Tigers"`,
+      "     in 1 match, worst in Night Owls vs Tigers",
+      `  3. overflow, line 5: blue_lineup needs 150 px of width but has 140, which clips "WanderingWombat"`,
+      "     in 2 matches, worst in Night Owls vs Tigers",
+      `  4. overflow, line 2: score needs 340 px of width but has 300, which clips "부산 파도"`,
+      "     in 1 match, worst in Night Owls vs 부산 파도",
+      `  short name, line 5: "Marauder" for "MidnightMarauder"`,
+      `  short name, line 6: "Marauder" for "MidnightMarauder"`,
+      "pause: no problems",
+      `  short name, line 6: "Marauder" for "MidnightMarauder"`,
+    ])
+  })
+}
+
+test "a filter's value needn't be in each match, and a row that none shows is listed"
+    with scenarios {
+  layout = `
+    screen width=1920 height=1080 font=body {
+      column anchor=left width=200 { each player side=home job=player { name } }
+      column anchor=right width=200 { each player side=away job=coach { name } }
+      column id=staff hidden anchor=bottom width=20 { each player job=manager { name } }
+    }
+    scene intro
+    scene credits show=staff
+    `
+  roster = """
+    team,job,name,short_name
+    Tigers,player,Granite,
+    Waves,player,Echo,
+
+    Owls,player,Lumi,
+    Owls,manager,Paperwork,
+    Owls,coach,Whistle,
+    """
+  with_tool(() => {
+    expect run_on(layout, roster, " --league home,away --scene intro") == listed(0, [
+      "league: 3 teams, 6 matches",
+      "intro: no problems",
+      `not checked: "Paperwork", roster line 6`,
+    ])
+  })
+}
+
+test "a substitute is checked in the starter's place" with scenarios {
+  layout = `
+    screen width=1920 height=1080 font=body {
+      column id=blue_lineup anchor=top-left { each player side=blue { name } }
+      column id=red_lineup anchor=top-right width=100 { each player side=red { name } }
+    }
+    scene gameplay
+    `
+  roster = """
+    team,role,name,short_name
+    Tigers,top,Granite,
+    Tigers,mid,Nightingale,Night
+    Waves,top,Echo,
+    Waves,mid,Lumi,
+    Tigers,mid,Fern,
+    Tigers,top,MossyBoulder,
+    """
+  clear = `area "kill feed" x=100 y=0 width=300 height=20`
+  with_tool(() => {
+    expect run_on(layout, roster, by_role, clear) == listed(1, [
+      "league: 2 teams, 8 matches",
+      "gameplay: 2 problems",
+      "  1. obstruction, line 2: blue_lineup > MossyBoulder > name covers 20x20 px of kill feed, at 100,0",
+      "     in 2 matches, worst in Tigers (with MossyBoulder) vs Waves",
+      `  2. overflow, line 3: red_lineup needs 120 px of width but has 100, which clips "MossyBoulder"`,
+      "     in 2 matches, worst in Waves vs Tigers (with MossyBoulder)",
+      `  short name, line 3: "Night" for "Nightingale"`,
+    ])
+  })
+}
+
+test "the worst match has the most sticking out, or the most covered" with scenarios {
+  layout = `
+    screen width=400 height=300 font=body {
+      panel id=banner anchor=top-left { row { each player side=blue { name } } }
+      panel id=tag anchor=bottom-right width=60 height=40 {
+        row id=strip anchor=center { each player side=red { name } }
+      }
+      row anchor=left { box width=10 height=10; box width=30 height=10 }
+    }
+    scene gameplay
+    `
+  roster = """
+    team,role,name,short_name
+    Tigers,top,Ash,
+    Tigers,mid,Elm,
+    Tigers,mid,Willow,
+    Tigers,top,Birch,
+    Waves,top,Echo,
+    Waves,mid,Lumi,
+    """
+  clear = `area clock x=70 y=0 width=200 height=50; area chat x=0 y=100 width=100 height=100`
+  with_tool(() => {
+    expect run_on(layout, roster, by_role, clear) == listed(1, [
+      "league: 2 teams, 8 matches",
+      "gameplay: 3 problems",
+      "  1. overflow, line 4: tag > strip sticks out of tag by 25 px at the left and 25 px at the right",
+      "     in 7 matches, worst in Waves vs Tigers (with Birch, Willow)",
+      "  2. obstruction, line 6: box covers 30x10 px of chat, at 10,145",
+      "     in 8 matches, worst in Tigers vs Waves",
+      "  3. obstruction, line 2: banner covers 40x20 px of clock, at 70,0",
+      "     in 7 matches, worst in Tigers (with Birch, Willow) vs Waves",
+    ])
+  })
+}
+
+const blue_lineup = `
+  screen width=1920 height=1080 font=body {
+    column id=lineup anchor=left width=60 { each player side=blue { name } }
+  }
+  scene gameplay
+  `
+
+test "numbers in names don't make two problems one" with scenarios {
+  rows =
+    List.filled_by(40, at => at + 1).map(n => "T{n},{if n is 7 | 23 { "Player" } else { "P" }}{n},")
+  with_tool(() => {
+    expect run_on(blue_lineup, "team,name,short_name\n{rows.join("\n")}", as_league) == listed(1, [
+      "league: 40 teams, 1,560 matches",
+      "gameplay: 2 problems",
+      `  1. overflow, line 2: lineup needs 70 px of width but has 60, which clips "Player7"`,
+      "     in 39 matches, worst in T7 vs T1",
+      `  2. overflow, line 2: lineup needs 80 px of width but has 60, which clips "Player23"`,
+      "     in 39 matches, worst in T23 vs T1",
+    ])
+  })
+}
+
+const two_teams = "team,role,name,short_name\nTigers,top,Ash,\nWaves,top,Echo,\n"
+
+test "wrong input anywhere in a league writes neither the list nor the drawing" with scenarios {
+  with_tool(() => {
+    expect run_on(
+      blue_lineup,
+      "side,team,name,short_name\nblue,Tigers,Ash,\nred,Waves,Echo,",
+      as_league,
+    )
+      == refused(
+        "roster:1: --league fills in the sides, so the roster can't have a column named side"
+      )
+    expect run_on(blue_lineup, "{two_teams}Owls,top,Lumi,\nOwls,top,Zoë,", by_role)
+      == refused(`layout:2: the font body has no width for "ë" (U+00EB), in "Zoë"`)
+    expect run_on(blue_lineup, two_teams, " --league home,away")
+      == refused("layout:2: no player has side=blue. If that's expected, add the word optional")
+    expect run_on(blue_lineup, two_teams, "{as_league} --scene intro")
+      == refused(`the layout has no scene named "intro"`)
+
+    rows = ["A", "B"].flat_map(team => {
+      List.filled_by(35, n => "{team},r{n},{team}{n}x,\n{team},r{n},{team}{n}y,\n")
+    })
+
+    expect run_on(blue_lineup, "team,role,name,short_name\n{rows.join("")}", by_role)
+      == refused("roster:1: this league has more than 1,000,000 matches")
+    expect read_file("out.svg") is none
+  })
+}
+
+test "a league's options are refused if they're wrong, alone or repeated" with scenarios {
+  (options, message) = each(
+    ("--league blue,blue", "--league needs two different sides, such as blue,red"),
+    ("--league=", "--league needs two different sides, such as blue,red"),
+    ("--one-per role", "--one-per needs --league (see --help)"),
+    ("--league blue,red --league blue,red", "--league was given twice (see --help)"),
+    ("--league blue,red --one-per role --one-per role", "--one-per was given twice (see --help)"),
+  )
+  with_tool(() => {
+    expect run_on(blue_lineup, two_teams, " {options}") == refused(message)
+  })
+}
+
+test "a Korean side and column are found, however they're saved" with scenarios {
+  spellings = ["한", "\u{1112}\u{1161}\u{11ab}"]
+  (written, asked) = (each(spellings), each(spellings))
+  with_tool(() => {
+    (layout, roster) = (blue_lineup.replace("blue", written), two_teams.replace("role", written))
+    expect run_on(layout, roster, " --league {asked},red --one-per {asked}")
+      == listed(0, ["league: 2 teams, 2 matches", "gameplay: no problems"])
+  })
+}
+
+test "a team's name can't add a line to the list, or markup to the drawing" with scenarios {
+  roster = "team,name,short_name\n\"<A>\u{1}\nB\",Granite,\nWaves,Echo,"
+  with_tool(() => {
+    expect run_on(blue_lineup, roster, as_league).stdout.lines().last()
+      == "     in 1 match, worst in <A>\u{fffd}\u{fffd}B vs Waves"
+    drawing = read_file("out.svg") else panic("it was written")
+    expect drawing.contains(">gameplay: &lt;A&gt;") and not drawing.contains("\u{1}")
   })
 }
