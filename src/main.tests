@@ -1,5 +1,6 @@
 // These tests run the real main on a simulated machine.
 import server/scenarios { CommandResult, read_file, run_command, start_command, write_file }
+import ./league_model { Alone, Section }
 import ./samples
 import ./sketches { Row, Sketch }
 
@@ -756,5 +757,27 @@ test "a team's name can't add a line to the list, or markup to the drawing" with
       == "     in 1 match, worst in <A>\u{fffd}\u{fffd}B vs Waves"
     drawing = read_file("out.svg") else panic("it was written")
     expect drawing.contains(">gameplay: &lt;A&gt;") and not drawing.contains("\u{1}")
+  })
+}
+
+test "any league's list and drawing are what its matches give alone" (sample: league_model.Sample)
+    with scenarios {
+  with_tool(() => {
+    sections = ["game", "pause"].map(scene => {
+      matches = sample.matches().map(one => {
+        list = run_on(sample.layout(), one.roster, " --scene {scene}", sample.clear()).stdout
+        Alone { name: one.name, list, drawing: read_file("out.svg") else panic("it was written") }
+      })
+
+      Section { scene, matches }
+    })
+
+    options = if sample.has_one_per_role { by_role } else { as_league }
+    stdout = sample.list(sections)
+    exit_code: u8 = if stdout.contains("\n  1. ") { 1 } else { 0 }
+    expect run_on(sample.layout(), sample.roster(), options, sample.clear())
+      == CommandResult { exit_code, stdout }
+    expect league_model.pictures_in(read_file("out.svg") else panic("it was written"))
+      == sections.flat_map(section => section.pictures())
   })
 }
