@@ -1,3 +1,5 @@
+import ./league_model { Sample }
+
 fn blue_and_red() -> Sides { Sides { names: ["blue", "red"] } }
 
 fn league_of(rows: Str, one_per: Text? = "role") -> League {
@@ -19,6 +21,17 @@ test "substitutes are named in the lineup's order, and its last place changes fa
   lineups = ["A", "A (with Fern)", "A (with Moss)", "A (with Moss, Fern)"]
   expect league.match_names()
     == lineups.map(lineup => "{lineup} vs B") + lineups.map(lineup => "B vs {lineup}")
+}
+
+test "the second side's lineup changes before the first's, and both before a team" {
+  league = league_of("A,top,Ash,\nA,top,Moss,\nB,top,Echo,\nB,top,Fern,\nC,top,Lumi,")
+  expect league.match_names()[..5] == [
+    "A vs B",
+    "A vs B (with Fern)",
+    "A (with Moss) vs B",
+    "A (with Moss) vs B (with Fern)",
+    "A vs C",
+  ]
 }
 
 test "a roster that isn't a league's is refused" {
@@ -102,4 +115,14 @@ test "a match's roster knows the values of the whole league" {
   first = league_of(three_teams).match_roster(0)
   expect first.knows("role", "coach") and first.knows("name", "Moss") and first.knows("side", "red")
   expect not first.knows("role", "Moss") and not first.knows("side", "green")
+}
+
+test "any league has the model's matches, in its order" (sample: Sample) {
+  one_per: Text? = if sample.has_one_per_role { "role" } else { none }
+  league = League(roster.read(sample.roster()), blue_and_red(), one_per)
+  expect league.match_names() == sample.matches().map(expected => expected.name)
+  for number, expected in sample.matches() {
+    expect league.match_roster(number).players.map(player => player.cells)
+      == roster.read(expected.roster).players.map(player => player.cells)
+  }
 }
