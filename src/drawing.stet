@@ -32,7 +32,7 @@ pub fn league_svg(screen: Rect, season: Season) -> Text {
   for tally in season.tallies {
     for drawn in tally.matches_to_draw() {
       numbers = drawn.checked.problems.map(problem => tally.number_of(problem))
-      drawing.add("{tally.scene}: {season.league.match_name(drawn.number)}", drawn.checked, numbers)
+      drawing.add("{tally.scene}: {drawn.name}", drawn.checked, numbers)
     }
   }
 

@@ -1,7 +1,7 @@
 import ./checking { Inputs }
 import ./fonts
 import ./layout
-import ./league { Sides }
+import ./league { League, Sides }
 import ./roster
 import ./samples
 

@@ -2,7 +2,7 @@
 import ./checking { Checked, Problem, ProblemKey }
 import ./report
 
-pub data CheckedMatch { number: Int, checked: Checked }
+pub data CheckedMatch { number: Int, name: Text, checked: Checked }
 
 // One problem of the league's list. A match stays in memory only while it's some finding's worst.
 pub data Finding {
@@ -23,8 +23,8 @@ pub type Tally {
 pub fn Tally.new(scene: Str) -> Tally { Tally { scene } }
 
 // Adds the league's next match.
-pub fn Tally.add(edit self, take checked: Checked) {
-  current = Frozen.of(CheckedMatch { number: @match_count, checked })
+pub fn Tally.add(edit self, name: Str, take checked: Checked) {
+  current = Frozen.of(CheckedMatch { number: @match_count, name, checked })
   for problem in current.checked.problems { add_problem(edit @findings, problem, current) }
   @short_name_lines.extend(report.short_name_lines(current.checked.screen))
   if @first_match is none { @first_match = current }

@@ -4,7 +4,7 @@ import ./samples
 fn tally_of(bodies: [Str]) -> Tally {
   var tally = Tally("game")
   for body in bodies {
-    tally.add(samples.checked(body, "area map x=0 y=0 width=50 height=50"))
+    tally.add("A vs B", samples.checked(body, "area map x=0 y=0 width=50 height=50"))
   }
 
   tally

@@ -1,13 +1,18 @@
 #!/bin/sh
-# Runs the built program, $PROGRAM, on a huge roster, and on the deepest and widest layouts.
+# Runs the built program, $PROGRAM, on a huge roster, on the deepest and widest layouts, and on the
+# largest leagues.
 set -eu
 
-# Checks a layout that's known to have problems, and looks for a line in the list.
+# Checks a layout that's known to have problems, and looks for a line in the list. Any further
+# arguments are options.
 expect_problem() {
+  expected=$1
+  shift
   code=0
-  "$PROGRAM" layout --roster roster --widths widths --clear clear --drawing out.svg > out || code=$?
+  "$PROGRAM" layout --roster roster --widths widths --clear clear --drawing out.svg "$@" > out ||
+    code=$?
   [ "$code" = 1 ] || { echo "expected exit code 1, but got $code"; exit 1; }
-  grep -qF -- "$1" out || { echo "expected '$1', but got: $(head -n 3 out)"; exit 1; }
+  grep -qF -- "$expected" out || { echo "expected '$expected', but got: $(head -n 3 out)"; exit 1; }
   tail -n 1 out.svg | grep -qF '</svg>'
 }
 
@@ -63,3 +68,23 @@ expect_problem 'not checked: "선수19999", roster line 20001'
   echo 'scene game show=badge'
 } > layout
 expect_problem 'screen needs 20 px of width but has 10'
+
+# The most matches that a league may have. Only its last row has the filter's value.
+awk 'BEGIN {
+  print "team,role,name,short_name\nA,top,Ash,"
+  for (n = 1; n <= 500000; n++) print "B,top,P" n ","
+}' > roster
+echo 'screen width=30 height=99 font=body { each player name=P500000 { name } }; scene game' > layout
+expect_problem 'in 2 matches, worst in A vs B (with P500000)' --league blue,red --one-per role
+grep -qxF 'league: 2 teams, 1,000,000 matches' out
+
+# The most teams.
+awk 'BEGIN { print "team,name,short_name"; for (n = 1; n <= 1000; n++) print "T" n ",P" n "," }' > roster
+echo 'screen width=99 height=99 font=body { panel { each player { name } } }; scene game' > layout
+expect_problem 'in 999,000 matches, worst in T1 vs T2' --league blue,red
+grep -qxF 'league: 1,000 teams, 999,000 matches' out
+
+# Two huge teams. Every name is clipped, and each team's first also covers the map.
+awk 'BEGIN { print "team,name,short_name"; for (n = 0; n < 100000; n++) print "T" n % 2 ",P" n "," }' > roster
+echo 'screen width=99 height=1000000 font=body { each player { name width=5 } }; scene game' > layout
+expect_problem 'game: 100,002 problems' --league blue,red
