@@ -68,12 +68,13 @@ fn Drawing.widen_for(edit self, caption: Str) {
   @width = max(@width, unicode.display_width(caption) * @sheet.em * 2 / 3)
 }
 
-fn Drawing.finish(self) -> Text {
+fn Drawing.finish(take self) -> Text {
   width = @width + 2 * @sheet.margin()
+  parts = take @parts  // So that they're freed before the page is copied.
   page: Html = """
     <svg xmlns="http://www.w3.org/2000/svg" viewBox="0 0 {width} {@height}" font-family="sans-serif" font-size="{@sheet.em}" fill="#e8edf4">
     <rect width="{width}" height="{@height}" fill="#0d1117"></rect>
-    {@parts}</svg>
+    {parts}</svg>
 
     """
   page.xml()
