@@ -28,6 +28,42 @@ Add `--scene NAME` to check only that scene. The exit code is 0 if there are no 
 
 In the drawing, panels are blue, clear areas green, short names yellow, and problems red and numbered. In a browser, rest the pointer on an element to see its size and position.
 
+## A whole league
+    out/overlay-check example/final.layout --roster example/league.csv \
+      --widths example/fonts.widths --clear example/game.areas --drawing out/league.svg \
+      --league blue,red --one-per role
+
+prints
+
+    league: 4 teams, 26 matches
+    gameplay: 4 problems
+      1. overflow, line 35: red_lineup needs 251 px of width but has 220, which clips "WanderingWombat"
+         in 4 matches, worst in 서울 타이거즈 vs Busan Waves (with WanderingWombat)
+      2. overflow, line 31: blue_lineup needs 251 px of width but has 220, which clips "WanderingWombat"
+         in 4 matches, worst in Busan Waves (with WanderingWombat) vs 서울 타이거즈
+      3. overflow, line 23: scoreboard needs 971 px of width but has 960, which clips "Incheon Midnight Wolves"
+         in 1 match, worst in Gwangju Thunderhawks vs Incheon Midnight Wolves
+      4. overflow, line 23: scoreboard needs 971 px of width but has 960, which clips "Gwangju Thunderhawks"
+         in 1 match, worst in Incheon Midnight Wolves vs Gwangju Thunderhawks
+      short name, line 8: "Marauder" for "MidnightMarauder"
+      short name, line 8: "박지훈" for "철벽수문장박지훈"
+    draft: no problems
+    replay: 3 problems
+      1. obstruction, line 50: sponsor covers 40x88 px of minimap, at 1620,968
+         in 26 matches, worst in 서울 타이거즈 vs Busan Waves
+      2. overflow, line 23: scoreboard needs 971 px of width but has 960, which clips "Incheon Midnight Wolves"
+         in 1 match, worst in Gwangju Thunderhawks vs Incheon Midnight Wolves
+      3. overflow, line 23: scoreboard needs 971 px of width but has 960, which clips "Gwangju Thunderhawks"
+         in 1 match, worst in Incheon Midnight Wolves vs Gwangju Thunderhawks
+
+**Matches.** `--league` names two different sides. The roster needs a `team` column, with no blank cell and at least two teams, and can't have `side`. Each team meets each other team, once on either side. A match is checked as a roster of the first side's lineup and then the second's, with `side` filled in. A filter's value has to occur somewhere in the league, but needn't in each match. Any other wrong input in any match stops the run, and a league of more than 1,000,000 matches is refused.
+
+**Lineups.** A lineup is all of a team's rows, in order. With `--one-per COLUMN`, a team fields one row for each value that it has in that column, which can have no blank cell, and every such lineup is checked. A value's first row is the starter, and the others are substitutes, who take the starter's place in the order. Matches go in order of the first side's team, the second's, the first's lineup and the second's. Teams and players go as they first appear, and a lineup's last place changes fastest.
+
+**The list.** A scene's problems whose lines differ only in their numbers of pixels are one problem. The list shows its worst line: the most pixels missing, sticking out over all sides together, or covered, and the earliest of a tie. Problems, and then short names, come once each in the order that they're first met. A row is listed as not checked if no checked scene of any match shows its name, unless they show nobody's. `--scene` and the exit codes are the same.
+
+**The drawing** has, for each scene, the matches that its section names, or the first match if it has no problems. All of a match's problems are marked, with their own sizes and their numbers in the list.
+
 ## The four files
 All are UTF-8. In all but the roster, a statement ends at a new line or `;`, a comment starts with `#`, and a value with spaces goes in quotes.
 

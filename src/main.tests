@@ -190,17 +190,22 @@ test "a reader that goes away ends the tool with 141" with scenarios {
 
 const example_layout: [u8] = embed "../example/final.layout"
 const example_roster: [u8] = embed "../example/roster.csv"
+const example_league: [u8] = embed "../example/league.csv"
 const example_widths: [u8] = embed "../example/fonts.widths"
 const example_areas: [u8] = embed "../example/game.areas"
 
-test "the example's two faults are found" with scenarios {
+fn with_example(roster: [u8], scene: fn()) {
   files = [
     ("layout", example_layout),
-    ("roster", example_roster),
+    ("roster", roster),
     ("widths", example_widths),
     ("clear", example_areas),
   ]
-  scenarios.run(main, autostart: false, files: files, () => {
+  scenarios.run(main, autostart: false, files: files, scene)
+}
+
+test "the example's two faults are found" with scenarios {
+  with_example(example_roster, () => {
     stdout = """
       gameplay: 1 problem
         1. overflow, line 35: red_lineup needs 251 px of width but has 220, which clips "WanderingWombat"
@@ -212,6 +217,35 @@ test "the example's two faults are found" with scenarios {
 
       """
     expect run_command(inputs) == CommandResult { exit_code: 1, stdout }
+  })
+}
+
+test "the example's league overflows the scoreboard where two long names meet" with scenarios {
+  with_example(example_league, () => {
+    stdout = """
+      league: 4 teams, 26 matches
+      gameplay: 4 problems
+        1. overflow, line 35: red_lineup needs 251 px of width but has 220, which clips "WanderingWombat"
+           in 4 matches, worst in 서울 타이거즈 vs Busan Waves (with WanderingWombat)
+        2. overflow, line 31: blue_lineup needs 251 px of width but has 220, which clips "WanderingWombat"
+           in 4 matches, worst in Busan Waves (with WanderingWombat) vs 서울 타이거즈
+        3. overflow, line 23: scoreboard needs 971 px of width but has 960, which clips "Incheon Midnight Wolves"
+           in 1 match, worst in Gwangju Thunderhawks vs Incheon Midnight Wolves
+        4. overflow, line 23: scoreboard needs 971 px of width but has 960, which clips "Gwangju Thunderhawks"
+           in 1 match, worst in Incheon Midnight Wolves vs Gwangju Thunderhawks
+        short name, line 8: "Marauder" for "MidnightMarauder"
+        short name, line 8: "박지훈" for "철벽수문장박지훈"
+      draft: no problems
+      replay: 3 problems
+        1. obstruction, line 50: sponsor covers 40x88 px of minimap, at 1620,968
+           in 26 matches, worst in 서울 타이거즈 vs Busan Waves
+        2. overflow, line 23: scoreboard needs 971 px of width but has 960, which clips "Incheon Midnight Wolves"
+           in 1 match, worst in Gwangju Thunderhawks vs Incheon Midnight Wolves
+        3. overflow, line 23: scoreboard needs 971 px of width but has 960, which clips "Gwangju Thunderhawks"
+           in 1 match, worst in Incheon Midnight Wolves vs Gwangju Thunderhawks
+
+      """
+    expect run_command("{inputs}{by_role}") == CommandResult { exit_code: 1, stdout }
   })
 }
 
