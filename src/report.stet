@@ -48,7 +48,7 @@ spec fn entry(problem: Problem) -> [u8] {
   kind + ", line {problem.origin.line}: {problem.origin.title} {problem.description}".bytes
 }
 
-spec fn short_names(placed: Placed) -> [[u8]] {
+pub spec fn short_names(placed: Placed) -> [[u8]] {
   if placed.text is some(text) and text.shown != text.label.full {
     (line, short, full) = (placed.origin.line, text.shown.text, text.label.full.text)
     return ["short name, line {line}: \"{short}\" for \"{full}\"".bytes]
