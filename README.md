@@ -152,10 +152,16 @@ The proofs start from the four files as they were read, and cover every run that
 - Making room for full names never takes an element beyond the room that it's given, and never widens one that's already beyond it. That none is given too much, so that a full name never makes any contents too wide for their element, is only tested. A full name can still leave too little room for what's anchored in a neighbor that fills, and that's reported.
 
 **The list and the exit code**
-- The list has each scene that was asked for, or all of them, in the layout's order. Each has a heading with its count, a numbered line for each problem and a line for each short name. After them come the players who weren't checked, and there's nothing else.
+- Without `--league`, the list has each scene that was asked for, or all of them, in the layout's order. Each has a heading with its count, a numbered line for each problem and a line for each short name. After them come the players who weren't checked, and there's nothing else.
 - If those scenes show anybody's name, by `name` or `{name}`, the players listed are exactly the roster's other rows, in order. Otherwise none is. That each has the right line of the file is only tested.
-- Apart from `--help`, the exit code is 0 or 1 only once that list is printed, and it's 1 exactly when one of those scenes has a problem.
+- Apart from `--help`, the exit code is 0 or 1 only once that list is printed, and it's 1 exactly when one of those scenes has a problem, in a league in any of its matches.
 - Wrong input writes neither the list nor the drawing. The drawing is saved only after it's found to be none of the four inputs.
+
+**A league**
+- Each scene that was asked for is checked in each match that the list counts, just as it would be with that match's roster alone. Which matches a league has, and their rosters and names, is only tested.
+- Each problem of each match is counted under a line that's at least as bad, and a line's count is exactly the matches that have its problem. Telling which problems are one, and how bad each is, is only tested.
+- Each line shown is a real problem of the match named under it.
+- The list has the counts, then each scene's heading, its problems and exactly the short-name lines that some match has, once each. Then come exactly the players whose names no match shows, unless none shows any, and there's nothing else.
 
 ## What's only tested
 - Reading the four files and the command line, that anything misspelled is refused, and that valid input isn't.
@@ -164,8 +170,11 @@ The proofs start from the four files as they were read, and cover every run that
 - That a full name does give way where it's cut off and the short one would help.
 - Two corners of a row that doesn't fit, where the program gives names more room than the proof asks: a child that has grown by filling, and a row that's itself in a child that's cut off.
 - What a problem's line says after its line number: the element's title, the sizes, the clipped texts and the area's name.
+- In a league, the order of matches, problems and short names, that a tie goes to the earliest, and the limit on matches.
 - Which failures exit with 2 and which with 3, and all of the drawing.
 
-Generated layouts, with blocks, several scenes and clear areas, are compared with a slow model for every element's place, every choice of name, the sizes and clipped names of each element that's too small, and every pixel of each area.
+Generated layouts, with blocks, several scenes and clear areas, are compared with a slow model for every element's place, every choice of name, the sizes and clipped names of each element that's too small, and every pixel of each area. Generated leagues' lists and drawings are compared with what each of their matches gives alone.
+
+Memory is only measured by hand. With the example's layout and five players a team, 870 matches and 999,000 both take 13 MB.
 
 Arithmetic and indexes that aren't proved safe are checked at run time.

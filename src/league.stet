@@ -22,7 +22,7 @@ data Before { lineups: Int = 0, matches: Int = 0 }
 
 pub type League {
   pub readonly roster: Roster,
-  pub readonly match_count: Int,
+  pub readonly match_count: Size,
   sides: Sides,
   values: Frozen<ColumnValues>,
   teams: List<Team>,
@@ -110,7 +110,7 @@ fn too_many_matches() -> Mistake {
   Mistake { line: 1, message: "this league has more than {max_matches.with_commas()} matches" }
 }
 
-pub fn League.team_count(self) -> Int { @teams.size }
+pub fn League.team_count(self) -> Size { @teams.size }
 
 data Lineup { team: Str, rows: List<Int>, substitutes: List<Int> }
 

@@ -51,6 +51,10 @@ fn load<T: Owned>(file: cli.File, parse: fn(Str) -> T fails Mistake) -> T {
 }
 
 fn chosen_scenes(layout: Layout, names: [Text]) -> List<Scene> {
+  claim if succeeds {
+    identical(result, asked_scenes(layout, names)) and has_each_name(result, names)
+  }
+
   for name in names {
     if not layout.has_scene(name) {
       fail Failure.wrong_input("the layout has no scene named \"{name}\"")
@@ -60,12 +64,20 @@ fn chosen_scenes(layout: Layout, names: [Text]) -> List<Scene> {
   layout.scenes.filter(scene => names.is_empty() or names.has(scene.name))
 }
 
-// Whether there's a result for each scene that was named, or for them all if none was, in order.
+// Each scene that was named, or them all if none was, in order.
+spec fn asked_scenes(layout: Layout, names: [Text]) -> [Scene] {
+  layout.scenes.filter(scene => names.size == 0 or names.has(scene.name))
+}
+
+spec fn has_each_name(scenes: [Scene], names: [Text]) -> Bool {
+  every name in names {
+    any scene in scenes { scene.name == name }
+  }
+}
+
 spec fn are_results_for(results: [Checked], inputs: Inputs, names: [Text]) -> Bool {
-  asked = inputs.layout.scenes.filter(scene => names.size == 0 or names.has(scene.name))
-  (every name in names {
-    any scene in asked { scene.name == name }
-  })
+  asked = asked_scenes(inputs.layout, names)
+  has_each_name(asked, names)
     and results.size == asked.size
     and every at, checked in results { checked.is_result_for(inputs, asked[at]) }
 }
@@ -78,12 +90,24 @@ fn check_scenes(inputs: Inputs, options: Options) -> List<Checked> {
   })
 }
 
-fn check_league(inputs: Inputs, options: Options, sides: Sides) -> Season {
+fn chosen_league(players: Roster, options: Options) -> League {
+  sides = Sides.read(options.sides else "")
+    else fail Failure.wrong_input("--league needs two different sides, such as blue,red")
   one_per = options.one_per.map(column => unicode.nfc(column))
-  teams = League(inputs.roster, sides, one_per) catch mistake {
-    fail located(options.roster, mistake)
-  }
+  League(players, sides, one_per) catch mistake { fail located(options.roster, mistake) }
+}
 
+spec fn is_season_for(checked: Season, inputs: Inputs, options: Options) -> Bool {
+  asked = asked_scenes(inputs.layout, options.scene_names())
+  has_each_name(asked, options.scene_names())
+    and chosen_league(inputs.roster, options) returns teams
+    and checked.is_result_for(inputs, teams, asked)
+}
+
+fn check_league(inputs: Inputs, options: Options) -> Season {
+  claim if succeeds { is_season_for(result, inputs, options) }
+
+  teams = chosen_league(inputs.roster, options)
   scenes = chosen_scenes(inputs.layout, options.scene_names())
   season.check(inputs, teams, scenes) catch mistake { fail located(options.layout, mistake) }
 }
@@ -129,7 +153,13 @@ fn print_list(scenes: [Checked], players: Roster) {
   print(report.text(scenes, players))
 }
 
-fn print_league_list(checked: Season) { print(league_report.text(checked)) }
+fn print_league_list(checked: Season) {
+  claim if succeeds {
+    io.printed() is some(output) and league_report.is_list_of(output, checked)
+  }
+
+  print(league_report.text(checked))
+}
 
 fn print(list: Str) {
   io.with_stdout(add => add(list)) catch e {
@@ -139,6 +169,14 @@ fn print(list: Str) {
 
 // Whether the scenes that were asked for have been checked and listed, and this is their exit code.
 spec fn has_listed(options: Options, exit_code: u8) -> Bool {
+  if options.sides is none {
+    has_listed_match(options, exit_code)
+  } else {
+    has_listed_league(options, exit_code)
+  }
+}
+
+spec fn has_listed_match(options: Options, exit_code: u8) -> Bool {
   any load_inputs(loaded) returned inputs {
     identical(loaded, options) and any print_list(scenes, players) returned _ {
       are_results_for(scenes, inputs, options.scene_names())
@@ -148,19 +186,30 @@ spec fn has_listed(options: Options, exit_code: u8) -> Bool {
   }
 }
 
+spec fn has_listed_league(options: Options, exit_code: u8) -> Bool {
+  any load_inputs(loaded) returned inputs {
+    identical(loaded, options) and any print_league_list(checked) returned _ {
+      is_season_for(checked, inputs, options)
+        and exit_code == if checked.has_match_with_problem() { 1 } else { 0 }
+    }
+  }
+}
+
 fn run(options: Options) -> u8 {
   claim if succeeds { has_listed(options, result) }
 
   // The list is printed once, and wrong input stops the run before it or the drawing is written.
-  claim print_list.calls.size <= 1
+  claim print_list.calls.size + print_league_list.calls.size <= 1
   claim if fails Failure.wrong_input(_) {
-    print_list never called and io.save_or_print never called
+    print_list never called and print_league_list never called and io.save_or_print never called
   }
 
-  if options.sides is some(sides) { run_league(options, sides) } else { run_match(options) }
+  if options.sides is none { run_match(options) } else { run_league(options) }
 }
 
 fn run_match(options: Options) -> u8 {
+  claim if succeeds { has_listed_match(options, result) }
+
   inputs = load_inputs(options)
   scenes = check_scenes(inputs, options)
   save_drawing(options, drawing.svg(inputs.layout.screen_rect(), scenes)) catch io.Error(e) {
@@ -171,17 +220,13 @@ fn run_match(options: Options) -> u8 {
   if scenes.all(checked => checked.problems.is_empty()) { 0 } else { 1 }
 }
 
-fn run_league(options: Options, side_names: Str) -> u8 {
-  sides = Sides.read(side_names)
-    else fail Failure.wrong_input("--league needs two different sides, such as blue,red")
+fn run_league(options: Options) -> u8 {
+  claim if succeeds { has_listed_league(options, result) }
+
   inputs = load_inputs(options)
-  checked = check_league(inputs, options, sides)
-  save_drawing(
-    options,
-    drawing.league_svg(inputs.layout.screen_rect(), checked),
-  ) catch io.Error(e) {
-    fail Failure.write_failed(e.unquoted())
-  }
+  checked = check_league(inputs, options)
+  svg = drawing.league_svg(inputs.layout.screen_rect(), checked)
+  save_drawing(options, svg) catch io.Error(e) { fail Failure.write_failed(e.unquoted()) }
 
   print_league_list(checked)
   if checked.has_problems() { 1 } else { 0 }

@@ -16,7 +16,7 @@ spec fn not_checked(roster: Roster, scenes: [Checked]) -> [[u8]] {
   unchecked.left_out(roster, scenes).map(row => player_entry(roster.players[row]))
 }
 
-spec fn player_entry(player: Player) -> [u8] {
+pub spec fn player_entry(player: Player) -> [u8] {
   "not checked: \"".bytes
     + (player.cells.get("name") else "").bytes
     + "\", roster line ".bytes
@@ -43,7 +43,7 @@ spec fn numbered(problems: [Problem]) -> [[u8]] {
   range_list(0, problems.size).map(at => signed_decimal(at + 1) + ". ".bytes + entry(problems[at]))
 }
 
-spec fn entry(problem: Problem) -> [u8] {
+pub spec fn entry(problem: Problem) -> [u8] {
   kind = if problem.kind is :overflow { "overflow".bytes } else { "obstruction".bytes }
   kind + ", line {problem.origin.line}: {problem.origin.title} {problem.description}".bytes
 }
@@ -60,7 +60,7 @@ pub spec fn short_names(placed: Placed) -> [[u8]] {
 
 // The lines as code points. A control character is replaced, so no name can start a line of its
 // own.
-spec fn printed(lines: [[u8]]) -> [Int] { lines.flat_map(line => printed_line(line)) }
+pub spec fn printed(lines: [[u8]]) -> [Int] { lines.flat_map(line => printed_line(line)) }
 
 spec fn printed_line(line: [u8]) -> [Int] {
   utf8_chars(line).map(code => printed_code(code)) + [10]

@@ -8,7 +8,7 @@ pub data CheckedMatch { number: Int, name: Text, checked: Checked }
 pub data Finding {
   worst: Problem,
   worst_match: Frozen<CheckedMatch>,
-  match_count: Int,
+  match_count: Size,
   latest_match: Int,  // So that a match that has the problem twice counts once.
 }
 
@@ -60,10 +60,18 @@ spec fn has_key(problems: [Problem], key: ProblemKey) -> Bool {
 
 pub fn Tally.new(scene: Str) -> Tally { Tally { scene } }
 
+// Whether this is the earlier tally with one more match.
+pub spec fn Tally.follows(self, earlier: Tally, name: Str, checked: Checked) -> Bool {
+  @scene == earlier.scene
+    and identical(
+      @added,
+      earlier.added + [CheckedMatch { number: earlier.match_count, name, checked }],
+    )
+}
+
 // Adds the league's next match.
 pub fn Tally.add(edit self, name: Str, take checked: Checked) {
-  claim identical(@added, old @added + [CheckedMatch { number: old @match_count, name, checked }])
-  claim @scene == old @scene
+  claim @follows(old self, name, checked)
 
   current = Frozen.of(CheckedMatch { number: @match_count, name, checked })
   add_problems(edit @findings, current)

@@ -15,7 +15,7 @@ spec fn is_named(row: Int, scenes: [Checked]) -> Bool {
   any checked in scenes { names(checked.screen.outline(), row) }
 }
 
-spec fn names(outline: Outline, row: Int) -> Bool {
+pub spec fn names(outline: Outline, row: Int) -> Bool {
   outline.named_rows.has(row)
     or (any child in outline.flow { names(child, row) })
     or (any child in outline.anchored { names(child, row) })
