@@ -19,13 +19,13 @@ import ./season { Season }
 // Exits with 0 if there are none, 1 if there are some, 2 for wrong input, or 3 if it can't write.
 data Options {
   layout: cli.File,
-  roster: cli.File,  // the players, as CSV
-  widths: cli.File,  // the fonts' character widths
-  clear: cli.File,  // the screen areas that must stay clear
-  drawing: cli.File,  // where to write the wireframe, as SVG
+  roster: cli.File,    // the players, as CSV
+  widths: cli.File,    // the fonts' character widths
+  clear: cli.File,     // the screen areas that must stay clear
+  drawing: cli.File,   // where to write the wireframe, as SVG
   scenes: List<Text>,  // check only this scene
-  sides: Text?,  // check every match between the roster's teams, on two sides such as blue,red
-  one_per: Text?,  // in a league, check every lineup with one player for each value of this column
+  sides: Text?,        // check every match of the roster's teams, on sides such as blue,red
+  one_per: Text?,      // check every lineup with one player for each value of this column
 } where one_per is none or sides is not none, "--one-per needs --league"
 
 Options is cli.Cli {
