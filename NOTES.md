@@ -1,8 +1,7 @@
 # Notes
 
 ## Open questions
-1. In a league, is an element that sticks out at the left in one match, and at the left and right in another, one problem? Its lines differ in words and not only in pixels, so it's two for now.
-2. If no match of a league shows anybody's name, as with `--scene sponsor`, should every row be listed as not checked? None is for now, as in a run of one match.
+None.
 
 ## Rules that must always hold
 1. Children, gaps and padding add up to their container's size in whole pixels, or an overflow is reported.
@@ -17,9 +16,14 @@
 10. Each problem that any match has when checked alone is counted in the league's list, and is no worse than the line shown for it.
 11. Each line of a league's list is a real problem of the match named under it.
 12. Memory doesn't grow with matches that bring nothing new to the list.
+13. With `digits=widest`, a score or a clock is measured at least as wide as it would be with any other digits in the same places.
+14. Without the setting, each digit has its own width, as with `digits=exact`.
 
 ## Other rules
 - A text's width is the exact sum of its characters' widths, which have up to 6 decimals, rounded up once. There's no kerning or wrapping.
+- `digits=widest` covers the digits in players' full and short names too. Whether a name fits, and which of the two is narrower, goes by those widths.
+- With `digits=widest`, only a text that has a digit needs widths for all ten. A text is refused at its first character that can't be measured, and for a digit, the lowest one that's missing is named.
+- On `each`, `digits=` is a filter on a column of that name, as `font=` is.
 - Text is normalized to NFC, so Korean that's saved as separate letters is measured as syllables, and matches in any file and in `--scene`. Roster cells are trimmed, and blank rows of any length are skipped, above the headings too.
 - The widths file is normalized too, apart from its `U+` codes. So a width for the Kelvin sign is a width for K, and a letter with a combining mark after it is one character.
 - In all but the roster, a line may end in LF, CR LF or CR. The roster refuses a CR by itself.
@@ -51,5 +55,5 @@
 - Wrong input stops the run at its first mistake, and leaves an earlier drawing as it was. The drawing never replaces an input.
 - A league is checked a match at a time, so the mistake that stops it is in the earliest match that has one.
 - The sides of `--league` are normalized and trimmed, like the roster cells that they become. The column of `--one-per` is only normalized, and can't be one with no heading.
-- A league's problems are compared by what their lines say. So two areas with one name count as one, and clipped texts after the fifth matter only by their number.
+- A league's problems are compared by what their lines say. So sticking out at different sides makes different problems, two areas with one name count as one, and clipped texts after the fifth matter only by their number.
 - In a league's drawing, a match's problems keep that match's order, and those that are one problem in the list share its number.
