@@ -10,37 +10,76 @@ pub type Font { pub readonly height: Pixels, advances: Map<Char, Advance> }
 
 pub data NoWidth { char: Char }
 
+// Whether each digit has its own width, or counts as wide as the widest of the ten.
+pub type Digits = exact | widest
+
+const ten_digits = ['0', '1', '2', '3', '4', '5', '6', '7', '8', '9']
+
 // The fewest whole pixels that hold all the characters, or none if one of them has no width.
-pub spec fn Font.width_of(self, chars: [Char]) -> Int? {
-  if not every char in chars { @advances.has(char) } { return none }
-  @millionths(chars).ceil_div(1_000_000)
+pub spec fn Font.width_of(self, chars: [Char], digits: Digits) -> Int? {
+  if not every char in chars { @counted(char, digits) is not none } { return none }
+  @millionths(chars, digits).ceil_div(1_000_000)
 }
 
-spec fn Font.millionths(self, chars: [Char]) -> Int {
-  chars.sum(char => @advances.get(char)?.units else 0)
+spec fn Font.millionths(self, chars: [Char], digits: Digits) -> Int {
+  chars.sum(char => @counted(char, digits) else 0)
+}
+
+// How many millionths of a pixel a character counts for, or none if that would be a guess.
+spec fn Font.counted(self, char: Char, digits: Digits) -> Int? {
+  if digits is :exact or char is not '0'..='9' { return @advances.get(char)?.units }
+  if not every digit in ten_digits { @advances.has(digit) } { return none }
+  ten_digits.map(digit => @advances.get(digit)?.units else 0).max()
 }
 
 // The widths are added exactly and rounded up once, so that no part of a pixel is clipped.
-pub fn Font.measure(self, text: Str) -> Both<Pixels> {
+pub fn Font.measure(self, text: Str, digits: Digits = :exact) -> Both<Pixels> {
   spec chars = text.chars.remaining()
-  claim if succeeds { @width_of(chars) == result.x and result.y == @height }
+  claim if succeeds { @width_of(chars, digits) == result.x and result.y == @height }
 
-  // A width is never guessed, and the character that's blamed is one that has none.
-  claim fails == (@width_of(chars) is none)
-  claim if fails NoWidth { char } { chars.has(char) and not @advances.has(char) }
+  // A width is never guessed, and the character that's blamed is one that's needed and has none.
+  claim fails == (@width_of(chars, digits) is none)
+  claim if fails NoWidth { char } {
+    if digits is :widest and char is '0'..='9' {
+      @is_lowest_missing_digit(char) and any shown in chars { shown is '0'..='9' }
+    } else {
+      chars.has(char) and not @advances.has(char)
+    }
+  }
 
   var units: i128 = 0
   spec var done: [Char] = []
   for char in text.chars {
     invariant chars == done + _rest.chars.remaining()
-    invariant units == @millionths(done) and every each in done { @advances.has(each) }
+    invariant units == @millionths(done, digits)
+    invariant every each in done { @counted(each, digits) is not none }
 
     spec done += [char]
-    advance = @advances.get(char) else fail NoWidth { char }
-    units += advance.units
+    units += if digits is :widest and char.is_digit() {
+      @widest_digit_units()
+    } else {
+      @units(char)
+    }
   }
 
   Both { x: Int((units + units_per_pixel - 1) / units_per_pixel), y: @height }
+}
+
+fn Font.units(self, char: Char) -> Int { @advances.get(char)?.units else fail NoWidth { char } }
+
+fn Font.widest_digit_units(self) -> Int {
+  claim if succeeds { @counted('0', :widest) == result }
+  claim if fails NoWidth { char } { @is_lowest_missing_digit(char) }
+
+  var widest = 0
+  for digit in ten_digits { widest = max(widest, @units(digit)) }
+  widest
+}
+
+spec fn Font.is_lowest_missing_digit(self, char: Char) -> Bool {
+  char is '0'..='9' and not @advances.has(char) and every lower: Char {
+    if '0' <= lower < char { @advances.has(lower) }
+  }
 }
 
 pub fn read(text: Str) -> Map<Text, Font> {

@@ -28,6 +28,25 @@ test "fractions are added exactly, and rounded up once" {
 
 test "a width that's missing isn't guessed" { expect width("aÉ") fails NoWidth { char: 'É' } }
 
+fn font_with(entries: Str) -> Font { read("font f height=9 \{ {entries} }")["f"] }
+
+test "at their widest, only the digits from 0 to 9 change, and the sum is rounded up once" {
+  font = font_with(`range " " "~" 9; chars 0 10.4; chars "/:" 11; chars "１" 30; chars "²٣" 2`)
+  expect font.measure("111", :widest) == Both { x: 32, y: 9 }
+  expect font.measure("111", :exact).x == 27
+
+  other = each("", "a", "/", ":", "１", "²", "٣")
+  expect font.measure(other, :widest) == font.measure(other, :exact)
+}
+
+test "a digit at its widest needs all ten, and the lowest that's missing is refused" {
+  font = font_with("chars 01234568a 10")
+  expect font.measure(each("10", "9", "a1b"), :widest) fails NoWidth { char: '7' }
+  expect font.measure("b1", :widest) fails NoWidth { char: 'b' }
+  expect font.measure("a", :widest).x == 10
+  expect font.measure("10", :exact).x == 20
+}
+
 test "a wrong entry is refused" {
   entry = each(
     "range z a 1",
@@ -88,4 +107,15 @@ test "each character has the width that the file gives it last" (
     total += entry.width
     expect font.measure(text).x == total.ceil_div(1_000_000)
   }
+}
+
+test "any score at its widest is just as wide as the widest score" (widths: [Millionths; 11]) {
+  entries = List.filled_by(11, at => {
+    "chars {"0123456789:"[at..at + 1]} {widths[at] / 1_000_000}.{(widths[at] % 1_000_000).zero_pad(6)}"
+  })
+
+  font = font_with(entries.join(";"))
+  scores = List.filled_by(100, number => "{number / 10}:{number % 10}")
+  widest = scores.map(score => font.measure(score, :exact).x).max()
+  for score in scores { expect font.measure(score, :widest).x == widest }
 }

@@ -128,7 +128,7 @@ pub spec fn Showing.filled_in(self, piece: Piece, rows: [Int]) -> [Char] {
 pub spec fn Showing.measured(self, chars: [Char], around: Around) -> Measured {
   name = around.font else return refused()
   font = @fonts.get(name) else return refused()
-  Measured { chars, width: font.width_of(chars), height: font.height }
+  Measured { chars, width: font.width_of(chars, :exact), height: font.height }
 }
 
 // Every text that gets placed has a width, so no scene with one of these can be checked.
