@@ -107,6 +107,7 @@ All are UTF-8. In all but the roster, a statement ends at a new line or `;`, a c
 | `anchor=` | `top-left`, `top`, `top-right`, `left`, `center`, `right`, `bottom-left`, `bottom` or `bottom-right` of the container. An anchored element takes no room among its siblings. |
 | `x=`, `y=` | Moves it inward from its anchor's edge, or right and down from the center. With no anchor, it's from the top left. |
 | `font=` | Applies to everything inside too. |
+| `digits=` | `exact` (the default), or `widest` for scores and clocks that change on air. Then each digit from 0 to 9, also from the roster, counts as wide as the widest of the ten, and the font needs widths for them all. They're still shown as written. Like a font, it applies to everything inside too, and the nearest one wins. |
 | `id=`, `hidden` | For scenes and reports. Several elements may share an id. |
 
 ### The roster

@@ -1,4 +1,5 @@
 // The layout file: what's on the screen, and what each scene shows of it.
+import ./fonts { Digits }
 import ./geometry { Rect, rect }
 import ./notation { Mistake, Statement }
 import ./style { Kind, Style }
@@ -20,6 +21,7 @@ pub data Element {
   is_hidden: Bool,  // Unless a scene shows it.
   style: Style,
   font: Text?,
+  digits: Digits?,
   text: List<Piece>,
   body: List<Part>,
 }
@@ -183,10 +185,17 @@ fn Reader.element(edit self, take statement: Statement, kind: Kind) -> Element {
   if id is some(known) { @ids.add(known) }
 
   font = statement.take_setting("font")
+  digits = take_digits(edit statement)
   style = take_style(edit statement, kind)
   body = if kind.is_container { @body(edit statement) } else { [] }
   statement.finish()
-  Element { kind, line: statement.line, id, is_hidden, style, font, text, body }
+  Element { kind, line: statement.line, id, is_hidden, style, font, digits, text, body }
+}
+
+fn take_digits(edit statement: Statement) -> Digits? {
+  word = try statement.take_setting("digits")
+  if Digits.from_name(word) is some(digits) { return digits }
+  fail statement.mistake("digits takes exact or widest, not \"{word}\"")
 }
 
 fn take_text(edit statement: Statement) -> List<Piece> {

@@ -19,6 +19,9 @@ test "a misspelled element is refused" {
     "pannel",
     "panel hiden",
     "panel widht=3",
+    "panel digits=Widest",
+    `panel digits=""`,
+    "panel hidden digits=wide",
     "text",
     "text two words",
     "box \{ box }",

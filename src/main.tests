@@ -362,11 +362,19 @@ test "a full name doesn't widen a row beyond its room, or one that overflows" wi
   })
 }
 
-// Runs the tool on these files. Latin characters are 10 px wide, and Korean ones 20.
-fn run_on(layout: Str, roster: Str, options: Str = "", clear: Str = "") -> CommandResult {
+const even_widths = `font body height=20 { range " " "~" 10; range 가 힣 20 }`
+
+// Runs the tool on these files.
+fn run_on(
+  layout: Str,
+  roster: Str,
+  options: Str = "",
+  clear: Str = "",
+  widths: Str = even_widths,
+) -> CommandResult {
   write_file("layout", layout)
   write_file("roster", roster)
-  write_file("widths", `font body height=20 { range " " "~" 10; range 가 힣 20 }`)
+  write_file("widths", widths)
   write_file("clear", clear)
   run_command("{inputs}{options}")
 }
@@ -813,5 +821,173 @@ test "any league's list and drawing are what its matches give alone" (sample: le
       == CommandResult { exit_code, stdout }
     expect league_model.pictures_in(read_file("out.svg") else panic("it was written"))
       == sections.flat_map(section => section.pictures())
+  })
+}
+
+const uneven_digits =
+  `font body height=20 { range " " "~" 10; chars "1" 6; chars "4" 12; range 가 힣 20 }`
+
+test "a score is checked at its widest digits, and shown as it was written" with scenarios {
+  layout = `
+    screen width=1920 height=1080 font=body {
+      text "11 : 11" id=typed width=60
+      text "11 : 11" id=score width=60 digits=widest
+      text "11 : 11" id=roomy width=78 digits=widest
+    }
+    scene gameplay
+    `
+  with_tool(() => {
+    expect run_on(layout, one_player, widths: uneven_digits) == listed(1, [
+      "gameplay: 1 problem",
+      `  1. overflow, line 3: score needs 78 px of width but has 60, which clips "11 : 11"`,
+    ])
+
+    drawing = read_file("out.svg") else panic("it was written")
+    expect drawing.count(`textLength="54" lengthAdjust="spacingAndGlyphs">11 : 11<`) == 1
+    expect drawing.count(`textLength="78" lengthAdjust="spacingAndGlyphs">11 : 11<`) == 2
+  })
+}
+
+test "the nearest setting for digits wins, and each font has its own widest" with scenarios {
+  layout = `
+    block clock { text "10:15" id=clock width=20 font=small }
+    screen width=1920 height=1080 font=body digits=widest {
+      use clock
+      column digits=exact {
+        text "2011" id=year width=20
+        text "2011" id=gold width=20 digits=widest
+      }
+    }
+    scene gameplay
+    `
+  small = `font small height=12 { range " " "~" 5; chars "9" 7 }`
+  with_tool(() => {
+    expect run_on(layout, one_player, widths: "{uneven_digits}\n{small}") == listed(1, [
+      "gameplay: 3 problems",
+      `  1. overflow, line 1: clock needs 33 px of width but has 20, which clips "10:15"`,
+      `  2. overflow, line 5: year needs 32 px of width but has 20, which clips "2011"`,
+      `  3. overflow, line 6: gold needs 48 px of width but has 20, which clips "2011"`,
+    ])
+  })
+}
+
+test "other characters keep their widths, and a font that shows no digits needs none"
+    with scenarios {
+  layout = `
+    screen width=1920 height=1080 font=body digits=widest {
+      text "111킬" id=tight width=51
+      text "111킬" id=enough width=52
+      text "１" id=wide width=25
+      text "LIVE" id=live width=40 font=letters
+    }
+    scene gameplay
+    `
+  widths = `
+    font body height=20 { range " " "~" 9; chars "0" 10.4; chars "１" 30; range 가 힣 20 }
+    font letters height=20 { range A Z 10 }
+    `
+  with_tool(() => {
+    expect run_on(layout, one_player, widths: widths) == listed(1, [
+      "gameplay: 2 problems",
+      `  1. overflow, line 2: tight needs 52 px of width but has 51, which clips "111킬"`,
+      `  2. overflow, line 4: wide needs 30 px of width but has 25, which clips "１"`,
+    ])
+  })
+}
+
+test "a clock at its widest can cover an area" with scenarios {
+  layout = `
+    screen width=1920 height=1080 font=body digits=widest {
+      panel id=clock anchor=top-right padding=5 { text "11:11" }
+    }
+    scene gameplay
+    scene draft hide=clock
+    `
+  clear = "area feed x=1670 y=0 width=200 height=100"
+  with_tool(() => {
+    expect run_on(layout, one_player, "", clear, uneven_digits) == listed(1, [
+      "gameplay: 1 problem",
+      "  1. obstruction, line 2: clock covers 18x30 px of feed, at 1852,0",
+      "draft: no problems",
+    ])
+  })
+}
+
+test "a roster's number at its widest leaves less room for a name" with scenarios {
+  layout = `
+    screen width=1920 height=1080 font=body {
+      each player {
+        row id=card width=100 gap=4 { name; text "{kills}" digits=widest }
+      }
+    }
+    scene gameplay
+    `
+  roster = "name,short_name,kills\nMarauder,Mara,11\nWanderer,Wan,1"
+  with_tool(() => {
+    expect run_on(layout, roster, widths: uneven_digits)
+      == listed(0, ["gameplay: no problems", `  short name, line 3: "Mara" for "Marauder"`])
+  })
+}
+
+test "the digits in both of a player's names count at their widest" with scenarios {
+  layout = `
+    screen width=1920 height=1080 font=body digits=widest {
+      each player { name width=54 }
+      each player { name width=53 }
+      each player { name width=21 }
+    }
+    scene gameplay
+    `
+  with_tool(() => {
+    expect run_on(layout, "name,short_name\nAsh11,A1", widths: uneven_digits) == listed(1, [
+      "gameplay: 1 problem",
+      `  1. overflow, line 4: Ash11 > name needs 22 px of width but has 21, which clips "A1"`,
+      `  short name, line 3: "A1" for "Ash11"`,
+      `  short name, line 4: "A1" for "Ash11"`,
+    ])
+  })
+}
+
+test "a league is checked at its widest digits" with scenarios {
+  layout = `
+    screen width=1920 height=1080 font=body digits=widest {
+      row id=score anchor=top width=160 gap=5 { each team { text "{team} {wins}" } }
+    }
+    scene gameplay
+    `
+  roster = "team,wins,name,short_name\nTigers,11,Ash,\nWaves,1,Echo,\nOwl,7,Lumi,"
+  with_tool(() => {
+    expect run_on(layout, roster, as_league, widths: uneven_digits) == listed(1, [
+      "league: 3 teams, 6 matches",
+      "gameplay: 2 problems",
+      `  1. overflow, line 2: score needs 171 px of width but has 160, which clips "Waves 1"`,
+      "     in 1 match, worst in Tigers vs Waves",
+      `  2. overflow, line 2: score needs 171 px of width but has 160, which clips "Tigers 11"`,
+      "     in 1 match, worst in Waves vs Tigers",
+    ])
+  })
+}
+
+test "a wrong setting for digits is refused, and so is a font that lacks one" with scenarios {
+  layout = `
+    screen width=1920 height=1080 font=body digits=widest {
+      text "10"
+    }
+    scene gameplay
+    `
+  with_tool(() => {
+    expect run_on(layout.replace("widest", "wide"), one_player)
+      == refused(`layout:1: digits takes exact or widest, not "wide"`)
+    expect run_on(layout, one_player, widths: `font body height=20 { chars "01234568" 10 }`)
+      == refused(`layout:2: the font body has no width for "7" (U+0037), in "10"`)
+  })
+}
+
+test "on a repeat, digits= is a filter" with scenarios {
+  layout =
+    "screen width=16 height=20 font=body \{ each player digits=widest \{ name } }; scene game"
+  with_tool(() => {
+    expect run_on(layout, "name,short_name,digits\nA1,,widest\nB1,,2", widths: uneven_digits)
+      == listed(0, ["game: no problems", `not checked: "B1", roster line 3`])
   })
 }

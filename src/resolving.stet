@@ -1,6 +1,6 @@
 // Works out what one scene shows: leaves out what's hidden, repeats blocks for the roster's
 // players, and measures the text.
-import ./fonts { Font, NoWidth }
+import ./fonts { Digits, Font, NoWidth }
 import ./layout { Element, Layout, Part, Repeat, Scene }
 import ./notation { Mistake, max_nesting }
 import ./outlines { Outline }
@@ -20,6 +20,7 @@ data Scope {
   rows: Frozen<List<Int>>,  // Positions in the roster. An `each` narrows them, but never to none.
   path: List<Text> = [],
   font: Text? = none,
+  digits: Digits = :exact,
   depth: Int = 0,
 }
 
@@ -27,7 +28,9 @@ spec fn Resolver.showing(self) -> Showing {
   Showing { layout: @layout, scene: @scene, roster: @roster, fonts: @fonts }
 }
 
-spec fn Scope.around(self) -> Around { Around { rows: @rows[..], font: @font, depth: @depth } }
+spec fn Scope.around(self) -> Around {
+  Around { rows: @rows[..], font: @font, digits: @digits, depth: @depth }
+}
 
 spec fn outlines(nodes: [Node]) -> [Outline] { nodes.map(node => node.outline()) }
 
@@ -166,6 +169,8 @@ fn Resolver.node(self, element: Element, take scope: Scope) -> Node {
     scope.font = font
   }
 
+  if element.digits is some(digits) { scope.digits = digits }
+
   // A title, such as "lineup > Faker > card > name", has the ids and repeats around the element.
   title = (scope.path + [element.id else element.kind.name]).join(" > ")
   if element.id is some(id) { scope.path.push(id) }
@@ -247,7 +252,7 @@ fn Resolver.measure(self, text: Str, element: Element, scope: Scope) -> Line {
 
   font = scope.font
     else fail mistake(element, "this {element.kind.name} needs font=, on it or around it")
-  size = @fonts[font].measure(text) catch NoWidth { char } {
+  size = @fonts[font].measure(text, scope.digits) catch NoWidth { char } {
     code = Int(char).hex(4).upper_ascii()
     fail mistake(element, "the font {font} has no width for \"{char}\" (U+{code}), in \"{text}\"")
   }

@@ -1,6 +1,6 @@
 // What a scene has to show, in README.md's terms. This is only for claims, and shares no code with
 // the resolver that it's compared with.
-import ./fonts { Font }
+import ./fonts { Digits, Font }
 import ./layout { Element, Layout, Part, Repeat, Scene }
 import ./outlines { Measured, Outline }
 import ./roster { Roster }
@@ -9,18 +9,23 @@ import ./template { Piece }
 
 pub spec data Showing { layout: Layout, scene: Scene, roster: Roster, fonts: Map<Text, Font> }
 
-// The roster's rows that are seen at some place in the layout, and the font there.
-pub spec data Around { rows: List<Int>, font: Text?, depth: Int }
+// The roster's rows that are seen at some place in the layout, and how text is measured there.
+pub spec data Around { rows: List<Int>, font: Text?, digits: Digits, depth: Int }
 
 pub spec fn Showing.screen(self) -> Outline {
   everyone = range_list(0, @roster.players.size)
-  @element(@layout.screen, Around { rows: everyone, font: none, depth: 0 })
+  @element(@layout.screen, Around { rows: everyone, font: none, digits: :exact, depth: 0 })
 }
 
 pub spec fn Showing.element(self, element: Element, outer: Around) -> Outline {
   decreases (max(200 - outer.depth, 0), 1)
 
-  around = Around { ..outer, font: element.font else outer.font }
+  around = Around {
+    ..outer,
+    font: element.font else outer.font,
+    digits: element.digits else outer.digits,
+  }
+
   children = if element.kind.is_container { @body(element.body, around) } else { [] }
   Outline {
     kind: element.kind,
@@ -128,7 +133,7 @@ pub spec fn Showing.filled_in(self, piece: Piece, rows: [Int]) -> [Char] {
 pub spec fn Showing.measured(self, chars: [Char], around: Around) -> Measured {
   name = around.font else return refused()
   font = @fonts.get(name) else return refused()
-  Measured { chars, width: font.width_of(chars, :exact), height: font.height }
+  Measured { chars, width: font.width_of(chars, around.digits), height: font.height }
 }
 
 // Every text that gets placed has a width, so no scene with one of these can be checked.
