@@ -12,6 +12,7 @@ type Offset = Int where -3 <= it <= 3
 type Rule = contents | fill | exactly(Length) | at_least(Length) | at_most(Length)
 type Side = start | center | end | spread
 type Sort = panel | row | name
+type Digits = exact | widest
 
 data Along { rule: Rule, before: Small, after: Small, align: Side, edge: Side, offset: Offset }
 
@@ -25,6 +26,7 @@ data Shape {
   short: Letters,  // 0 if there's no short name.
   shown: Letters,
   id: Small = 0,  // 0 if it has none.
+  digits: Digits? = none,
   is_in_block: Bool = false,
   is_panel: Bool = true,  // Or else a panel is written as a column, or as a box if it's empty.
   children: List<Shape>,
@@ -39,7 +41,8 @@ fn Shape.main_axis(self) -> Int {
 
 fn Shape.flow(self) -> List<Shape> { @children.filter(child => not child.is_anchored()) }
 
-const letter_width = 4
+const letter_width = 4  // The 1 that ends each name has this width too.
+const widest_digit = 7
 const line_height = 2
 
 // Writing a shape in the notation
@@ -67,6 +70,7 @@ fn Shape.source(self, edit blocks: List<Text>) -> Text {
   for axis in 0..2 { text.add(@axis_source(axis)) }
   if @is_hidden() { text.add(" hidden") }
   if @id > 0 { text.add(" id=i{@id}") }
+  if @digits is some(digits) { text.add(" digits={digits.name}") }
   if @is_anchored() {
     edges = [side_word(y.edge, 1), side_word(x.edge, 0)].filter(word => word != "center")
     text.add(
@@ -103,12 +107,16 @@ fn side_word(side: Side, axis: Int) -> Text {
   }
 }
 
+fn name_of(letter: Str, size: Int) -> Text {
+  if size == 0 { "" } else { "{letter.repeat(size - 1)}1" }
+}
+
 // A full name has one letter more than its number, since it can't be empty.
 fn every_player() -> Text {
   var text = "key,name,short_name\n"
   for full in 0..=8 {
     for short in 0..=8 {
-      text.add("{full}_{short},{"f".repeat(full + 1)},{"s".repeat(short)}\n")
+      text.add("{full}_{short},{name_of("f", full + 1)},{name_of("s", short)}\n")
     }
   }
 
@@ -129,13 +137,23 @@ fn Shape.is_in_scene(self, switches: Switches) -> Bool {
   }
 }
 
-// Deletes what's hidden, and puts anchored children last, as the program lists them.
-fn visible(shapes: [Shape], switches: Switches = [:leave; 3]) -> List<Shape> {
+// Deletes what's hidden, hands `digits` down, and puts anchored children last, as the program lists
+// them.
+fn visible(
+  shapes: [Shape],
+  switches: Switches = [:leave; 3],
+  digits: Digits? = none,
+) -> List<Shape> {
   shapes
     .filter(shape => shape.is_in_scene(switches))
+    .map(shape => Shape { ..shape, digits: shape.digits else digits })
     .map(shape => Shape {
       ..shape,
-      children: if shape.sort is :name { [] } else { visible(shape.children, switches) },
+      children: if shape.sort is :name {
+        []
+      } else {
+        visible(shape.children, switches, shape.digits)
+      },
       is_panel: shape.keyword() != "column",  // A box is as visible as a panel.
     })
     .sorted_by(shape => shape.is_anchored())
@@ -143,13 +161,10 @@ fn visible(shapes: [Shape], switches: Switches = [:leave; 3]) -> List<Shape> {
 
 // `shown` is 1 for a short name and 0 for a full one.
 fn Shape.text_size(self, axis: Int) -> Int {
-  if axis == 1 {
-    line_height
-  } else if @shown == 1 {
-    @short * letter_width
-  } else {
-    (@full + 1) * letter_width
-  }
+  if axis == 1 { return line_height }
+
+  letters = if @shown == 1 { @short - 1 } else { @full }
+  letters * letter_width + if @digits is some(:widest) { widest_digit } else { letter_width }
 }
 
 fn Shape.needs(self, axis: Int) -> Int {
@@ -400,7 +415,7 @@ fn Shape.excess_widths(self, run: Run) -> List<Int> {
 // The model of what the list says
 
 fn Shape.shown_text(self) -> Text {
-  if @shown == 1 { "s".repeat(@short) } else { "f".repeat(@full + 1) }
+  if @shown == 1 { name_of("s", @short) } else { name_of("f", @full + 1) }
 }
 
 fn Shape.placed_children(self, runs: [Run; 2]) -> List<(Shape, [Run; 2])> {
@@ -458,7 +473,9 @@ fn inputs_for(shapes: [Shape], width: Int, scenes: Str, clear: Str) -> Inputs {
   Inputs {
     layout: overlay,
     roster: roster.read(every_player()),
-    fonts: fonts.read("font f height={line_height} \{ range a z {letter_width} }"),
+    fonts: fonts.read(
+      "font f height={line_height} \{ range 0 z {letter_width}; chars 8 {widest_digit} }"
+    ),
     areas: areas.read(clear, overlay),
   }
 }

@@ -88,3 +88,9 @@ grep -qxF 'league: 1,000 teams, 999,000 matches' out
 awk 'BEGIN { print "team,name,short_name"; for (n = 0; n < 100000; n++) print "T" n % 2 ",P" n "," }' > roster
 echo 'screen width=99 height=1000000 font=body { each player { name width=5 } }; scene game' > layout
 expect_problem 'game: 100,002 problems' --league blue,red
+
+# A number with a million digits, each at the largest width that a font may give.
+echo 'font body height=10 { range 0 8 1; chars 9 1000000 }' > widths
+{ printf 'name,short_name,gold\nAsh,,'; repeat 1000000 1 | tr -d '\n'; } > roster
+echo 'screen width=99 height=99 font=body digits=widest { text "{gold}" }; scene game' > layout
+expect_problem 'screen needs 1000000000000 px of width but has 99'
