@@ -136,7 +136,8 @@ The proofs start from the four files as they were read, and cover every run that
 
 **What a scene has**
 - It has exactly the elements that it should show, with those that are lined up in their order: all that isn't hidden, with its ids added and taken away, its blocks put in, and each repeat made for the right players. So a hidden element has neither a size nor a gap.
-- Each text is what the layout and the roster say, in the nearest font around it. Its width is the sum of its characters' widths, rounded up once. Measuring refuses a text if, and only if, one of its characters has no width.
+- Each text is what the layout and the roster say, in the nearest font around it. Its width is the sum of its characters' widths, rounded up once. A digit counts as wide as the widest of the ten where the nearest `digits=` is `widest`, and has its own width anywhere else. Measuring refuses a text if, and only if, one of its characters has no width, or it has a digit at its widest and one of the ten has none.
+- With `digits=widest`, a text is measured at least as wide as it would be with any other digits in the same places.
 - It's checked against exactly the clear areas that list it or list no scene.
 
 **What fits**
@@ -174,7 +175,7 @@ The proofs start from the four files as they were read, and cover every run that
 - In a league, the order of matches, problems and short names, that a tie goes to the earliest, and the limit on matches.
 - Which failures exit with 2 and which with 3, and all of the drawing.
 
-Generated layouts, with blocks, several scenes and clear areas, are compared with a slow model for every element's place, every choice of name, the sizes and clipped names of each element that's too small, and every pixel of each area. Generated leagues' lists and drawings are compared with what each of their matches gives alone.
+Generated layouts, with blocks, widest digits, several scenes and clear areas, are compared with a slow model for every element's place, every choice of name, the sizes and clipped names of each element that's too small, and every pixel of each area. Generated leagues' lists and drawings are compared with what each of their matches gives alone.
 
 Memory is only measured by hand. With the example's layout and five players a team, 870 matches and 999,000 both take 13 MB.
 

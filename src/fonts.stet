@@ -27,6 +27,11 @@ spec fn Font.millionths(self, chars: [Char], digits: Digits) -> Int {
 
 // How many millionths of a pixel a character counts for, or none if that would be a guess.
 spec fn Font.counted(self, char: Char, digits: Digits) -> Int? {
+  // No digit counts for more than some digit really needs.
+  claim if char is '0'..='9' and result is not none {
+    any digit, advance in @advances { digit is '0'..='9' and advance.units == result }
+  }
+
   if digits is :exact or char is not '0'..='9' { return @advances.get(char)?.units }
   if not every digit in ten_digits { @advances.has(digit) } { return none }
   ten_digits.map(digit => @advances.get(digit)?.units else 0).max()
@@ -79,6 +84,18 @@ fn Font.widest_digit_units(self) -> Int {
 spec fn Font.is_lowest_missing_digit(self, char: Char) -> Bool {
   char is '0'..='9' and not @advances.has(char) and every lower: Char {
     if '0' <= lower < char { @advances.has(lower) }
+  }
+}
+
+// No score or clock on air can need more room than was measured for it.
+pub proof fn widest_holds_any_digits(font: Font, written: [Char], on_air: [Char]) {
+  require written.size == on_air.size
+  require every at, char in written {
+    on_air[at] == char or (char is '0'..='9' and on_air[at] is '0'..='9')
+  }
+
+  claim if font.width_of(written, :widest) is some(measured) {
+    font.width_of(on_air, :exact) is some(needed) and needed <= measured
   }
 }
 
