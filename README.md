@@ -132,26 +132,29 @@ An area applies to every scene, unless it lists some.
     area minimap x=1620 y=780 width=300 height=300 scenes=gameplay,replay
 
 ## What's proved
-The proofs start from the four files as they were read, and cover every run that gets as far as its list.
+The proofs start from the four files as they were read, and cover every run that gets as far as its list. They judge each element where the program put it. That alignment and anchors put it in the right place, and that its contents give it the right size, is only tested.
 
 **What a scene has**
 - It has exactly the elements that it should show, with those that are lined up in their order: all that isn't hidden, with its ids added and taken away, its blocks put in, and each repeat made for the right players. So a hidden element has neither a size nor a gap.
 - Each text is what the layout and the roster say, in the nearest font around it. Its width is the sum of its characters' widths, rounded up once. A digit counts as wide as the widest of the ten where the nearest `digits=` is `widest`, and has its own width anywhere else. Measuring refuses a text if, and only if, one of its characters has no width, or it has a digit at its widest and one of the ten has none.
-- With `digits=widest`, a text is measured at least as wide as it would be with any other digits in the same places.
+- With `digits=widest`, a text is measured at least as wide as it would be with any other digits in the same places. That's about the text alone: a scene that passes at its widest can still have a problem with narrower digits, which can move a neighbor or bring back a full name.
 - It's checked against exactly the clear areas that list it or list no scene.
 
 **What fits**
 - No element is smaller than its set size or range. Only one that fills can be larger.
-- Along a container's direction, its overflow is exactly what its children, gaps and padding add up to beyond its size. Each child starts at least the gap after the one before. If one fills and they fit, they add up to the size exactly.
-- Across that direction, its overflow is exactly what its largest child and its padding need beyond its size.
+- In the direction that a container lines its children up, its overflow is exactly what they, the gaps and the padding add up to beyond its size. Each child starts at least the gap after the one before. If one fills and they fit, they add up to the size exactly.
+- In the other direction, its overflow is exactly what its largest child and its padding need beyond its size.
 - A text's overflow is exactly what it and its padding add up to beyond its element.
 - A scene has no problems if, and only if, no element overflows, no anchored one sticks out, and its areas are clear. Then all text is inside its element, and every element is inside its container, up to the screen.
 - Each element that overflows or sticks out is among the problems. The obstructions are exactly the pixels of the scene's areas that a panel, a box or some text is on, and each gives the line of an element that's on all of its pixels.
 
 **Short names**
-- A short name is shown only if it's narrower, and the full name is too wide both for its element and for the room that it could have had. In a row that fits, that room includes all that the row leaves over. In one that doesn't, it's the child's width with short names, and if the child crosses an edge, no more than the space within its padding that isn't cut off. An anchored element has as much as would stay in its container, or the part of it that's inside.
-- A scene has no short name if, with everyone's full name, nothing would be too wide for its set width or the screen, and each anchored element would stay in its container as that's placed.
-- Making room for full names never takes an element beyond the room that it's given, and never widens one that's already beyond it. That none is given too much, so that a full name never makes any contents too wide for their element, is only tested. A full name can still leave too little room for what's anchored in a neighbor that fills, and that's reported.
+- A short name is shown only if it's narrower, and the full name is too wide both for its element and for the room that it could have had:
+  - In a row that fits, a child has its own width and all that the row leaves over.
+  - In a row that doesn't, a child has the width that it needs with short names. If it crosses an edge, its contents have only the space within its padding that isn't cut off.
+  - An anchored element has as much as would stay in its container, or the part of it that's inside if that's more.
+- A scene has no short name if everyone's full name would fit: nothing would be too wide for its set width or the screen, and each anchored element would stay in its container, at the size that the container has now.
+- Full names never widen an element beyond the room that it's given, or at all if it's already too wide. That it's given the right room, so that a full name never makes a container overflow, is only tested. A full name can still leave too little room for what's anchored in a neighbor that fills, and that's reported.
 
 **The list and the exit code**
 - Without `--league`, the list has each scene that was asked for, or all of them, in the layout's order. Each has a heading with its count, a numbered line for each problem and a line for each short name. After them come the players who weren't checked, and there's nothing else.
@@ -168,7 +171,7 @@ The proofs start from the four files as they were read, and cover every run that
 ## What's only tested
 - Reading the four files and the command line, that anything misspelled is refused, and that valid input isn't.
 - That a scene is refused exactly when it shows an id that can't appear. An id in a repeat that finds nobody is accepted.
-- Heights and final widths that come from contents, alignment, anchors, and that earlier names get room before later ones.
+- That earlier names get room before later ones.
 - That a full name does give way where it's cut off and the short one would help.
 - Two corners of a row that doesn't fit, where the program gives names more room than the proof asks: a child that has grown by filling, and a row that's itself in a child that's cut off.
 - What a problem's line says after its line number: the element's title, the sizes, the clipped texts and the area's name.
