@@ -23,3 +23,29 @@ Each of these follows README.md or NOTES.md as written, but could hurt a user. U
 4. **With `optional`, a slip can leave a scene unchecked with no sign.** Where the roster says `red`, `each player side=Red optional { name id=n hidden width=1 }` and `scene s show=n` print just `s: no problems`. Nobody is listed as not checked, since no name is shown. Nor is the player listed if some other element shows the name.
 5. **A name that's covered by another element passes.** In `panel { each player { name }; box anchor=right width=20 height=10 }`, the box is on 20 of the name's 45 px, and there are no problems.
 6. **One fault can fill a league's list and drawing,** since lines that clip different names are different problems. Take 10 teams with two players for each of five roles, and `--one-per role`. Add `row anchor=bottom width=500 gap=20 { each player { text "{name}" } }` to the example's screen. The list goes from 41 problems to 15,453, the drawing from under 1 MB to 254 MB, and memory to about 1 GB. Should the drawing have a limit on its matches?
+
+## 2027-01-07, at 669af8f: one small bug, in the drawing
+
+### Bug: the pointer can't get the size and position of a name or a text
+- **Input:** README.md's first command. In gameplay, the element under the pointer is WanderingWombat's name, anywhere inside it.
+- **Right answer:** `red_lineup > WanderingWombat > card > name: 183x28 at 1746,517`. README.md says "rest the pointer on an element to see its size and position", and the list gives the size of neither this name nor any that fits.
+- **What it did:** The topmost rectangle there, which is filled and covers all 183x28 px, has only the tip `WanderingWombat`. The size is left on the outer half pixel of the outline. All 23 names and texts of that scene are the same, as is any that's sized by its contents and has no padding.
+
+This was read from the SVG's shapes and their order. There's no browser here to rest a pointer in.
+
+### What was tried
+All of it ran on a release build. The lists and exit codes showed no bug.
+- The example's drawing, its league's, and one with nine crowded or off-screen problems, rendered with librsvg and looked at. They agree with their lists. A later problem's outline can cross an earlier number and make it hard to read. There's no Korean font here, so Hangul wasn't seen.
+- The example's four files, cut short at each of their 2,754 bytes, and 12,000 random edits of them, some as leagues. Nothing panicked, each refusal was one line with no list or drawing, and each drawing was well-formed.
+- 1,000 rosters with blank rows and cells of several lines, alone and as leagues. Each `not checked` line had the right line of the file.
+- Options in any order, dangling links, eight runs saving one drawing at once, and a save that fails partway, which kept the earlier drawing.
+- 2,000 scenes with 200 areas and 101 large fonts, which took under a second.
+
+### For the owner to decide
+These are besides the six above, and use the same screen and font. Each follows the documents as written, and exits with 0 where something would be clipped.
+
+7. **`chars` takes a code or a span as its separate characters.** `range` accepts `U+` codes, so it's natural to give an invisible character as `chars U+200B 0`. That makes U, +, 2, 0 and B 0 px wide, and BUBU20, which needs 30 px, passes in `name width=20`. After `chars A-Z 9`, WOLF keeps its earlier widths, and passes in 30 px where `range A Z 9` needs 36. Should these forms be refused?
+8. **In a league, a slip in a team's name splits the team, and its real lineup is never checked.** Take `each team { row width=80 { each player { name } } }`, with Alexander and Alexandra in Waves, no short names, and a second team. That overflows by 10 px. With `waves` in her row there are no problems, nobody is listed as not checked, and the only sign is `3 teams`. Should the list give each team and its size?
+9. **A hidden panel that no scene shows is never checked, and nothing says so.** `panel id=mvp hidden width=10 font=nope { text "{nmae}" }` with only `scene s` prints `s: no problems`. Should such ids be listed as not checked, as players are?
+10. **Two filters can drop what a scene asks to show, even without `optional`.** Take `each player { name }` and `each player side=red role=mid { panel id=mvp hidden width=1 { name } }`, with `scene s show=mvp`. If blue's row says `mid` and red's says `Mid`, it prints only `s: no problems`. Should a scene say when an id that it shows came out empty?
+11. **A blank `{short_name}` is measured as nothing.** For a player with no short name, `text "{short_name}" width=10` passes. If the broadcast shows the full name there, it's clipped. Should it be measured as the full name?
