@@ -948,6 +948,56 @@ test "the digits in both of a player's names count at their widest" with scenari
   })
 }
 
+test "a name with a digit is kept whole if it fits as written" with scenarios {
+  layout = `
+    screen width=1920 height=1080 font=body digits=widest {
+      each player {
+        name width=56
+        row width=84 gap=4 { name; text "11" }
+        name width=55
+        row width=83 gap=4 { name; text "11" }
+      }
+    }
+    scene gameplay
+    `
+  roster = "name,short_name\nKn1ght,Nite\nMidnightOwl,Owl111"
+  with_tool(() => {
+    expect run_on(layout, roster, widths: uneven_digits) == listed(0, [
+      "gameplay: no problems",
+      `  short name, line 5: "Nite" for "Kn1ght"`,
+      `  short name, line 6: "Nite" for "Kn1ght"`,
+      `  short name, line 3: "Owl111" for "MidnightOwl"`,
+      `  short name, line 4: "Owl111" for "MidnightOwl"`,
+      `  short name, line 5: "Owl111" for "MidnightOwl"`,
+      `  short name, line 6: "Owl111" for "MidnightOwl"`,
+    ])
+  })
+}
+
+test "a name in a text is measured as written, and needs only its own digits" with scenarios {
+  layout = `
+    screen width=1920 height=1080 font=body digits=widest {
+      each player {
+        text "{name} {kills}" id=full width=89
+        text "{short_name} 1" id=brief width=57
+        name id=plate font=few width=52
+        text "{name}" id=label font=few width=53
+      }
+    }
+    scene gameplay
+    `
+  roster = "name,short_name,kills\nKn1ght,N1te,11"
+  few = `font few height=20 { range A z 10; chars "1" 2.5 }`
+  with_tool(() => {
+    expect run_on(layout, roster, widths: "{uneven_digits}\n{few}") == listed(1, [
+      "gameplay: 2 problems",
+      `  1. overflow, line 3: Kn1ght > full needs 90 px of width but has 89, which clips "Kn1ght 11"`,
+      `  2. overflow, line 4: Kn1ght > brief needs 58 px of width but has 57, which clips "N1te 1"`,
+      `  short name, line 5: "N1te" for "Kn1ght"`,
+    ])
+  })
+}
+
 test "a league is checked at its widest digits" with scenarios {
   layout = `
     screen width=1920 height=1080 font=body digits=widest {
