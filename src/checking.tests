@@ -27,6 +27,7 @@ data Shape {
   shown: Letters,
   id: Small = 0,  // 0 if it has none.
   digits: Digits? = none,
+  wants_score: Bool = false,
   is_in_block: Bool = false,
   is_panel: Bool = true,  // Or else a panel is written as a column, or as a box if it's empty.
   children: List<Shape>,
@@ -34,6 +35,9 @@ data Shape {
 
 fn Shape.is_hidden(self) -> Bool { @oddity == 2 and @gap > 1 }
 fn Shape.is_anchored(self) -> Bool { @oddity == 3 }
+
+// A name with no short form can be written as a text, with a score of 1 after it.
+fn Shape.has_score(self) -> Bool { @sort is :name and @short == 0 and @wants_score }
 
 fn Shape.main_axis(self) -> Int {
   if @sort is :row { 0 } else { 1 }
@@ -48,6 +52,7 @@ const line_height = 2
 // Writing a shape in the notation
 
 fn Shape.keyword(self) -> Str {
+  if @has_score() { return `text "{name}1"` }
   if @sort is not :panel or @is_panel { return @sort.name }
   if @children.is_empty() { "box" } else { "column" }
 }
@@ -163,8 +168,9 @@ fn visible(
 fn Shape.text_size(self, axis: Int) -> Int {
   if axis == 1 { return line_height }
 
-  letters = if @shown == 1 { @short - 1 } else { @full }
-  letters * letter_width + if @digits is some(:widest) { widest_digit } else { letter_width }
+  name = letter_width * if @shown == 1 { @short } else { @full + 1 }
+  if not @has_score() { return name }
+  name + if @digits is some(:widest) { widest_digit } else { letter_width }
 }
 
 fn Shape.needs(self, axis: Int) -> Int {
@@ -415,7 +421,8 @@ fn Shape.excess_widths(self, run: Run) -> List<Int> {
 // The model of what the list says
 
 fn Shape.shown_text(self) -> Text {
-  if @shown == 1 { name_of("s", @short) } else { name_of("f", @full + 1) }
+  name = if @shown == 1 { name_of("s", @short) } else { name_of("f", @full + 1) }
+  if @has_score() { "{name}1" } else { name }
 }
 
 fn Shape.placed_children(self, runs: [Run; 2]) -> List<(Shape, [Run; 2])> {

@@ -15,10 +15,19 @@ pub type Digits = exact | widest
 
 const ten_digits = ['0', '1', '2', '3', '4', '5', '6', '7', '8', '9']
 
+// A part of a text, with how its digits count.
+pub data Run { text: Text, digits: Digits }
+
 // The fewest whole pixels that hold all the characters, or none if one of them has no width.
-pub spec fn Font.width_of(self, chars: [Char], digits: Digits) -> Int? {
-  if not every char in chars { @counted(char, digits) is not none } { return none }
-  @millionths(chars, digits).ceil_div(1_000_000)
+pub spec fn Font.width_of(self, runs: [Run]) -> Int? {
+  if not every run in runs { @has_widths_for(run) } { return none }
+  runs.sum(run => @millionths(run.chars(), run.digits)).ceil_div(1_000_000)
+}
+
+pub spec fn Run.chars(self) -> [Char] { @text.chars.remaining() }
+
+spec fn Font.has_widths_for(self, run: Run) -> Bool {
+  every char in run.chars() { @counted(char, run.digits) is not none }
 }
 
 spec fn Font.millionths(self, chars: [Char], digits: Digits) -> Int {
@@ -40,10 +49,12 @@ spec fn Font.counted(self, char: Char, digits: Digits) -> Int? {
 // The widths are added exactly and rounded up once, so that no part of a pixel is clipped.
 pub fn Font.measure(self, text: Str, digits: Digits = :exact) -> Both<Pixels> {
   spec chars = text.chars.remaining()
-  claim if succeeds { @width_of(chars, digits) == result.x and result.y == @height }
+  claim if succeeds {
+    @width_of([Run { text, digits }]) == result.x and result.y == @height
+  }
 
   // A width is never guessed, and the character that's blamed is one that's needed and has none.
-  claim fails == (@width_of(chars, digits) is none)
+  claim fails == (@width_of([Run { text, digits }]) is none)
   claim if fails NoWidth { char } {
     if digits is :widest and char is '0'..='9' {
       @is_lowest_missing_digit(char) and any shown in chars { shown is '0'..='9' }
@@ -88,14 +99,35 @@ spec fn Font.is_lowest_missing_digit(self, char: Char) -> Bool {
 }
 
 // No score or clock on air can need more room than was measured for it.
-pub proof fn widest_holds_any_digits(font: Font, written: [Char], on_air: [Char]) {
+pub proof fn widest_holds_any_digits(font: Font, written: [Run], on_air: [Run]) {
   require written.size == on_air.size
-  require every at, char in written {
-    on_air[at] == char or (char is '0'..='9' and on_air[at] is '0'..='9')
+  require every at, run in written { run.can_become(on_air[at]) }
+
+  claim if font.width_of(written) is some(measured) {
+    font.width_of(on_air) is some(needed) and needed <= measured
   }
 
-  claim if font.width_of(written, :widest) is some(measured) {
-    font.width_of(on_air, :exact) is some(needed) and needed <= measured
+  prove every at, run in written { font.holds(run, on_air[at]) } by {
+    run_holds_any_digits(font, run, on_air[at])
+  }
+}
+
+proof fn run_holds_any_digits(font: Font, written: Run, on_air: Run) {
+  require written.can_become(on_air)
+  claim font.holds(written, on_air)
+}
+
+spec fn Font.holds(self, written: Run, on_air: Run) -> Bool {
+  if not @has_widths_for(written) { return true }
+  @has_widths_for(on_air)
+    and @millionths(on_air.chars(), on_air.digits) <= @millionths(written.chars(), written.digits)
+}
+
+// On air, each digit has its own width, and those that were measured at their widest may change.
+pub spec fn Run.can_become(self, on_air: Run) -> Bool {
+  shown = on_air.chars()
+  on_air.digits is :exact and shown.size == @chars().size and every at, char in @chars() {
+    shown[at] == char or (@digits is :widest and char is '0'..='9' and shown[at] is '0'..='9')
   }
 }
 

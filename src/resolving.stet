@@ -1,6 +1,6 @@
 // Works out what one scene shows: leaves out what's hidden, repeats blocks for the roster's
 // players, and measures the text.
-import ./fonts { Digits, Font, NoWidth }
+import ./fonts { Digits, Font, NoWidth, Run }
 import ./layout { Element, Layout, Part, Repeat, Scene }
 import ./notation { Mistake, max_nesting }
 import ./outlines { Outline }
@@ -223,7 +223,7 @@ fn Resolver.filled_in(self, element: Element, scope: Scope) -> Text {
   claim if succeeds {
     (every piece in element.text { @showing().is_agreed(piece, scope.rows[..]) })
       and result.chars.remaining()
-        == element.text.flat_map(piece => @showing().filled_in(piece, scope.rows[..]))
+        == element.text.flat_map(piece => @showing().filled_in(piece, scope.around()).chars())
   }
 
   var text = ""
@@ -247,7 +247,7 @@ fn Resolver.filled_in(self, element: Element, scope: Scope) -> Text {
 
 fn Resolver.measure(self, text: Str, element: Element, scope: Scope) -> Line {
   claim if succeeds {
-    result.measured() == @showing().measured(text.chars.remaining(), scope.around())
+    result.measured() == @showing().measured([Run { text, digits: scope.digits }], scope.around())
   }
 
   font = scope.font

@@ -1,6 +1,6 @@
 // What a scene has to show, in README.md's terms. This is only for claims, and shares no code with
 // the resolver that it's compared with.
-import ./fonts { Digits, Font }
+import ./fonts { Digits, Font, Run }
 import ./layout { Element, Layout, Part, Repeat, Scene }
 import ./outlines { Measured, Outline }
 import ./roster { Roster }
@@ -98,12 +98,12 @@ pub spec fn Showing.cell(self, row: Int, column: Text) -> Text {
 pub spec fn Showing.full_text(self, element: Element, around: Around) -> Measured? {
   if element.kind is :name {
     [row] = around.rows else return refused()
-    return @measured(@cell(row, "name").chars.remaining(), around)
+    return @measured([@run(row, "name", around)], around)
   }
 
   if element.kind is not :text { return none }
   if not every piece in element.text { @is_agreed(piece, around.rows) } { return refused() }
-  @measured(element.text.flat_map(piece => @filled_in(piece, around.rows)), around)
+  @measured(element.text.map(piece => @filled_in(piece, around)), around)
 }
 
 // Whether the element shows the name of the rows that are seen there.
@@ -114,8 +114,8 @@ pub spec fn has_name(element: Element) -> Bool {
 }
 
 pub spec fn Showing.short_name(self, around: Around) -> Measured? {
-  short = @cell(try around.rows.first(), "short_name")
-  if short.is_empty() { none } else { @measured(short.chars.remaining(), around) }
+  short = @run(try around.rows.first(), "short_name", around)
+  if short.text.is_empty() { none } else { @measured([short], around) }
 }
 
 pub spec fn Showing.is_agreed(self, piece: Piece, rows: [Int]) -> Bool {
@@ -123,17 +123,24 @@ pub spec fn Showing.is_agreed(self, piece: Piece, rows: [Int]) -> Bool {
   rows.size > 0 and every row in rows { @cell(row, column) == @cell(rows[0], column) }
 }
 
-pub spec fn Showing.filled_in(self, piece: Piece, rows: [Int]) -> [Char] {
+pub spec fn Showing.filled_in(self, piece: Piece, around: Around) -> Run {
   match piece {
-    :literal(literal) => literal.chars.remaining()
-    :column(column) => @cell(rows.first() else 0, column).chars.remaining()
+    :literal(text) => Run { text, digits: around.digits }
+    :column(column) => @run(around.rows.first() else 0, column, around)
   }
 }
 
-pub spec fn Showing.measured(self, chars: [Char], around: Around) -> Measured {
+// A player's names are measured as they're written, wherever they're shown.
+spec fn Showing.run(self, row: Int, column: Text, around: Around) -> Run {
+  is_name = column == "name" or column == "short_name"
+  Run { text: @cell(row, column), digits: if is_name { :exact } else { around.digits } }
+}
+
+pub spec fn Showing.measured(self, runs: [Run], around: Around) -> Measured {
   name = around.font else return refused()
   font = @fonts.get(name) else return refused()
-  Measured { chars, width: font.width_of(chars, around.digits), height: font.height }
+  chars = runs.flat_map(run => run.chars())
+  Measured { chars, width: font.width_of(runs), height: font.height }
 }
 
 // Every text that gets placed has a width, so no scene with one of these can be checked.
