@@ -8,7 +8,7 @@ None.
 2. If nothing is reported, no name is clipped, and nothing is outside its container or off the screen.
 3. Nothing covers an area that must stay clear without being reported.
 4. Hidden panels take no space.
-5. A player's short name is used only when the full name doesn't fit, also in a scene that has an overflow.
+5. A player's short name is used only when the full name, as written, doesn't fit, also in a scene that has an overflow.
 6. Showing a name in full never makes a row wider than its room, or an overflowing row wider than it was.
 7. A width is never guessed, and a misspelled keyword, setting, id, scene, font or column is refused, and not skipped.
 8. If a run shows anybody's name, each roster row is either shown by name or listed as not checked, and never both.
@@ -21,8 +21,7 @@ None.
 
 ## Other rules
 - A text's width is the exact sum of its characters' widths, which have up to 6 decimals, rounded up once. There's no kerning or wrapping.
-- `digits=widest` covers the digits in players' full and short names too. Whether a name fits, and which of the two is narrower, goes by those widths.
-- With `digits=widest`, only a text that has a digit needs widths for all ten. A text is refused at its first character that can't be measured, and for a digit, the lowest one that's missing is named.
+- With `digits=widest`, only a text that has a digit outside a player's names needs widths for all ten. A text is refused at its first character that can't be measured, and for a digit, the lowest one that's missing is named.
 - On `each`, `digits=` is a filter on a column of that name, as `font=` is.
 - Text is normalized to NFC, so Korean that's saved as separate letters is measured as syllables, and matches in any file and in `--scene`. Roster cells are trimmed, and blank rows of any length are skipped, above the headings too.
 - The widths file is normalized too, apart from its `U+` codes. So a width for the Kelvin sign is a width for K, and a letter with a combining mark after it is one character.

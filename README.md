@@ -107,7 +107,7 @@ All are UTF-8. In all but the roster, a statement ends at a new line or `;`, a c
 | `anchor=` | `top-left`, `top`, `top-right`, `left`, `center`, `right`, `bottom-left`, `bottom` or `bottom-right` of the container. An anchored element takes no room among its siblings. |
 | `x=`, `y=` | Moves it inward from its anchor's edge, or right and down from the center. With no anchor, it's from the top left. |
 | `font=` | Applies to everything inside too. |
-| `digits=` | `exact` (the default), or `widest` for scores and clocks that change on air. Then each digit from 0 to 9, also from the roster, counts as wide as the widest of the ten, and the font needs widths for them all. They're still shown as written. Like a font, it applies to everything inside too, and the nearest one wins. |
+| `digits=` | `exact` (the default), or `widest` for scores and clocks that change on air. Then each digit from 0 to 9, also from the roster, counts as wide as the widest of the ten, and the font needs widths for them all. They're still shown as written. Players' full and short names, by `name`, `{name}` or `{short_name}`, are always measured as written. Like a font, it applies to everything inside too, and the nearest one wins. |
 | `id=`, `hidden` | For scenes and reports. Several elements may share an id. |
 
 ### The roster
@@ -136,8 +136,8 @@ The proofs start from the four files as they were read, and cover every run that
 
 **What a scene has**
 - It has exactly the elements that it should show, with those that are lined up in their order: all that isn't hidden, with its ids added and taken away, its blocks put in, and each repeat made for the right players. So a hidden element has neither a size nor a gap.
-- Each text is what the layout and the roster say, in the nearest font around it. Its width is the sum of its characters' widths, rounded up once. A digit counts as wide as the widest of the ten where the nearest `digits=` is `widest`, and has its own width anywhere else. Measuring refuses a text if, and only if, one of its characters has no width, or it has a digit at its widest and one of the ten has none.
-- With `digits=widest`, a text is measured at least as wide as it would be with any other digits in the same places. That's about the text alone: a scene that passes at its widest can still have a problem with narrower digits, which can move a neighbor or bring back a full name.
+- Each text is what the layout and the roster say, in the nearest font around it. Its width is the sum of its characters' widths, rounded up once. A digit counts as wide as the widest of the ten where the nearest `digits=` is `widest`, unless it's in a player's full or short name. Any other has its own width. Measuring refuses a text if, and only if, one of its characters has no width, or it has a digit at its widest and one of the ten has none.
+- With `digits=widest`, a text is measured at least as wide as it would be with any other digits in the same places, outside its names. That's about the text alone: a scene that passes at its widest can still have a problem with narrower digits, which can move a neighbor or bring back a full name.
 - It's checked against exactly the clear areas that list it or list no scene.
 
 **What fits**

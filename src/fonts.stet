@@ -47,38 +47,52 @@ spec fn Font.counted(self, char: Char, digits: Digits) -> Int? {
 }
 
 // The widths are added exactly and rounded up once, so that no part of a pixel is clipped.
-pub fn Font.measure(self, text: Str, digits: Digits = :exact) -> Both<Pixels> {
-  spec chars = text.chars.remaining()
-  claim if succeeds {
-    @width_of([Run { text, digits }]) == result.x and result.y == @height
-  }
+pub fn Font.measure(self, runs: [Run]) -> Both<Pixels> {
+  claim if succeeds { @width_of(runs) == result.x and result.y == @height }
 
   // A width is never guessed, and the character that's blamed is one that's needed and has none.
-  claim fails == (@width_of([Run { text, digits }]) is none)
+  claim fails == (@width_of(runs) is none)
   claim if fails NoWidth { char } {
-    if digits is :widest and char is '0'..='9' {
-      @is_lowest_missing_digit(char) and any shown in chars { shown is '0'..='9' }
-    } else {
-      chars.has(char) and not @advances.has(char)
-    }
+    any run in runs { @lacks(char, run) }
   }
 
   var units: i128 = 0
+  for run in runs { units += @run_units(run) }
+  Both { x: Int((units + units_per_pixel - 1) / units_per_pixel), y: @height }
+}
+
+spec fn Font.lacks(self, char: Char, run: Run) -> Bool {
+  if run.digits is :widest and char is '0'..='9' {
+    @is_lowest_missing_digit(char) and any shown in run.chars() { shown is '0'..='9' }
+  } else {
+    run.chars().has(char) and not @advances.has(char)
+  }
+}
+
+fn Font.run_units(self, run: Run) -> i128 {
+  claim if succeeds {
+    result == @millionths(run.chars(), run.digits) and result >= 0
+  }
+
+  claim succeeds == @has_widths_for(run)
+  claim if fails NoWidth { char } { @lacks(char, run) }
+
+  var units: i128 = 0
   spec var done: [Char] = []
-  for char in text.chars {
-    invariant chars == done + _rest.chars.remaining()
-    invariant units == @millionths(done, digits)
-    invariant every each in done { @counted(each, digits) is not none }
+  for char in run.text.chars {
+    invariant run.chars() == done + _rest.chars.remaining()
+    invariant units == @millionths(done, run.digits)
+    invariant every each in done { @counted(each, run.digits) is not none }
 
     spec done += [char]
-    units += if digits is :widest and char.is_digit() {
+    units += if run.digits is :widest and char.is_digit() {
       @widest_digit_units()
     } else {
       @units(char)
     }
   }
 
-  Both { x: Int((units + units_per_pixel - 1) / units_per_pixel), y: @height }
+  units
 }
 
 fn Font.units(self, char: Char) -> Int { @advances.get(char)?.units else fail NoWidth { char } }

@@ -10,11 +10,15 @@ const sample = `
   font small height=12 { range U+0000 U+FFFF 5 }
   `
 
-fn width(text: Str) -> Int { read(sample)["body"].measure(text).x }
+fn Font.size_of(self, text: Str, digits: Digits = :exact) -> Both<Pixels> {
+  @measure([Run { text, digits }])
+}
+
+fn width(text: Str) -> Int { read(sample)["body"].size_of(text).x }
 
 test "Korean and Latin text are measured by their own widths" {
-  expect read(sample)["body"].measure("가 힣") == Both { x: 46, y: 24 }
-  expect read(sample)["small"].measure("이a") == Both { x: 10, y: 12 }
+  expect read(sample)["body"].size_of("가 힣") == Both { x: 46, y: 24 }
+  expect read(sample)["small"].size_of("이a") == Both { x: 10, y: 12 }
   expect width("") == 0
 }
 
@@ -32,19 +36,25 @@ fn font_with(entries: Str) -> Font { read("font f height=9 \{ {entries} }")["f"]
 
 test "at their widest, only the digits from 0 to 9 change, and the sum is rounded up once" {
   font = font_with(`range " " "~" 9; chars 0 10.4; chars "/:" 11; chars "１" 30; chars "²٣" 2`)
-  expect font.measure("111", :widest) == Both { x: 32, y: 9 }
-  expect font.measure("111", :exact).x == 27
+  expect font.size_of("111", :widest) == Both { x: 32, y: 9 }
+  expect font.size_of("111", :exact).x == 27
 
   other = each("", "a", "/", ":", "１", "²", "٣")
-  expect font.measure(other, :widest) == font.measure(other, :exact)
+  expect font.size_of(other, :widest) == font.size_of(other, :exact)
+}
+
+test "each run counts digits in its own way, and their sum is rounded up once" {
+  font = font_with("range 0 9 10.3; chars 1 2.3")
+  expect font.measure([Run { text: "1", digits: :exact }, Run { text: "1", digits: :widest }]).x
+    == 13
 }
 
 test "a digit at its widest needs all ten, and the lowest that's missing is refused" {
   font = font_with("chars 01234568a 10")
-  expect font.measure(each("10", "9", "a1b"), :widest) fails NoWidth { char: '7' }
-  expect font.measure("b1", :widest) fails NoWidth { char: 'b' }
-  expect font.measure("a", :widest).x == 10
-  expect font.measure("10", :exact).x == 20
+  expect font.size_of(each("10", "9", "a1b"), :widest) fails NoWidth { char: '7' }
+  expect font.size_of("b1", :widest) fails NoWidth { char: 'b' }
+  expect font.size_of("a", :widest).x == 10
+  expect font.size_of("10", :exact).x == 20
 }
 
 test "a wrong entry is refused" {
@@ -100,12 +110,12 @@ test "each character has the width that the file gives it last" (
     added = alphabet[letter]
     text.push_char(added)
     entry = entries.last_where(each => each.covers(letter)) else {
-      expect font.measure(text) fails NoWidth { char: added }
+      expect font.size_of(text) fails NoWidth { char: added }
       return
     }
 
     total += entry.width
-    expect font.measure(text).x == total.ceil_div(1_000_000)
+    expect font.size_of(text).x == total.ceil_div(1_000_000)
   }
 }
 
@@ -116,6 +126,6 @@ test "any score at its widest is just as wide as the widest score" (widths: [Mil
 
   font = font_with(entries.join(";"))
   scores = List.filled_by(100, number => "{number / 10}:{number % 10}")
-  widest = scores.map(score => font.measure(score, :exact).x).max()
-  for score in scores { expect font.measure(score, :widest).x == widest }
+  widest = scores.map(score => font.size_of(score, :exact).x).max()
+  for score in scores { expect font.size_of(score, :widest).x == widest }
 }

@@ -929,19 +929,19 @@ test "a roster's number at its widest leaves less room for a name" with scenario
   })
 }
 
-test "the digits in both of a player's names count at their widest" with scenarios {
+test "the digits in both of a player's names count as written" with scenarios {
   layout = `
     screen width=1920 height=1080 font=body digits=widest {
-      each player { name width=54 }
-      each player { name width=53 }
-      each player { name width=21 }
+      each player { name width=42 }
+      each player { name width=41 }
+      each player { name width=15 }
     }
     scene gameplay
     `
   with_tool(() => {
     expect run_on(layout, "name,short_name\nAsh11,A1", widths: uneven_digits) == listed(1, [
       "gameplay: 1 problem",
-      `  1. overflow, line 4: Ash11 > name needs 22 px of width but has 21, which clips "A1"`,
+      `  1. overflow, line 4: Ash11 > name needs 16 px of width but has 15, which clips "A1"`,
       `  short name, line 3: "A1" for "Ash11"`,
       `  short name, line 4: "A1" for "Ash11"`,
     ])

@@ -7,6 +7,7 @@ import ./outlines { Outline }
 import ./roster { Player, Roster }
 import ./showing { Around, Showing }
 import ./sizing { Label, Line, Node, Origin }
+import ./template { Piece }
 
 type Resolver {
   layout: read Layout,
@@ -204,7 +205,8 @@ fn Resolver.label(self, element: Element, scope: Scope) -> Label? {
 }
 
 fn Resolver.text_label(self, element: Element, scope: Scope) -> Label {
-  var label = Label { full: @measure(@filled_in(element, scope), element, scope) }
+  runs = element.text.map(piece => @filled_in(piece, element, scope))
+  var label = Label { full: @measure(runs, element, scope) }
   if element.text.has(:column("name")) { label.named_rows = scope.rows }
   label
 }
@@ -213,51 +215,58 @@ fn Resolver.name_label(self, element: Element, scope: Scope) -> Label {
   [row] = scope.rows[..] else fail mistake(element, "name has to be inside `each player`")
   player = @player(row)
 
-  var label = Label { full: @measure(player.name(), element, scope), named_rows: scope.rows }
-  if player.short_name() is some(short) { label.short = @measure(short, element, scope) }
-  label
+  full = @measure([Run { text: player.name(), digits: :exact }], element, scope)
+  short = player.short_name().map(text => @measure([Run { text, digits: :exact }], element, scope))
+  Label { full, short, named_rows: scope.rows }
 }
 
 // A column can be shown wherever the players agree on it, as a team's do on its name.
-fn Resolver.filled_in(self, element: Element, scope: Scope) -> Text {
+fn Resolver.filled_in(self, piece: Piece, element: Element, scope: Scope) -> Run {
   claim if succeeds {
-    (every piece in element.text { @showing().is_agreed(piece, scope.rows[..]) })
-      and result.chars.remaining()
-        == element.text.flat_map(piece => @showing().filled_in(piece, scope.around()).chars())
+    @showing().is_agreed(piece, scope.rows[..])
+      and result == @showing().filled_in(piece, scope.around())
   }
 
-  var text = ""
-  for piece in element.text {
-    match piece {
-      :literal(literal) => text.add(literal)
-      :column(column) => {
-        @require_column(column, element.line)
-        value = @player(scope.rows[0]).cell(column)
-        if scope.rows.any(row => @player(row).cell(column) != value) {
-          fail mistake(element, "the players here differ in {column}, so put this inside an each")
-        }
+  match piece {
+    :literal(text) => Run { text, digits: scope.digits }
+    :column(column) => {
+      @require_column(column, element.line)
+      value = @player(scope.rows[0]).cell(column)
+      if scope.rows.any(row => @player(row).cell(column) != value) {
+        fail mistake(element, "the players here differ in {column}, so put this inside an each")
+      }
 
-        text.add(value)
+      // A name's digits never change on air.
+      Run {
+        text: value,
+        digits: if column is "name" | "short_name" { :exact } else { scope.digits },
       }
     }
   }
-
-  text
 }
 
-fn Resolver.measure(self, text: Str, element: Element, scope: Scope) -> Line {
+fn Resolver.measure(self, runs: [Run], element: Element, scope: Scope) -> Line {
   claim if succeeds {
-    result.measured() == @showing().measured([Run { text, digits: scope.digits }], scope.around())
+    result.measured() == @showing().measured(runs, scope.around())
   }
 
+  text = joined(runs)
   font = scope.font
     else fail mistake(element, "this {element.kind.name} needs font=, on it or around it")
-  size = @fonts[font].measure(text, scope.digits) catch NoWidth { char } {
+  size = @fonts[font].measure(runs) catch NoWidth { char } {
     code = Int(char).hex(4).upper_ascii()
     fail mistake(element, "the font {font} has no width for \"{char}\" (U+{code}), in \"{text}\"")
   }
 
   Line { text, size }
+}
+
+fn joined(runs: [Run]) -> Text {
+  claim result.chars.remaining() == runs.flat_map(run => run.chars())
+
+  var text = ""
+  for run in runs { text.add(run.text) }
+  text
 }
 
 fn mistake(element: Element, message: Str) -> Mistake { Mistake { line: element.line, message } }
