@@ -1041,3 +1041,62 @@ test "on a repeat, digits= is a filter" with scenarios {
       == listed(0, ["game: no problems", `not checked: "B1", roster line 3`])
   })
 }
+
+const minimap = "area minimap x=0 y=20 width=24 height=20"
+
+test "an obstruction as typed is listed once there's no problem at the widest" with scenarios {
+  layout = `
+    screen width=1920 height=1080 font=body digits=widest {
+      row { text "11"; box id=logo width=10 height=40 }
+      text "11" id=clock hidden width=20
+    }
+    scene gameplay
+    scene replay show=clock
+    `
+  with_tool(() => {
+    expect run_on(layout, one_player, "", minimap, uneven_digits) == listed(1, [
+      "gameplay: 1 problem",
+      "  1. obstruction, line 2: logo covers 10x20 px of minimap, at 12,20",
+      "replay: 1 problem",
+      `  1. overflow, line 3: clock needs 24 px of width but has 20, which clips "11"`,
+    ])
+  })
+}
+
+test "a scene's short names are those of the layout that's reported" with scenarios {
+  layout = `
+    screen width=1920 height=1080 font=body digits=widest {
+      panel id=card width=..110 { row { each player { name }; text "11" } }
+    }
+    scene gameplay
+    scene draft
+    `
+  clear = "area feed x=90 y=0 width=50 height=50 scenes=gameplay"
+  with_tool(() => {
+    expect run_on(layout, "name,short_name\nAlexander,Alex", "", clear, uneven_digits)
+      == listed(1, [
+        "gameplay: 1 problem",
+        "  1. obstruction, line 2: card covers 12x20 px of feed, at 90,0",
+        "draft: no problems",
+        `  short name, line 2: "Alex" for "Alexander"`,
+      ])
+  })
+}
+
+test "each match of a league is checked as typed too" with scenarios {
+  layout = `
+    screen width=1920 height=1080 font=body digits=widest {
+      row { each team side=blue { text "{wins}" }; box id=logo width=10 height=40 }
+    }
+    scene gameplay
+    `
+  roster = "team,wins,name,short_name\nTigers,17,Ash,\nWaves,11,Echo,\nOwls,44,Lumi,"
+  with_tool(() => {
+    expect run_on(layout, roster, as_league, minimap, uneven_digits) == listed(1, [
+      "league: 3 teams, 6 matches",
+      "gameplay: 1 problem",
+      "  1. obstruction, line 2: logo covers 10x20 px of minimap, at 12,20",
+      "     in 4 matches, worst in Waves vs Tigers",
+    ])
+  })
+}
