@@ -1100,3 +1100,48 @@ test "each match of a league is checked as typed too" with scenarios {
     ])
   })
 }
+
+type Score = Int where 0 <= it <= 199
+type Slack = Int where 0 <= it <= 60
+type Edge = left | center | right
+type Frame = panel | column
+type Holder = screen | frame | repeat | block
+
+// Its score moves the box and the frame's edges, and decides whether the full name fits.
+data Scoreboard { score: Score, slack: Slack, frame: Frame, anchor: Edge, holder: Holder }
+
+// The setting goes on one of the elements around the score.
+fn Scoreboard.layout(self, setting: Str) -> Text {
+  on = Map.of(Holder.all, holder => (holder, if holder == @holder { Text(setting) } else { "" }))
+  """
+    block score \{ text {@score} {on[:block]} }
+    screen width=200 height=40 font=body {on[:screen]} \{
+      {@frame.name} anchor={@anchor.name} width=..{60 + 2 * @slack} {on[:frame]} \{
+        each player \{ row {on[:repeat]} \{ name; use score; box width=4 height=40 } }
+      }
+    }
+    scene game
+    """
+}
+
+fn list_and_drawing(layout: Str, clear: Str, widths: Str) -> (CommandResult, Text?) {
+  (run_on(layout, one_player, "", clear, widths), read_file("out.svg"))
+}
+
+test "any scoreboard is reported as typed if it has problems only then" (board: Scoreboard)
+    with scenarios {
+  set_time_limit(120s)
+
+  // With no setting, this font gives what the other one has at its widest.
+  wide_digits = `font body height=20 { range " " "~" 10; range 0 9 12 }`
+  with_tool(() => {
+    for x in 0..200 by 10 {
+      clear = "area map x={x} y=30 width=10 height=10"
+      typed = list_and_drawing(board.layout(""), clear, uneven_digits)
+      widest = list_and_drawing(board.layout(""), clear, wide_digits)
+      expect typed.0.stderr == ""
+      expect list_and_drawing(board.layout("digits=widest"), clear, uneven_digits)
+        == if widest.0.exit_code == 0 and typed.0.exit_code == 1 { typed } else { widest }
+    }
+  })
+}
