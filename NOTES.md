@@ -16,8 +16,11 @@ None.
 10. Each problem that any match has when checked alone is counted in the league's list, and is no worse than the line shown for it.
 11. Each line of a league's list is a real problem of the match named under it.
 12. Memory doesn't grow with matches that bring nothing new to the list.
-13. With `digits=widest`, a score or a clock is measured at least as wide as it would be with any other digits in the same places.
+13. With `digits=widest`, a scene passes only if it has no problems with each score or clock at least as wide as it would be with any other digits in the same places.
 14. Without the setting, each digit has its own width, as with `digits=exact`.
+15. A scene that has a problem without `digits=widest` never passes with it.
+
+Rules 1 to 6 hold of whichever layout of a scene is reported, at its widest digits or as typed.
 
 ## Other rules
 - A text's width is the exact sum of its characters' widths, which have up to 6 decimals, rounded up once. There's no kerning or wrapping.

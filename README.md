@@ -110,6 +110,8 @@ All are UTF-8. In all but the roster, a statement ends at a new line or `;`, a c
 | `digits=` | `exact` (the default), or `widest` for scores and clocks that change on air. Then each digit from 0 to 9, also from the roster, counts as wide as the widest of the ten, and the font needs widths for them all. They're still shown as written. Players' full and short names, by `name`, `{name}` or `{short_name}`, are always measured as written. Like a font, it applies to everything inside too, and the nearest one wins. |
 | `id=`, `hidden` | For scenes and reports. Several elements may share an id. |
 
+A scene that has no problems at its widest digits is checked with all digits as typed too, since narrower digits can move a neighbor or bring back a full name. If it then has any, its problems, short names and drawing are those that it has without `digits=widest`. Otherwise they're those at the widest. In a league, that goes for each scene of each match. **No other digits are laid out,** so another score could still cause a problem, and problems as typed are listed only once there are none at the widest.
+
 ### The roster
 CSV with the columns `name` and `short_name`, which may be blank, and any others that the layout uses.
 
@@ -136,9 +138,13 @@ The proofs start from the four files as they were read, and cover every run that
 
 **What a scene has**
 - It has exactly the elements that it should show, with those that are lined up in their order: all that isn't hidden, with its ids added and taken away, its blocks put in, and each repeat made for the right players. So a hidden element has neither a size nor a gap.
-- Each text is what the layout and the roster say, in the nearest font around it. Its width is the sum of its characters' widths, rounded up once. A digit counts as wide as the widest of the ten where the nearest `digits=` is `widest`, unless it's in a player's full or short name. Any other has its own width. Measuring refuses a text if, and only if, one of its characters has no width, or it has a digit at its widest and one of the ten has none.
-- With `digits=widest`, a text is measured at least as wide as it would be with any other digits in the same places, outside its names. That's about the text alone: a scene that passes at its widest can still have a problem with narrower digits, which can move a neighbor or bring back a full name.
+- Each text is what the layout and the roster say, in the nearest font around it. Its width is the sum of its characters' widths, rounded up once. A digit counts as wide as the widest of the ten where the nearest `digits=` is `widest`, unless it's in a player's full or short name or the scene is reported as typed. Any other has its own width. Measuring refuses a text if, and only if, one of its characters has no width, or it has a digit at its widest and one of the ten has none.
+- With `digits=widest`, a text is measured at least as wide as it would be with any other digits in the same places, outside its names. That's about the text alone, and not where other digits would put its neighbors.
 - It's checked against exactly the clear areas that list it or list no scene.
+
+**Widest digits**
+- A scene passes only if it has no problems at its widest digits, and none when every `digits=` is ignored.
+- What's reported is wholly one of those two layouts, and the rules below hold of it. A scene that passes is reported at its widest. That problems at the widest come before those as typed is only tested.
 
 **What fits**
 - No element is smaller than its set size or range. Only one that fills can be larger.
@@ -178,7 +184,7 @@ The proofs start from the four files as they were read, and cover every run that
 - In a league, the order of matches, problems and short names, that a tie goes to the earliest, and the limit on matches.
 - Which failures exit with 2 and which with 3, and all of the drawing.
 
-Generated layouts, with blocks, widest digits, several scenes and clear areas, are compared with a slow model for every element's place, every choice of name, the sizes and clipped names of each element that's too small, and every pixel of each area. Generated leagues' lists and drawings are compared with what each of their matches gives alone.
+Generated layouts, with blocks, widest digits, several scenes and clear areas, are compared with a slow model for every element's place, every choice of name, the sizes and clipped names of each element that's too small, and every pixel of each area. Generated scoreboards' lists and drawings with `digits=widest` are compared with those without it. Generated leagues' lists and drawings are compared with what each of their matches gives alone.
 
 Memory is only measured by hand. With the example's layout and five players a team, 870 matches and 999,000 both take 13 MB.
 

@@ -3,13 +3,13 @@ import ./areas { Area }
 import ./fonts { Font }
 import ./full_names
 import ./geometry { Rect }
-import ./layout { Layout, Scene }
+import ./layout { Layout, Scene, Trial }
 import ./obstructions { has_pixel, is_to_blame, paints }
 import ./overflows
 import ./placing { Placed }
 import ./resolving
 import ./roster { Roster }
-import ./showing { Showing }
+import ./showing { Showing, trials_agree }
 import ./sizing { Origin }
 
 pub data Inputs { layout: Layout, roster: Roster, fonts: Map<Text, Font>, areas: List<Area> }
@@ -34,11 +34,19 @@ pub fn Problem.key(self) -> ProblemKey {
 
 pub data Checked { scene: Text, screen: Placed, areas: List<Area>, problems: List<Problem> }
 
-// Whether this is what checking the scene has to give.
+spec fn Inputs.showing(self, scene: Scene, trial: Trial) -> Showing {
+  Showing { layout: @layout, scene, roster: @roster, fonts: @fonts, trial }
+}
+
+// Whether this is what checking the scene has to give. It passes only at its widest digits.
 pub spec fn Checked.is_result_for(self, inputs: Inputs, scene: Scene) -> Bool {
-  showing = Showing { layout: inputs.layout, scene, roster: inputs.roster, fonts: inputs.fonts }
+  @is_trial_of(inputs, scene, :at_widest)
+    or (@problems.size > 0 and @is_trial_of(inputs, scene, :as_typed))
+}
+
+spec fn Checked.is_trial_of(self, inputs: Inputs, scene: Scene, trial: Trial) -> Bool {
   @scene == scene.name
-    and @screen.outline() == showing.screen()
+    and @screen.outline() == inputs.showing(scene, trial).screen()
     and @screen.rect.x.start == 0
     and @screen.rect.y.start == 0
     and full_names.are_kept_on(@screen)
@@ -85,8 +93,30 @@ pub fn check(inputs: Inputs, scene: Scene) -> Checked {
     }
   }
 
-  screen =
-    placing.place_screen(resolving.resolve(inputs.layout, scene, inputs.roster, inputs.fonts))
+  // Nor does it pass if it has a problem without digits=widest.
+  claim if succeeds and result.problems.is_empty() {
+    check_trial(inputs, scene, :as_typed) returns typed and typed.problems.is_empty()
+  }
+
+  if not inputs.layout.has_widest_digits {
+    proof trials_agree(inputs.showing(scene, :as_typed))
+    return check_trial(inputs, scene, :as_typed)
+  }
+
+  widest = check_trial(inputs, scene, :at_widest)
+  if not widest.problems.is_empty() { return widest }
+
+  // Narrower digits can move a neighbor, or bring back a full name.
+  typed = check_trial(inputs, scene, :as_typed)
+  if typed.problems.is_empty() { widest } else { typed }
+}
+
+fn check_trial(inputs: Inputs, scene: Scene, trial: Trial) -> Checked {
+  claim if succeeds { result.is_trial_of(inputs, scene, trial) }
+
+  screen = placing.place_screen(
+    resolving.resolve(inputs.layout, scene, inputs.roster, inputs.fonts, trial)
+  )
   areas = inputs.areas.filter(area => area.applies_to(scene.name))
   Checked { scene: scene.name, screen, areas, problems: problems_in(screen, areas) }
 }

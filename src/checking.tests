@@ -164,6 +164,10 @@ fn visible(
     .sorted_by(shape => shape.is_anchored())
 }
 
+fn Shape.as_typed(self) -> Shape {
+  Shape { ..self, digits: none, children: @children.map(child => child.as_typed()) }
+}
+
 // `shown` is 1 for a short name and 0 for a full one.
 fn Shape.text_size(self, axis: Int) -> Int {
   if axis == 1 { return line_height }
@@ -508,7 +512,8 @@ fn Checked.which_are_short(self) -> List<Bool> {
 
 fn compare(shapes: [Shape], width: Int) {
   inputs = inputs_for(shapes, width, "scene s", "")
-  compare_scene(check(inputs, inputs.layout.scenes[0]), screen_around(visible(shapes)), width)
+  checked = check_trial(inputs, inputs.layout.scenes[0], :at_widest)
+  compare_scene(checked, screen_around(visible(shapes)), width)
 }
 
 fn compare_scene(checked: Checked, screen: Shape, width: Int) {
@@ -730,16 +735,23 @@ test "each scene of a layout with blocks and clear areas matches the model" (
     [0, 1, 2].map(at => zones[at].source("a{at}", places[at])).join(""),
   )
   for scene, screen in screens {
-    checked = check(inputs, inputs.layout.scenes[scene])
-    checked.expect_all_drawn()
-    overflowing = checked.problems.filter(problem => problem.kind is :overflow)
-    compare_scene(Checked { ..checked, problems: overflowing }, screen, width)
+    widest = check_trial(inputs, inputs.layout.scenes[scene], :at_widest)
+    typed = check_trial(inputs, inputs.layout.scenes[scene], :as_typed)
+    expect check(inputs, inputs.layout.scenes[scene])
+      == if widest.problems.size == 0 and typed.problems.size > 0 { typed } else { widest }
 
-    painted = modeled(screen, width, checked.which_are_short()).painted
-    for at, zone in zones {
-      applies = zone.scenes[scene] or not zone.scenes.has(true)
-      covered = pixels_of(places[at]).filter(pixel => painted.any(runs => holds_pixel(runs, pixel)))
-      expect checked.covered_pixels("a{at}") == if applies { Set.of(covered) } else { Set() }
+    for (checked, shape) in [(widest, screen), (typed, screen.as_typed())] {
+      checked.expect_all_drawn()
+      overflowing = checked.problems.filter(problem => problem.kind is :overflow)
+      compare_scene(Checked { ..checked, problems: overflowing }, shape, width)
+
+      painted = modeled(shape, width, checked.which_are_short()).painted
+      for at, zone in zones {
+        applies = zone.scenes[scene] or not zone.scenes.has(true)
+        covered =
+          pixels_of(places[at]).filter(pixel => painted.any(runs => holds_pixel(runs, pixel)))
+        expect checked.covered_pixels("a{at}") == if applies { Set.of(covered) } else { Set() }
+      }
     }
   }
 }

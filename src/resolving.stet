@@ -1,7 +1,7 @@
 // Works out what one scene shows: leaves out what's hidden, repeats blocks for the roster's
 // players, and measures the text.
 import ./fonts { Digits, Font, NoWidth, Run }
-import ./layout { Element, Layout, Part, Repeat, Scene }
+import ./layout { Element, Layout, Part, Repeat, Scene, Trial }
 import ./notation { Mistake, max_nesting }
 import ./outlines { Outline }
 import ./roster { Player, Roster }
@@ -14,6 +14,7 @@ type Resolver {
   scene: read Scene,
   roster: read Roster,
   fonts: read Map<Text, Font>,
+  trial: Trial,
 }
 
 // What an element inherits from those around it.
@@ -26,7 +27,7 @@ data Scope {
 }
 
 spec fn Resolver.showing(self) -> Showing {
-  Showing { layout: @layout, scene: @scene, roster: @roster, fonts: @fonts }
+  Showing { layout: @layout, scene: @scene, roster: @roster, fonts: @fonts, trial: @trial }
 }
 
 spec fn Scope.around(self) -> Around {
@@ -36,13 +37,19 @@ spec fn Scope.around(self) -> Around {
 spec fn outlines(nodes: [Node]) -> [Outline] { nodes.map(node => node.outline()) }
 
 // Returns the screen's node. A Mistake's line is in the layout.
-pub fn resolve(layout: Layout, scene: Scene, roster: Roster, fonts: Map<Text, Font>) -> Node {
+pub fn resolve(
+  layout: Layout,
+  scene: Scene,
+  roster: Roster,
+  fonts: Map<Text, Font>,
+  trial: Trial,
+) -> Node {
   claim if succeeds {
-    result.outline() == Showing { layout, scene, roster, fonts }.screen()
+    result.outline() == Showing { layout, scene, roster, fonts, trial }.screen()
   }
 
   everyone = Scope { rows: Frozen.of(List.filled_by(roster.players.size, row => row)) }
-  Resolver { layout, scene, roster, fonts }.node(layout.screen, everyone)
+  Resolver { layout, scene, roster, fonts, trial }.node(layout.screen, everyone)
 }
 
 fn Resolver.add(self, edit nodes: List<Node>, part: Part, scope: Scope) {
@@ -170,7 +177,7 @@ fn Resolver.node(self, element: Element, take scope: Scope) -> Node {
     scope.font = font
   }
 
-  if element.digits is some(digits) { scope.digits = digits }
+  if @trial is :at_widest and element.digits is some(digits) { scope.digits = digits }
 
   // A title, such as "lineup > Faker > card > name", has the ids and repeats around the element.
   title = (scope.path + [element.id else element.kind.name]).join(" > ")

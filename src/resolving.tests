@@ -9,7 +9,13 @@ const widths = `
 // Returns the screen's first child. The body is on line 2.
 fn resolved(body: Str, scene: Str = "", screen: Str = "font=body") -> Node {
   read = layout.read("screen width=900 height=900 {screen} \{\n{body}\n}\nscene s {scene}")
-  resolve(read, read.scenes[0], roster.read(samples.players), fonts.read(widths)).flow[0]
+  resolve(
+    read,
+    read.scenes[0],
+    roster.read(samples.players),
+    fonts.read(widths),
+    :at_widest,
+  ).flow[0]
 }
 
 test "a font is inherited from the nearest element that has one" {
@@ -75,7 +81,7 @@ test "a column or a name that can't be filled in is refused" {
 
 fn screen_of(text: Str) -> Node {
   read = layout.read(text)
-  resolve(read, read.scenes[0], roster.read(samples.players), fonts.read(widths))
+  resolve(read, read.scenes[0], roster.read(samples.players), fonts.read(widths), :at_widest)
 }
 
 test "a block takes its player and its font from where it's used" {

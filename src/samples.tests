@@ -25,7 +25,7 @@ fn layout_with(body: Str) -> Layout {
 pub fn screen_with(body: Str) -> Placed {
   read = layout_with(body)
   placing.place_screen(
-    resolving.resolve(read, read.scenes[0], roster.read(players), fonts.read(widths))
+    resolving.resolve(read, read.scenes[0], roster.read(players), fonts.read(widths), :at_widest)
   )
 }
 

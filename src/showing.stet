@@ -1,13 +1,21 @@
 // What a scene has to show, in README.md's terms. This is only for claims, and shares no code with
 // the resolver that it's compared with.
+part showing_proofs
+
 import ./fonts { Digits, Font, Run }
-import ./layout { Element, Layout, Part, Repeat, Scene }
+import ./layout { Element, Layout, Part, Repeat, Scene, Trial }
 import ./outlines { Measured, Outline }
 import ./roster { Roster }
 import ./style { Style }
 import ./template { Piece }
 
-pub spec data Showing { layout: Layout, scene: Scene, roster: Roster, fonts: Map<Text, Font> }
+pub spec data Showing {
+  layout: Layout,
+  scene: Scene,
+  roster: Roster,
+  fonts: Map<Text, Font>,
+  trial: Trial,
+}
 
 // The roster's rows that are seen at some place in the layout, and how text is measured there.
 pub spec data Around { rows: List<Int>, font: Text?, digits: Digits, depth: Int }
@@ -23,7 +31,7 @@ pub spec fn Showing.element(self, element: Element, outer: Around) -> Outline {
   around = Around {
     ..outer,
     font: element.font else outer.font,
-    digits: element.digits else outer.digits,
+    digits: if @trial is :as_typed { outer.digits } else { element.digits else outer.digits },
   }
 
   children = if element.kind.is_container { @body(element.body, around) } else { [] }
@@ -158,3 +166,19 @@ spec fn too_deep() -> Outline {
     anchored: [],
   }
 }
+
+// Without digits=widest, the two trials show the same, so one is enough.
+pub proof fn trials_agree(typed: Showing) {
+  require typed.trial is :as_typed, not typed.layout.has_widest_digits
+  claim typed.screen() == typed.at_widest().screen()
+
+  everyone = range_list(0, typed.roster.players.size)
+  element_agrees(typed, typed.layout.screen, Around {
+    rows: everyone,
+    font: none,
+    digits: :exact,
+    depth: 0,
+  })
+}
+
+spec fn Showing.at_widest(self) -> Showing { Showing { ..self, trial: :at_widest } }
