@@ -132,6 +132,47 @@ test "a comment doesn't swallow the areas after it, if lines end in CR alone" wi
   })
 }
 
+fn hash_after(word: Str, place: Str) -> CommandResult {
+  refused(
+    "{place}: a # can't directly follow \"{word}\". Put the value in quotes, or a space before the comment"
+  )
+}
+
+test "a # inside a word is refused, in the layout, the widths and the areas" with scenarios {
+  layout = `
+    screen width=1920 height=1080 font=body {
+      panel id=seed#1 width=10 { each player { name } }
+    }
+    scene gameplay
+    `
+  with_tool(() => {
+    expect run_on(layout, one_player) == hash_after("seed", "layout:2")
+    expect run_on(sample_layout, one_player, widths: "font body height=9 \{\n\nchars C# 5\n}")
+      == hash_after("C", "widths:3")
+    expect run_on(sample_layout, one_player, clear: "area map x=0 y=0 width=9 height=9# the map")
+      == hash_after("9", "clear:1")
+  })
+}
+
+test "any other # is part of a quoted text or of the roster, or starts a comment" with scenarios {
+  layout = `
+    # the final
+    screen width=1920 height=1080 font=body {# all of it
+      panel id="seed#1" width=10 { each player { name } }# narrow
+      text "#1"# the seed
+      box width=5 height=5 #a#logo
+      box width=5 height=5;# another
+    }
+    scene gameplay
+    `
+  with_tool(() => {
+    expect run_on(layout, "name,short_name\nAsh#KR1,", widths: uneven_digits) == listed(1, [
+      "gameplay: 1 problem",
+      `  1. overflow, line 3: seed#1 needs 66 px of width but has 10, which clips "Ash#KR1"`,
+    ])
+  })
+}
+
 test "a mistake is reported with its file and line" with scenarios {
   with_tool(() => {
     expect run_command(inputs.replace("layout", "x")) == refused("x: no such file or folder")
