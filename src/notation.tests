@@ -39,6 +39,36 @@ test "each line's statement is read, whatever its comment and its ending" (
   expect outline(text) == expected.join(", ")
 }
 
+// The ways that a line can end, before a #.
+table Ending        | source: Str       | is_word: Bool {
+  nothing           | ""                | false
+  keyword           | "box"             | true
+  argument          | "text 한"         | true
+  value             | "box id=seed"     | true
+  list              | "scene s hide=a," | true
+  word_after_quotes | `text "a"b`       | true
+  quoted_argument   | `text "a#"`       | false
+  quoted_value      | `box id="a"`      | false
+  space             | "box "            | false
+  tab               | "box\t"           | false
+  semicolon         | "box;"            | false
+  brace             | `row {box}`       | false
+  comment           | "box #a"          | false
+}
+
+test "a # that touches a word is refused on its line, and any other drops only its comment" (
+  lines: List<(Ending, LineEnd)>,
+  comment: Text,
+) {
+  rest = comment.replace("\n", "").replace("\r", "")
+  text = lines.map(((ending, end)) => "{ending.source}#{rest}{end.text}").join("")
+  if lines.find_where(((ending, _)) => ending.is_word) is some(at) {
+    expect parse(text) fails Mistake { line: at + 1, .. }
+  } else {
+    expect outline(text) == outline(lines.map(((ending, _)) => ending.source).join("\n"))
+  }
+}
+
 test "a quoted text can hold the notation's own marks" {
   expect outline(`text "#1 {a}; \"b\" \\" team="Gen G"`) == `1:text <#1 {a}; "b" \> team=<Gen G>`
 }
@@ -55,7 +85,7 @@ test "a mistake is reported with its line" {
 
   expect parse("a\n}") fails Mistake { line: 2, message: "this } closes nothing" }
   expect parse("a x=1 x=2") fails Mistake { line: 1, message: "x is set twice" }
-  expect parse(each("a x=", "a x = 1", "\{ a }")) fails Mistake {
+  expect parse(each("a x=", "a x=#1", "a x = 1", "\{ a }")) fails Mistake {
     line: 1,
     message: "expected a word or a quoted text",
   }
