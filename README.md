@@ -65,7 +65,7 @@ prints
 **The drawing** has, for each scene, the matches that its section names, or the first match if it has no problems. All of a match's problems are marked, with their own sizes and their numbers in the list.
 
 ## The four files
-All are UTF-8. In all but the roster, a statement ends at a new line or `;`, a comment starts with `#`, and a value with spaces goes in quotes.
+All are UTF-8. In all but the roster, a statement ends at a new line or `;`, a comment starts with `#`, and a value with spaces or a `#` goes in quotes. A `#` directly after a character of an unquoted word, as in `id=seed#1`, is refused.
 
 ### The layout
 

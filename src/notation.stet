@@ -87,6 +87,14 @@ fn Parser.atom(edit self) -> Text {
 
   word = @input.eat_until_one_of(word_ends)
   if word.is_empty() { fail @mistake("expected a word or a quoted text") }
+
+  // As a comment, the # in id=seed#1 would drop the rest of its line unnoticed.
+  if @input.peek_byte() == '#' {
+    fail @mistake(
+      "a # can't directly follow \"{word}\". Put the value in quotes, or a space before the comment"
+    )
+  }
+
   unicode.nfc(word)
 }
 

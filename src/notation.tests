@@ -31,7 +31,7 @@ test "each line's statement is read, whatever its comment and its ending" (
   for at, line in lines {
     // The space keeps one line's CR apart from the next one's LF.
     text.add(if line.has_statement { "box n={at}" } else { " " })
-    if line.has_comment { text.add(`# a "note; {`) }
+    if line.has_comment { text.add(` # a "note; {`) }
     text.add(line.end.text)
     if line.has_statement { expected.push("{at + 1}:box n=<{at}>") }
   }
