@@ -1186,3 +1186,28 @@ test "any scoreboard is reported as typed if it has problems only then" (board: 
     }
   })
 }
+
+test "widths for compatibility hanja and the Kelvin sign leave Hangul and K alone" with scenarios {
+  layout = `
+    screen width=1920 height=1080 font=body {
+      each player { name width=50 }
+    }
+    scene gameplay
+    `
+  widths = """
+    font body height=20 \{
+      range \u{1100}\u{1161} \u{1112}\u{1175}\u{11c2} 20
+      chars K 14
+      chars "\u{212a}\u{1100}\u{1175}\u{11b7}" 21
+      range \u{f900} \u{faff} 16
+      range "\u{f900}" "\u{fa0b}" 16
+    }
+    """
+  with_tool(() => {
+    expect run_on(layout, "name,short_name\n김하늘,\nKKK\u{212a},", widths: widths) == listed(1, [
+      "gameplay: 2 problems",
+      `  1. overflow, line 2: 김하늘 > name needs 61 px of width but has 50, which clips "김하늘"`,
+      `  2. overflow, line 2: KKKK > name needs 56 px of width but has 50, which clips "KKKK"`,
+    ])
+  })
+}
