@@ -1,3 +1,4 @@
+import unicode
 import ./notation { Mistake }
 
 const sample = `
@@ -128,4 +129,60 @@ test "any score at its widest is just as wide as the widest score" (widths: [Mil
   scores = List.filled_by(100, number => "{number / 10}:{number % 10}")
   widest = scores.map(score => font.size_of(score, :exact).x).max()
   for score in scores { expect font.size_of(score, :widest).x == widest }
+}
+
+fn changed_by(entry: Str) -> Set<Char> { Set.of(font_with(entry).advances.keys()) }
+
+test "an entry for any character that has another spelling changes only that character" {
+  set_time_limit(120s)
+  for code in 0..=0x10ffff {
+    char = Char.of(u32(code)) else continue
+    if unicode.nfd("{char}") == "{char}" { continue }
+
+    for word in ["{char}", "\"{char}\""] {
+      expect changed_by("chars {word} 1") == Set.of([char])
+      expect changed_by("range {word} {word} 1") == Set.of([char])
+    }
+  }
+}
+
+// One character, as it may be saved.
+table Spelling         | saved: Str                 | meant: Char {
+  letter               | "K"                        | 'K'
+  kelvin_sign          | "\u{212a}"                 | '\u{212a}'
+  greek_question_mark  | "\u{37e}"                  | '\u{37e}'
+  hanja                | "\u{f900}"                 | '\u{f900}'
+  split_by_normalizing | "\u{958}"                  | '\u{958}'
+  tone_mark            | "\u{341}"                  | '\u{341}'
+  syllable             | "가"                       | '가'
+  separate_letters     | "\u{1100}\u{1175}\u{11b7}" | '김'
+  letter_and_mark      | "e\u{301}"                 | '\u{e9}'
+  letter_and_marks     | "e\u{302}\u{323}"          | '\u{1ec7}'
+}
+
+test "chars changes exactly the characters that it gives" (
+  first: Spelling,
+  others: List<Spelling>,
+) {
+  spellings = [first] + others
+  word = spellings.map(spelling => spelling.saved).join("")
+  for quote in ["", "\""] {
+    expect changed_by("chars {quote}{word}{quote} 1")
+      == Set.of(spellings.map(spelling => spelling.meant))
+  }
+}
+
+test "a range changes exactly the characters between its ends" {
+  (first, last) = (each(Spelling.all), each(Spelling.all))
+  entry = "range {first.saved} \"{last.saved}\" 1"
+  if first.meant > last.meant {
+    expect changed_by(entry) fails Mistake { message: "this range ends before it starts", .. }
+  } else {
+    expect changed_by(entry)
+      == changed_by("range U+{Int(first.meant).hex(4)} U+{Int(last.meant).hex(4)} 1")
+  }
+}
+
+test "a font's name is normalized, as it is in the layout" {
+  expect read("font \u{212a}\u{1100}\u{1161} height=9").keys() == ["K가"]
 }
