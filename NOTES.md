@@ -19,6 +19,7 @@ None.
 13. With `digits=widest`, a scene passes only if it has no problems with each score or clock at least as wide as it would be with any other digits in the same places.
 14. Without the setting, each digit has its own width, as with `digits=exact`.
 15. A scene that has a problem without `digits=widest` never passes with it.
+16. A widths entry changes only the characters that it gives.
 
 Rules 1 to 6 hold of whichever layout of a scene is reported, at its widest digits or as typed.
 
@@ -27,7 +28,7 @@ Rules 1 to 6 hold of whichever layout of a scene is reported, at its widest digi
 - With `digits=widest`, only a text that has a digit outside a player's names needs widths for all ten. A text is refused at its first character that can't be measured, and for a digit, the lowest one that's missing is named.
 - On `each`, `digits=` is a filter on a column of that name, as `font=` is.
 - Text is normalized to NFC, so Korean that's saved as separate letters is measured as syllables, and matches in any file and in `--scene`. Roster cells are trimmed, and blank rows of any length are skipped, above the headings too.
-- The widths file is normalized too, apart from its `U+` codes. So a width for the Kelvin sign is a width for K, and a letter with a combining mark after it is one character.
+- In the widths file, a character that keeps its own code joins nothing on either side. So the Kelvin sign with an accent after it is two characters, and so is `e` with the tone mark U+0341.
 - In all but the roster, a line may end in LF, CR LF or CR. The roster refuses a CR by itself.
 - Nothing is squeezed. Contents that don't fit keep their sizes, and spill right or down whatever the alignment. Text that reaches into the padding counts as clipped.
 - An overflow names the texts that it clips, also those that are anchored inside its lined-up children. An element that sticks out is listed with the pixels at each side, and without its texts.

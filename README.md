@@ -128,6 +128,8 @@ Each font has a line height, and widths in pixels. A later entry overrides an ea
     }
     font small height=18 { range U+0020 U+007E 7.6; range U+AC00 U+D7A3 13 }
 
+In `chars` and at a range's ends, Korean saved as separate letters is joined, and so is a letter with its combining mark. A character that Unicode's normalizing would replace even by itself, such as the Kelvin sign or a compatibility hanja, keeps its own code. Shown text is normalized, so a name with the Kelvin sign is measured with K's width.
+
 ### The clear areas
 An area applies to every scene, unless it lists some.
 

@@ -169,7 +169,7 @@ pub fn read(text: Str) -> Map<Text, Font> {
 // A later entry overrides an earlier one, so that a range can have exceptions.
 fn Font.add_entry(edit self, take entry: Statement) {
   chars = match entry.keyword {
-    "chars" => entry.need_argument("some characters and a width").char_list()
+    "chars" => entry.need_characters("some characters and a width").char_list()
     "range" => read_range(edit entry)
     else => fail entry.mistake("expected chars or range, not \"{entry.keyword}\"")
   }
@@ -193,7 +193,7 @@ fn read_range(edit entry: Statement) -> List<Char> {
 }
 
 fn read_char(edit entry: Statement) -> Char {
-  word = entry.need_argument("a first character, a last one and a width")
+  word = entry.need_characters("a first character, a last one and a width")
   if word.char_list() is [only] { return only }
   from_code(word)
     else fail entry.mistake("expected one character or a code like U+AC00, not \"{word}\"")

@@ -2,6 +2,9 @@
 // then arguments and key=value settings, then perhaps more statements in braces:
 //
 //     panel score gap=4 { text "1 : 0"; box width=20 }  # a comment
+//
+// Words and texts are normalized, since Korean can be saved as syllables or as their separate
+// letters.
 import scan
 import unicode
 
@@ -11,7 +14,7 @@ pub data Mistake { line: Int, message: Text }
 pub type Statement {
   pub readonly line: Int,
   pub readonly keyword: Text,
-  arguments: Deque<Text> = Deque(),
+  arguments: Deque<Text> = Deque(),  // As written. Each is normalized when it's taken.
   settings: Map<Text, Text> = Map(),
   body: List<Statement> = [],
 }
@@ -51,7 +54,7 @@ fn Parser.statements(edit self, depth: Int) -> List<Statement> {
 }
 
 fn Parser.statement(edit self, depth: Int) -> Statement {
-  var statement = Statement { line: @line, keyword: @atom() }
+  var statement = Statement { line: @line, keyword: unicode.nfc(@atom()) }
   while @peek() is some(next) and next is not ('\n' | ';' | '{' | '}') {
     word = @atom()
     if not @input.eat("=") {
@@ -59,8 +62,9 @@ fn Parser.statement(edit self, depth: Int) -> Statement {
       continue
     }
 
-    if statement.settings.has(word) { fail @mistake("{word} is set twice") }
-    statement.settings[word] = @atom()
+    key = unicode.nfc(word)
+    if statement.settings.has(key) { fail @mistake("{key} is set twice") }
+    statement.settings[key] = unicode.nfc(@atom())
   }
 
   if @input.eat("\{") {
@@ -80,10 +84,9 @@ fn Parser.peek(edit self) -> u8? {
   @input.peek_byte()
 }
 
-// Reads a word or a quoted text. It's normalized, since Korean can be saved as syllables or as
-// their separate letters.
+// Reads a word or a quoted text, as it's written.
 fn Parser.atom(edit self) -> Text {
-  if @input.eat("\"") { return unicode.nfc(@rest_of_quoted()) }
+  if @input.eat("\"") { return @rest_of_quoted() }
 
   word = @input.eat_until_one_of(word_ends)
   if word.is_empty() { fail @mistake("expected a word or a quoted text") }
@@ -95,7 +98,7 @@ fn Parser.atom(edit self) -> Text {
     )
   }
 
-  unicode.nfc(word)
+  word
 }
 
 fn Parser.rest_of_quoted(edit self) -> Text {
@@ -118,15 +121,36 @@ fn Parser.rest_of_quoted(edit self) -> Text {
 
 pub fn Statement.mistake(self, message: Str) -> Mistake { Mistake { line: @line, message } }
 
-pub fn Statement.take_argument(edit self) -> Text? { @arguments.pop_front() }
+pub fn Statement.take_argument(edit self) -> Text? {
+  @arguments.pop_front().map(word => unicode.nfc(word))
+}
+
+fn Statement.next_argument(self) -> Text? { @arguments.first().map(word => unicode.nfc(word)) }
 
 pub fn Statement.need_argument(edit self, what: Str) -> Text {
   @take_argument() else fail @mistake("{@keyword} needs {what}")
 }
 
+// Takes an argument that lists characters. One that normalizing would replace even by itself, such
+// as the Kelvin sign, keeps its own code, and only what's between those is normalized.
+pub fn Statement.need_characters(edit self, what: Str) -> Text {
+  written = @arguments.pop_front() else fail @mistake("{@keyword} needs {what}")
+  var characters = "", between = ""
+  for char in written.chars {
+    if unicode.nfc("{char}") == "{char}" {
+      between.push_char(char)
+    } else {
+      characters.add("{unicode.nfc(between)}{char}")
+      between.clear()
+    }
+  }
+
+  characters + unicode.nfc(between)
+}
+
 // Takes the next argument if it's this word.
 pub fn Statement.take_word(edit self, word: Str) -> Bool {
-  if @arguments.first() != word { return false }
+  if @next_argument() != word { return false }
   _ = @take_argument()
   true
 }
@@ -157,7 +181,7 @@ pub fn Statement.pixels(self, key: Str, value: Str, least: Int = 0) -> Int {
 }
 
 pub fn Statement.finish(self) {
-  if @arguments.first() is some(extra) {
+  if @next_argument() is some(extra) {
     fail @mistake("didn't expect \"{extra}\" in this {@keyword}")
   }
 

@@ -1,5 +1,6 @@
-fn Statement.outline(self) -> Text {
-  var parts = ["{@line}:{@keyword}"] + @arguments.map(argument => "<{argument}>")
+fn Statement.outline(take self) -> Text {
+  var parts: List<Text> = ["{@line}:{@keyword}"]
+  while @take_argument() is some(argument) { parts.push("<{argument}>") }
   for key, value in @settings { parts.push("{key}=<{value}>") }
   if not @body.is_empty() {
     parts.push("({@body.map(inner => inner.outline()).join(", ")})")
@@ -75,6 +76,7 @@ test "a quoted text can hold the notation's own marks" {
 
 test "Korean letters are joined into syllables" {
   expect outline("text \"\u{1112}\u{1161}\u{11ab}\"") == "1:text <한>"
+  expect outline("_ _ _=_".replace("_", "\u{1100}\u{1161}")) == "1:가 <가> 가=<가>"
 }
 
 test "a mistake is reported with its line" {
