@@ -261,6 +261,20 @@ test "the example's two faults are found" with scenarios {
   })
 }
 
+test "the tip over a name in the example gives its size and position" with scenarios {
+  with_example(example_roster, () => {
+    _ = run_command("{inputs} --scene gameplay")
+    drawing = read_file("out.svg") else panic("it was written")
+    expect drawing
+      .replace("&gt;", ">")
+      .replace("&quot;", "\"")
+      .contains(
+        `<title>red_lineup > WanderingWombat > card > name: 183x28 at 1746,517, "WanderingWombat"</title>`
+      )
+    expect not drawing.contains("<title>WanderingWombat</title>")
+  })
+}
+
 test "the example's league overflows the scoreboard where two long names meet" with scenarios {
   with_example(example_league, () => {
     stdout = """
