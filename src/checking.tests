@@ -712,6 +712,44 @@ fn Checked.expect_all_drawn(self) {
   })
 }
 
+// What the pointer gives on each rectangle and text, which is the nearest title on it or around it.
+fn tips_in(svg: Str) -> List<Text> {
+  var tips = List<Text>(), open: List<Text> = [""]
+  for part in svg.split('<') {
+    (tag, some(contents)) = part.cut('>') else continue
+    if tag.starts_with("/") {
+      tip = open.pop() else panic("each tag that's closed was opened")
+      if tag is "/rect" | "/text" { tips.push(tip) }
+      continue
+    }
+
+    if tag == "title" {
+      open[open.size - 1] = contents.replace("&gt;", ">").replace("&quot;", "\"")
+    }
+
+    open.push(open[open.size - 1])
+  }
+
+  tips
+}
+
+// Whichever of an element's shapes the pointer is on, it gives that element's size and position.
+// A text has three, which are its outline, its shading and its letters.
+fn Checked.expect_tips(self) {
+  expected = everything(@screen).flat_map(placed => {
+    (x, y) = (placed.rect.x, placed.rect.y)
+    tip = "{placed.origin.title}: {x.size}x{y.size} at {x.start},{y.start}"
+    if placed.text is some(text) {
+      List.filled(3, "{tip}, \"{text.label.full.text}\"")
+    } else {
+      [tip]
+    }
+  })
+
+  // The background and the heading come first.
+  expect tips_in(drawing.svg(@screen.rect, [self]))[2..].first_items(expected.size) == expected
+}
+
 test "each scene of a layout with blocks and clear areas matches the model" (
   first: Shape,
   others: List<Shape>,
@@ -742,6 +780,7 @@ test "each scene of a layout with blocks and clear areas matches the model" (
 
     for (checked, shape) in [(widest, screen), (typed, screen.as_typed())] {
       checked.expect_all_drawn()
+      checked.expect_tips()
       overflowing = checked.problems.filter(problem => problem.kind is :overflow)
       compare_scene(Checked { ..checked, problems: overflowing }, shape, width)
 
