@@ -26,7 +26,7 @@ That may be a slip or a substitute, so it isn't a problem, and **exit code 0 say
 
 Add `--scene NAME` to check only that scene. The exit code is 0 if there are no problems, 1 if there are, 2 for wrong input, and 3 if the drawing or the list can't be written. A closed pipe, as with `| head`, ends it with 141.
 
-In the drawing, panels are blue, clear areas green, short names yellow, and problems red and numbered. In a browser, rest the pointer on an element to see its size and position.
+In the drawing, panels are blue, clear areas green, short names yellow, and problems red and numbered. In a browser, rest the pointer on an element to see its size and position. A name or a text gives its text too, which for a short name is the full name. A row or a column gives them only on its outline, and an obstruction's red patch has a tip of its own.
 
 ## A whole league
     out/overlay-check example/final.layout --roster example/league.csv \

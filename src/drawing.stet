@@ -100,9 +100,8 @@ fn Sheet.scene(self, checked: Checked, numbers: [Int], top: Int) -> Html {
 }
 
 fn draw_element(edit parts: List<Html>, placed: Placed) {
-  rect = placed.rect
-  tip = "{placed.origin.title}: {rect.x.size}x{rect.y.size} at {rect.x.start},{rect.y.start}"
-  shape = outline(rect, tip)
+  tip = element_tip(placed)
+  shape = outline(placed.rect, tip)
   parts.push(match placed.origin.kind {
     :screen => "<g fill='#1a212c' stroke='#5b6778'>{shape}</g>\n"
     :panel => "<g fill='#2c5d94' fill-opacity='0.45' stroke='#7db7ff'>{shape}</g>\n"
@@ -111,21 +110,29 @@ fn draw_element(edit parts: List<Html>, placed: Placed) {
     :text | :name => "<g fill-opacity='0' stroke='#46566d'>{shape}</g>\n"
   })
 
-  if placed.text is some(text) { parts.push(draw_text(text)) }
+  if placed.text is some(text) { parts.push(draw_text(text, tip)) }
   for child in placed.flow { draw_element(edit parts, child) }
   for child in placed.anchored { draw_element(edit parts, child) }
 }
 
+fn element_tip(placed: Placed) -> Text {
+  rect = placed.rect
+  var tip = "{placed.origin.title}: {rect.x.size}x{rect.y.size} at {rect.x.start},{rect.y.start}"
+  if placed.text is some(text) { tip.add(", \"{text.label.full.text}\"") }
+  tip
+}
+
 // The viewer won't have the broadcast's font, so the text is stretched to its measured width.
-// Not every viewer can do that, so the width is shaded too.
-fn draw_text(text: PlacedText) -> Html {
+// Not every viewer can do that, so the width is shaded too. Both cover their element, so they have
+// its tip.
+fn draw_text(text: PlacedText, tip: Str) -> Html {
   rect = text.rect
   size = rect.y.size * 3 / 4
   baseline = rect.y.start + size
   shape: Html = """
     <text x="{rect.x.start}" y="{baseline}" font-size="{size}" textLength="{rect.x.size}" lengthAdjust="spacingAndGlyphs">{text.shown.text}</text>
     """
-  marked: Html = "<g fill-opacity='0.12'>{outline(rect, text.label.full.text)}</g>{shape}"
+  marked: Html = "<g fill-opacity='0.12'>{outline(rect, tip)}</g><g><title>{tip}</title>{shape}</g>"
   if text.is_short() { "<g fill='#ffd166'>{marked}</g>\n" } else { "{marked}\n" }
 }
 

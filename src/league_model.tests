@@ -160,7 +160,7 @@ fn Section.lines(self) -> List<Text> {
 
 pub fn Sample.list(self, sections: [Section]) -> Text {
   left_out = all_rows.filter(row => {
-    tip = "<title>{@name(row)}</title>"
+    tip = ", &quot;{@name(row)}&quot;</title>"
     not sections.any(section => section.matches.any(alone => alone.drawing.contains(tip)))
   })
 

@@ -265,12 +265,8 @@ test "the tip over a name in the example gives its size and position" with scena
   with_example(example_roster, () => {
     _ = run_command("{inputs} --scene gameplay")
     drawing = read_file("out.svg") else panic("it was written")
-    expect drawing
-      .replace("&gt;", ">")
-      .replace("&quot;", "\"")
-      .contains(
-        `<title>red_lineup > WanderingWombat > card > name: 183x28 at 1746,517, "WanderingWombat"</title>`
-      )
+    tip = `red_lineup > WanderingWombat > card > name: 183x28 at 1746,517, "WanderingWombat"`
+    expect drawing.replace("&gt;", ">").replace("&quot;", "\"").contains("<title>{tip}</title>")
     expect not drawing.contains("<title>WanderingWombat</title>")
   })
 }
