@@ -94,3 +94,20 @@ echo 'font body height=10 { range 0 8 1; chars 9 1000000 }' > widths
 { printf 'name,short_name,gold\nAsh,,'; repeat 1000000 1 | tr -d '\n'; } > roster
 echo 'screen width=99 height=99 font=body digits=widest { text "{gold}" }; scene game' > layout
 expect_problem 'screen needs 1000000000000 px of width but has 99'
+
+# A huge scene that's laid out twice, with a million characters in one entry of the widths. Half of
+# them are the Kelvin sign.
+{
+  printf 'font body height=10 { range 0 z 5; chars 8 10; chars '
+  repeat 500000 "$(printf 'a\342\204\252')" | tr -d '\n'
+  echo ' 999 }'
+} > widths
+awk 'BEGIN { print "name,short_name"; for (n = 0; n < 50000; n++) print "K" n "," }' > roster
+cat > layout <<'END'
+screen width=99 height=1000000 font=body digits=widest {
+  row { text 1 padding=10,0; box width=5 height=10 }
+  each player { name }
+}
+scene game
+END
+expect_problem 'box covers 5x10 px of map, at 5,0'
