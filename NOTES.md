@@ -29,6 +29,7 @@ Rules 1 to 6 hold of whichever layout of a scene is reported, at its widest digi
 - On `each`, `digits=` is a filter on a column of that name, as `font=` is.
 - Text is normalized to NFC, so Korean that's saved as separate letters is measured as syllables, and matches in any file and in `--scene`. Roster cells are trimmed, and blank rows of any length are skipped, above the headings too.
 - In the widths file, a character that keeps its own code joins nothing on either side. So the Kelvin sign with an accent after it is two characters, and so is `e` with the tone mark U+0341.
+- `chars` has no codes or spans, so `chars A-Z` gives three characters.
 - In all but the roster, a line may end in LF, CR LF or CR. The roster refuses a CR by itself.
 - Nothing is squeezed. Contents that don't fit keep their sizes, and spill right or down whatever the alignment. Text that reaches into the padding counts as clipped.
 - An overflow names the texts that it clips, also those that are anchored inside its lined-up children. An element that sticks out is listed with the pixels at each side, and without its texts.
@@ -45,7 +46,7 @@ Rules 1 to 6 hold of whichever layout of a scene is reported, at its widest digi
 - Only the amount that's inside counts, and not where in the child a name sits.
 - A row that fits in a container with a set width has that room, even if the container sticks out.
 - An anchored element that sticks out has at least the part of it that's inside for its full names.
-- A short name that's no narrower than the full name is never used. If neither fits, the narrower is shown and the overflow is reported. `{name}` in a text is always the full name.
+- A short name that's no narrower than the full name is never used. If neither fits, the narrower is shown and the overflow is reported. `{name}` in a text is always the full name, and a blank `{short_name}` is measured as nothing.
 - An anchor ignores its container's padding, and adds nothing to its size. An anchored element that leaves its container is an overflow.
 - What's inside a hidden element stays hidden, even if the scene shows its id for another element. A container whose children are all hidden keeps its own padding and gap.
 - Fonts, columns and widths are looked up only for what a checked scene shows. Both of a player's names have to be measurable.

@@ -141,12 +141,12 @@ The proofs start from the four files as they were read, and cover every run that
 **What a scene has**
 - It has exactly the elements that it should show, with those that are lined up in their order: all that isn't hidden, with its ids added and taken away, its blocks put in, and each repeat made for the right players. So a hidden element has neither a size nor a gap.
 - Each text is what the layout and the roster say, in the nearest font around it. Its width is the sum of its characters' widths, rounded up once. A digit counts as wide as the widest of the ten where the nearest `digits=` is `widest`, unless it's in a player's full or short name or the scene is reported as typed. Any other has its own width. Measuring refuses a text if, and only if, one of its characters has no width, or it has a digit at its widest and one of the ten has none.
-- With `digits=widest`, a text is measured at least as wide as it would be with any other digits in the same places, outside its names. That's about the text alone, and not where other digits would put its neighbors.
+- At its widest digits, a text is measured at least as wide as it would be with any other digits in the same places, outside its names. That's about the text alone, and not where other digits would put its neighbors.
 - It's checked against exactly the clear areas that list it or list no scene.
 
 **Widest digits**
 - A scene passes only if it has no problems at its widest digits, and none when every `digits=` is ignored.
-- What's reported is wholly one of those two layouts, and the rules below hold of it. A scene that passes is reported at its widest. That problems at the widest come before those as typed is only tested.
+- What's reported is wholly one of those two layouts, and the other rules here hold of it. A scene that passes is reported at its widest. That problems at the widest come before those as typed is only tested.
 
 **What fits**
 - No element is smaller than its set size or range. Only one that fills can be larger.
@@ -177,7 +177,7 @@ The proofs start from the four files as they were read, and cover every run that
 - The list has the counts, then each scene's heading, its problems and exactly the short-name lines that some match has, once each. Then come exactly the players whose names no match shows, unless none shows any, and there's nothing else. A player is known here by their line of the roster, which is only tested.
 
 ## What's only tested
-- Reading the four files and the command line, that anything misspelled is refused, and that valid input isn't.
+- Reading the four files and the command line, that anything misspelled is refused, and that valid input isn't. That includes a widths entry changing only the characters that it gives.
 - That a scene is refused exactly when it shows an id that can't appear. An id in a repeat that finds nobody is accepted.
 - That earlier names get room before later ones.
 - That a full name does give way where it's cut off and the short one would help.

@@ -1,5 +1,7 @@
 # Reviews
 
+Nothing below is open. The drawing's bug and questions 1 to 3 have been fixed, and the owner has settled 4 to 11 as they stand.
+
 ## 2027-01-07, at 5e632e8: no bug found
 
 ### What was tried
