@@ -13,13 +13,10 @@ None.
 7. A width is never guessed, and a misspelled keyword, setting, id, scene, font or column is refused, and not skipped.
 8. If a run shows anybody's name, each roster row is either shown by name or listed as not checked, and never both.
 9. A scene that's checked has every id that it shows, unless a repeat found nobody.
-10. Each problem that any match has when checked alone is counted in the league's list, and is no worse than the line shown for it.
-11. Each line of a league's list is a real problem of the match named under it.
-12. Memory doesn't grow with matches that bring nothing new to the list.
-13. With `digits=widest`, a scene passes only if it has no problems with each score or clock at least as wide as it would be with any other digits in the same places.
-14. Without the setting, each digit has its own width, as with `digits=exact`.
-15. A scene that has a problem without `digits=widest` never passes with it.
-16. A widths entry changes only the characters that it gives.
+10. A league's list counts each problem that any match has when checked alone. The line shown for it is at least as bad, and is a real problem of the match named under it.
+11. Memory doesn't grow with matches that bring nothing new to the list.
+12. With `digits=widest`, a scene passes only if it has no problems as typed, and none with each score or clock at least as wide as any other digits in the same places would make it.
+13. A widths entry changes only the characters that it gives.
 
 Rules 1 to 6 hold of whichever layout of a scene is reported, at its widest digits or as typed.
 
@@ -36,15 +33,13 @@ Rules 1 to 6 hold of whichever layout of a scene is reported, at its widest digi
 - What spills still counts as covering a clear area. Touching an area's edge doesn't.
 - One panel over another isn't an obstruction.
 - A panel that covers an area is listed once, and its contents only where they reach beyond it.
-- Spare pixels aren't reported. They go to children that fill, or else to the padding or the gaps, as the alignment says.
-- Children that fill come out as equal as their contents allow. Odd pixels go to the earliest children or gaps, and centering rounds left and up.
-- Full names get spare room before children that fill do, and earlier names before later ones.
+- Spare pixels aren't reported. They go first to full names, earlier ones before later ones. The rest go to children that fill, which come out as equal as their contents allow, or else to the padding or the gaps, as the alignment says. Odd pixels go to the earliest children or gaps, and centering rounds left and up.
 - A full name that fits doesn't give way to avoid a problem elsewhere, such as a neighbor left too narrow for what's anchored in it, or a panel widened into a clear area. That problem is reported.
-- In a row that's too narrow even for short names, each child keeps the width that it needs with them. The full names in it share as much of that width as isn't cut off by a container's padding or edge, or by the screen. An exact fit counts.
-- If such a child crosses an edge, its contents have the part of the space within its padding that isn't cut off, whether its width is set or not. Further inside it, a container that's sized by its contents needs all of its padding, and one with a set width needs none out of that part, unless it's such a child itself. What's anchored in it can use all of the child that isn't cut off, padding included.
-- In a child that crosses an edge, a container's set width doesn't keep a name whole, and a name's own width or `width=fill` does.
-- Only the amount that's inside counts, and not where in the child a name sits.
-- A row that fits in a container with a set width has that room, even if the container sticks out.
+- In a row that's too narrow even for short names, each child keeps the width that it needs with them, and its full names share the part of that width that isn't cut off by a container's padding or edge, or by the screen. Only the amount counts, and not where in the child a name sits. An exact fit counts. If the child crosses an edge:
+  - Its contents have the part of the space within its padding that isn't cut off, whether its width is set or not. What's anchored in it has all of the child that isn't cut off, padding included.
+  - A container further inside needs all of its padding out of that part if it's sized by its contents. One with a set width needs none, unless it's such a child itself.
+  - A container's set width doesn't keep a name whole, but a name's own width or `width=fill` does.
+- Outside such a child, a row that fits in a container with a set width has that room, even if the container sticks out.
 - An anchored element that sticks out has at least the part of it that's inside for its full names.
 - A short name that's no narrower than the full name is never used. If neither fits, the narrower is shown and the overflow is reported. `{name}` in a text is always the full name, and a blank `{short_name}` is measured as nothing.
 - An anchor ignores its container's padding, and adds nothing to its size. An anchored element that leaves its container is an overflow.
@@ -56,8 +51,7 @@ Rules 1 to 6 hold of whichever layout of a scene is reported, at its widest digi
 - In the drawing, a problem's number moves sideways if it would hide an earlier one, unless that line of the screen is full.
 - Numbers go up to 1,000,000 px, and nesting to 200 levels. A scene has no limit on its elements.
 - Only `--scene` can be given more than once, and its scenes are listed once each, in the layout's order.
-- Wrong input stops the run at its first mistake, and leaves an earlier drawing as it was. The drawing never replaces an input.
-- A league is checked a match at a time, so the mistake that stops it is in the earliest match that has one.
+- Wrong input stops the run at its first mistake, which in a league is in the earliest match that has one. It leaves an earlier drawing as it was. The drawing never replaces an input.
 - The sides of `--league` are normalized and trimmed, like the roster cells that they become. The column of `--one-per` is only normalized, and can't be one with no heading.
 - A league's problems are compared by what their lines say. So sticking out at different sides makes different problems, two areas with one name count as one, and clipped texts after the fifth matter only by their number.
 - In a league's drawing, a match's problems keep that match's order, and those that are one problem in the list share its number.
