@@ -324,9 +324,14 @@ fn pixels_inside(run: Run, bounds: [Run]) -> Int {
 }
 
 // How wide an element may be, and what cuts it off. Anywhere in a child of an overflowing row that
-// crosses an edge, `part_inside` is how much of that child isn't cut off, and `for_contents` is how
-// much of that is within the child's padding, which what's anchored ignores.
-data Room { width: Int, bounds: List<Run>, part_inside: Int? = none, for_contents: Int? = none }
+// crosses an edge, `anchored_limit` is how much of that child isn't cut off, and `contents_limit`
+// is how much of that is within the child's padding, which what's anchored ignores.
+data Room {
+  width: Int,
+  bounds: List<Run>,
+  anchored_limit: Int? = none,
+  contents_limit: Int? = none,
+}
 
 fn Shape.within_padding(self, run: Run) -> Run {
   (run.0 + @along[0].before, max(run.1 - @along[0].before - @along[0].after, 0))
@@ -343,7 +348,7 @@ fn Shape.must_be_short(self, run: Run, room: Room) -> List<Bool> {
   }
 
   padding = along.before + along.after
-  width = min(allowed, (room.for_contents else allowed) + padding)
+  width = min(allowed, (room.contents_limit else allowed) + padding)
   if @sort is :name {
     own = if along.rule is :fill { run.1 } else { @shortest().size(0) }
     return [@can_shorten() and @with_names([false]).needs(0) > max(width, own)]
@@ -361,8 +366,8 @@ fn Shape.must_be_short(self, run: Run, room: Room) -> List<Bool> {
     } else if @sort is not :row {
       Room { ..room, width: width - padding, bounds }
     } else if overflows and inside < runs[at].1 {
-      for_contents = pixels_inside(child.within_padding(runs[at]), bounds)
-      Room { width: runs[at].1, bounds, part_inside: inside, for_contents }
+      contents_limit = pixels_inside(child.within_padding(runs[at]), bounds)
+      Room { width: runs[at].1, bounds, anchored_limit: inside, contents_limit }
     } else if overflows {
       Room { width: inside, bounds }
     } else {
@@ -382,7 +387,7 @@ fn Shape.anchored_room(self, container: Run, room: Room) -> Room {
   filler = Along { ..@along[0], rule: :fill, before: 0, after: 0 }
   empty = Shape { ..self, sort: :panel, along: [filler, filler], children: [] }
   width = max(empty.pinned(container, 0).1, pixels_inside(@pinned(container, 0), bounds))
-  Room { ..room, width, bounds, for_contents: room.part_inside }
+  Room { ..room, width, bounds, contents_limit: room.anchored_limit }
 }
 
 // The harm, whatever the rule: a short name in a row's child that's wholly inside, though the full
@@ -562,7 +567,7 @@ test "any layout matches the model" (shapes: List<Shape>, width: Length) {
 }
 
 // Generated layouts mostly overflow somewhere, which would excuse any short name. These ones have
-// only one limit, which is tried at several widths below what the full names need.
+// only one bound, which is tried at several widths below what the full names need.
 fn loosened(shape: Shape) -> Shape {
   var loose = Shape { ..shape, oddity: 0, children: shape.children.map(loosened) }
   for edit along in loose.along {
@@ -572,9 +577,9 @@ fn loosened(shape: Shape) -> Shape {
   loose
 }
 
-type Limit = screen | fixed_width | max_width | anchor
+type Squeeze = screen | fixed_width | max_width | anchor
 
-test "names give way as their room narrows" (limit: Limit, shape: Shape, more: List<Shape>) {
+test "names give way as their room narrows" (squeeze: Squeeze, shape: Shape, more: List<Shape>) {
   set_time_limit(120s)
   var row = loosened(Shape { ..shape, sort: :row, children: shape.children + more.first_items(4) })
   var widest = copy visible([row])[0], next = 0
@@ -583,14 +588,14 @@ test "names give way as their room narrows" (limit: Limit, shape: Shape, more: L
   for step in 0..6 {
     room = max(natural - step * step, 1)
     length = min(room, 120)
-    match limit {
+    match squeeze {
       :screen => {}
       :fixed_width => row.along[0].rule = :exactly(length)
       :max_width => row.along[0].rule = :at_most(length)
       :anchor => row.oddity = 3
     }
 
-    compare([row], if limit is (:screen | :anchor) { room } else { natural + 9 })
+    compare([row], if squeeze is (:screen | :anchor) { room } else { natural + 9 })
   }
 }
 
@@ -615,7 +620,7 @@ fn Lineup.column(self, keeps_widths: Bool) -> Shape {
 }
 
 test "names in lineups that are cut off at either side" (
-  limit: Limit,
+  squeeze: Squeeze,
   frame: Along,
   lineups: [Lineup; 3],
   keeps_widths: Bool,
@@ -629,14 +634,14 @@ test "names in lineups that are cut off at either side" (
   for step in 1..8 {
     room = max(least * step / 8, 1)
     length = min(room, 120)
-    match limit {
+    match squeeze {
       :screen => {}
       :fixed_width => panel.along[0].rule = :exactly(length)
       :max_width => panel.children[0].along[0].rule = :at_most(length)
       :anchor => panel.oddity = 3
     }
 
-    compare([panel], if limit is (:screen | :anchor) { room } else { least + 9 })
+    compare([panel], if squeeze is (:screen | :anchor) { room } else { least + 9 })
   }
 }
 

@@ -7,11 +7,7 @@ import ./rooms { Room }
 import ./style { joint_width, joint_width_grows }
 
 pub spec fn are_kept_on(screen: Placed) -> Bool {
-  keeps_full_names(
-    screen,
-    Room { width: screen.rect.x.size, limit: none },
-    Visible.of(screen.rect.x),
-  )
+  keeps_full_names(screen, Room { width: screen.rect.x.size }, Visible.of(screen.rect.x))
 }
 
 // Whether every short name in this element stands for a full name that's wider than its room.
@@ -51,7 +47,7 @@ pub spec fn cut_off(room: Room, child: Placed, visible: Visible) -> Room {
   padded = visible.within_padding(child).width()
   Room {
     ..room,
-    limit: min(padded, room.limit else padded),
+    contents_limit: min(padded, room.contents_limit else padded),
     anchored_limit: min(part, room.anchored_limit else part),
   }
 }
@@ -60,7 +56,7 @@ pub spec fn cut_off(room: Room, child: Placed, visible: Visible) -> Room {
 pub spec fn anchored_room(child: Placed, container: Span, room: Room, visible: Visible) -> Room {
   anchor = child.style.anchor else return room
   width = max(anchor.x.largest_in(container), visible.part_of(child.rect.x))
-  Room { ..room, width, limit: room.anchored_limit }
+  Room { ..room, width, contents_limit: room.anchored_limit }
 }
 
 // The width that an element needs with the names that it shows.
@@ -142,11 +138,11 @@ spec fn full_contents(placed: Placed) -> Int {
 }
 
 proof fn is_all_in_full(placed: Placed, width: Int, visible: Visible) {
-  require keeps_full_names(placed, Room { width, limit: none }, visible)
+  require keeps_full_names(placed, Room { width }, visible)
   require fits_in_full(placed), full_width(placed) <= width
   claim not has_short_name(placed)
 
-  room = Room { width, limit: none }
+  room = Room { width }
   inner = Room { ..room, width: room.inside(placed.style.extents.x) }
   (padded, whole) = (visible.within_padding(placed), visible.within(placed.rect.x))
   prove full_contents(placed) <= inner.width
@@ -157,7 +153,7 @@ proof fn is_all_in_full(placed: Placed, width: Int, visible: Visible) {
 
   prove every child in placed.flow { not has_short_name(child) } by {
     given = lined_up_room(child, placed, inner, padded)
-    prove given.limit is none and full_width(child) <= given.width
+    prove given.contents_limit is none and full_width(child) <= given.width
     is_all_in_full(child, given.width, padded)
   }
 

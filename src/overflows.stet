@@ -67,27 +67,27 @@ pub fn find(placed: Placed) -> List<Overflow> {
 }
 
 fn too_small(placed: Placed, axis: Axis) -> Overflow {
-  limit = placed.rect.on(axis).end() - placed.style.extents.on(axis).padding.after
+  edge = placed.rect.on(axis).end() - placed.style.extents.on(axis).padding.after
 
   // Its own anchored children are no part of what overflows, but those further in spill with it.
-  clipped = own_text_past(placed, axis, limit) + texts_past(placed.flow, axis, limit)
+  clipped = own_text_past(placed, axis, edge) + texts_past(placed.flow, axis, edge)
   reason = Reason.too_small(axis, placed.overflow.on(axis), clipped)
   Overflow { origin: placed.origin, rect: placed.rect, reason }
 }
 
-fn texts_past(elements: [Placed], axis: Axis, limit: Int) -> List<Text> {
+fn texts_past(elements: [Placed], axis: Axis, edge: Int) -> List<Text> {
   elements.flat_map(placed => {
-    own_text_past(placed, axis, limit)
-      + texts_past(placed.flow, axis, limit)
-      + texts_past(placed.anchored, axis, limit)
+    own_text_past(placed, axis, edge)
+      + texts_past(placed.flow, axis, edge)
+      + texts_past(placed.anchored, axis, edge)
   })
 }
 
 // Contents that don't fit spill to the right or down, so only that side can clip them.
-fn own_text_past(placed: Placed, axis: Axis, limit: Int) -> List<Text> {
+fn own_text_past(placed: Placed, axis: Axis, edge: Int) -> List<Text> {
   if placed.text is some(text)
       and not text.shown.text.is_empty()
-      and text.rect.on(axis).end() > limit {
+      and text.rect.on(axis).end() > edge {
     return [text.shown.text]
   }
 

@@ -137,9 +137,8 @@ spec fn suits_along(span: Span, node: Node, axis: Axis) -> Bool {
 
 // What cuts an element off at the left and right.
 data View {
-  inside: Span,  // What the screen and the containers around it leave.
-  // For what's anchored anywhere in a row's child that crosses an edge, that child's width inside.
-  limit: Int? = none,
+  inside: Span,                 // What the screen and the containers around it leave.
+  anchored_limit: Int? = none,  // As in a Room.
 }
 
 spec fn View.visible(self) -> Visible { Visible.of(@inside) }
@@ -161,7 +160,7 @@ fn place(take node: Node, rect: Rect, view: View) -> Placed {
   proved require suits(rect, node)
   claim result.rect == rect and result.style == node.style
   claim result.outline() == node.outline()
-  claim shows_widened(result, node, view.limit, view.visible())
+  claim shows_widened(result, node, view.anchored_limit, view.visible())
 
   spec widened = node
   if node.label is some(label) { return place_text(node, label, rect) }
@@ -184,12 +183,12 @@ fn place(take node: Node, rect: Rect, view: View) -> Placed {
   prove flow.sum(child => child.rect.y.size) == ys.sum(span => span.size)
   placed = Placed { origin, style, rect, overflow, text: none, flow, anchored }
   prove placed.outline() == widened.outline()
-  prove shows_flow(placed.flow, widened, view.limit, view.visible().within_padding(placed))
+  prove shows_flow(placed.flow, widened, view.anchored_limit, view.visible().within_padding(placed))
   prove every child in placed.anchored {
-    shows_anchored(child, rect.x, view.limit, view.visible().within(rect.x))
+    shows_anchored(child, rect.x, view.anchored_limit, view.visible().within(rect.x))
   }
 
-  proof container_shows_widened(placed, widened, view.limit, view.visible())
+  proof container_shows_widened(placed, widened, view.anchored_limit, view.visible())
   placed
 }
 
@@ -206,7 +205,7 @@ fn place_flow(take node: Node, xs: [Span], ys: [Span], view: View) -> List<Place
   }
 
   claim result.map(child => child.outline()) == node.outline().flow
-  claim shows_flow(result, node, view.limit, view.visible())
+  claim shows_flow(result, node, view.anchored_limit, view.visible())
 
   is_too_narrow = node.is_too_narrow
   var flow = List<Placed>()
@@ -233,19 +232,22 @@ fn place_in_narrow_row(take node: Node, rect: Rect, inside: Span) -> Placed {
   whole = rect.x.cut_to(inside).size
   padded = node.style.extents.x.padding.inside(rect.x).cut_to(inside).size
   is_cut_off = whole < rect.x.size
-  node.widen(rect.x.size, limit: if is_cut_off { padded } else { none })
-  place(node, rect, View { inside, limit: if is_cut_off { whole } else { none } })
+  node.widen(rect.x.size, contents_limit: if is_cut_off { padded } else { none })
+  place(node, rect, View { inside, anchored_limit: if is_cut_off { whole } else { none } })
 }
 
 fn place_anchored(take node: Node, container: Rect, view: View) -> Placed {
   claim result.outline() == node.outline()
-  claim shows_anchored(result, container.x, view.limit, view.visible())
+  claim shows_anchored(result, container.x, view.anchored_limit, view.visible())
 
   anchor = node.style.anchor else panic("only an element with an anchor is kept as anchored")
 
   // If it's off center and sticks out, the part that's inside can be wider than its room.
   inside = anchor.x.place(container.x, node.item(:x)).cut_to(view.inside).size
-  node.widen(max(anchor.x.room(container.x), inside), view.limit)
+  room = max(anchor.x.room(container.x), inside)
+
+  // It ignores the padding of a cut-off child around it, and so do its contents.
+  node.widen(room, contents_limit: view.anchored_limit)
   x = anchor.x.place(container.x, node.item(:x))
   y = anchor.y.place(container.y, node.item(:y))
   place(node, Both { x, y }, view)
@@ -253,7 +255,9 @@ fn place_anchored(take node: Node, container: Rect, view: View) -> Placed {
 
 fn place_text(node: Node, label: Label, rect: Rect) -> Placed {
   proved require suits(rect, node), node.label == label
-  claim every limit: Int?, visible: Visible { shows_widened(result, node, limit, visible) }
+  claim every anchored_limit: Int?, visible: Visible {
+    shows_widened(result, node, anchored_limit, visible)
+  }
 
   line = label.shown_in(rect.x.size - node.style.extents.x.padding.total())
   ink = Both {

@@ -181,42 +181,45 @@ fn size_of_flow(kind: Kind, style: Style, flow: [Node], axis: Axis) -> Pixels {
 }
 
 // Makes room for each full name that fits, in the order that they're written, given that this node
-// may be up to `room` wide. No contents grow beyond `limit`, even where a set width would let them.
-// Anchored children wait until their container has its place. So do the children of a row that's
-// too narrow, since their room depends on where the row is cut off.
-pub fn Node.widen(edit self, room: Int, limit: Int? = none) {
+// may be up to `room` wide. No contents grow beyond `contents_limit`, even where a set width would
+// let them. Anchored children wait until their container has its place. So do the children of a row
+// that's too narrow, since their room depends on where the row is cut off.
+pub fn Node.widen(edit self, room: Int, contents_limit: Int? = none) {
   // Full names never make it wider than its room, or any wider at all if it's already too wide.
   claim @size.x <= max(room, old @size.x)
 
   // Yet it takes the room for every full name that fits.
-  claim @has_used(Room { width: room, limit })
+  claim @has_used(Room { width: room, contents_limit })
 
   claim @size.x >= old @size.x and @size.y == old @size.y
   claim @outline() == (old self).outline()
 
   extent = @style.extents.x
   within_padding = extent.allowed(room) - extent.padding.total()
-  inner = min(within_padding, limit else within_padding)
+  inner = min(within_padding, contents_limit else within_padding)
   if @origin.kind.direction is :x {
     spare = inner - @flow_size(:x)
     @is_too_narrow = spare < 0
     if @is_too_narrow { return }
 
-    widen_side_by_side(edit @flow, spare, limit)
+    widen_side_by_side(edit @flow, spare, contents_limit)
   } else {
-    widen_stacked(edit @flow, inner, limit)
+    widen_stacked(edit @flow, inner, contents_limit)
   }
 
   @size.x = max(@size.x, own_size(@origin.kind, @style, @label, @flow, :x, room: inner))
 }
 
 // Each child may take what those before it have left of the `spare` pixels.
-fn widen_side_by_side(edit flow: List<Node>, spare: Pixels, limit: Int?) {
+fn widen_side_by_side(edit flow: List<Node>, spare: Pixels, contents_limit: Int?) {
   spec total = (old flow).sum(child => child.size.x) + spare
   claim flow.sum(child => child.size.x) <= total
   claim every at, child in flow { child.size.x >= (old flow)[at].size.x }
   claim every child in flow {
-    child.has_used(Room { width: child.size.x + total - flow.sum(each => each.size.x), limit })
+    child.has_used(Room {
+      width: child.size.x + total - flow.sum(each => each.size.x),
+      contents_limit,
+    })
   }
 
   claim flow.map(child => child.outline()) == (old flow).map(child => child.outline())
@@ -226,25 +229,27 @@ fn widen_side_by_side(edit flow: List<Node>, spare: Pixels, limit: Int?) {
     invariant left >= 0 and flow.sum(each => each.size.x) + left == total
     invariant every each in flow[..at] {
       every room: Room {
-        if room.is_at_most(Room { width: each.size.x + left, limit }) { each.has_used(room) }
+        if room.is_at_most(Room { width: each.size.x + left, contents_limit }) {
+          each.has_used(room)
+        }
       }
     }
 
     before = child.size.x
-    child.widen(before + left, limit)
+    child.widen(before + left, contents_limit)
     left -= child.size.x - before
   }
 }
 
-fn widen_stacked(edit flow: List<Node>, room: Int, limit: Int?) {
+fn widen_stacked(edit flow: List<Node>, room: Int, contents_limit: Int?) {
   claim flow.map(child => child.outline()) == (old flow).map(child => child.outline())
   claim every at, child in flow {
     (old flow)[at].size.x <= child.size.x <= max(room, (old flow)[at].size.x)
   }
 
-  claim every child in flow { child.has_used(Room { width: room, limit }) }
+  claim every child in flow { child.has_used(Room { width: room, contents_limit }) }
 
-  for edit child in flow { child.widen(room, limit) }
+  for edit child in flow { child.widen(room, contents_limit) }
 }
 
 // `room` is the width that a label may take.
