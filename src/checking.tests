@@ -4,6 +4,7 @@ import ./drawing
 import ./fonts
 import ./layout
 import ./roster
+import ./svg_reader
 
 type Small = Int where 0 <= it <= 3
 type Letters = Int where 0 <= it <= 8
@@ -717,27 +718,6 @@ fn Checked.expect_all_drawn(self) {
   })
 }
 
-// What the pointer gives on each rectangle and text, which is the nearest title on it or around it.
-fn tips_in(svg: Str) -> List<Text> {
-  var tips = List<Text>(), open: List<Text> = [""]
-  for part in svg.split('<') {
-    (tag, some(contents)) = part.cut('>') else continue
-    if tag.starts_with("/") {
-      tip = open.pop() else panic("each tag that's closed was opened")
-      if tag is "/rect" | "/text" { tips.push(tip) }
-      continue
-    }
-
-    if tag == "title" {
-      open[open.size - 1] = contents.replace("&gt;", ">").replace("&quot;", "\"")
-    }
-
-    open.push(open[open.size - 1])
-  }
-
-  tips
-}
-
 // Whichever of an element's shapes the pointer is on, it gives that element's size and position.
 // A text has three, which are its outline, its shading and its letters.
 fn Checked.expect_tips(self) {
@@ -752,7 +732,8 @@ fn Checked.expect_tips(self) {
   })
 
   // The background and the heading come first.
-  expect tips_in(drawing.svg(@screen.rect, [self]))[2..].first_items(expected.size) == expected
+  expect svg_reader.tips_in(drawing.svg(@screen.rect, [self]))[2..].first_items(expected.size)
+    == expected
 }
 
 test "each scene of a layout with blocks and clear areas matches the model" (

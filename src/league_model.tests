@@ -1,5 +1,6 @@
 // Generated leagues, with a slow model of their list and drawing. It writes out each match's
 // roster, and merges what the tool says of each one alone, going by the text of its lines.
+import ./svg_reader { Picture, pictures_in }
 
 type Few = Int where 0 <= it <= 2
 type Length = Int where 1 <= it <= 4
@@ -170,36 +171,6 @@ pub fn Sample.list(self, sections: [Section]) -> Text {
       .filter(_ => left_out.size < all_rows.size)
       .map(row => { "not checked: \"{@name(row)}\", roster line {row + 2}" })
   "{lines.join("\n")}\n"
-}
-
-// One screen of a drawing. `marks` are the numbers on its discs.
-pub data Picture {
-  heading: Text,
-  shapes: List<Text> = [],
-  marks: List<Text> = [],
-  captions: List<Text> = [],
-}
-
-pub fn pictures_in(drawing: Str) -> List<Picture> {
-  var pictures = List<Picture>()
-  for line in drawing.lines() {
-    words = line.trim_suffix("</text>").cut_last('>').1 else ""
-    if line.contains("bold") {
-      pictures.push(Picture { heading: words })
-      continue
-    }
-
-    edit picture = pictures.last() else continue
-    if line.contains("text-anchor") {
-      picture.marks.push(words)
-    } else if line.contains("#ff8a8a") {
-      picture.captions.push(words.replace("&gt;", ">").replace("&quot;", "\""))
-    } else if not line.contains("svg") {
-      picture.shapes.push(line)
-    }
-  }
-
-  pictures
 }
 
 pub fn Section.pictures(self) -> List<Picture> {

@@ -3,6 +3,7 @@ import server/scenarios { CommandResult, read_file, run_command, start_command, 
 import ./league_model { Alone, Section }
 import ./samples
 import ./sketches { Row, Sketch }
+import ./svg_reader
 
 const sample_layout = `
   screen width=200 height=100 font=body {
@@ -19,8 +20,18 @@ const sample_areas = `
   area caster x=0 y=0 width=90 height=20 scenes=pause
   `
 
-const inputs = "layout --roster roster --widths widths --clear clear --drawing out.svg"
+const one_player = "name,short_name\nNightingale,Night"
 
+const even_widths = `font body height=20 { range " " "~" 10; range 가 힣 20 }`
+
+const uneven_digits =
+  `font body height=20 { range " " "~" 10; chars "1" 6; chars "4" 12; range 가 힣 20 }`
+
+const inputs = "layout --roster roster --widths widths --clear clear --drawing out.svg"
+const as_league = " --league blue,red"
+const by_role = " --league blue,red --one-per role"
+
+// Starts a machine that has the sample files.
 fn with_tool(scene: fn()) {
   scenarios.run(
     main,
@@ -35,9 +46,30 @@ fn with_tool(scene: fn()) {
   )
 }
 
+// Replaces those files, and runs the tool on them.
+fn run_on(
+  layout: Str,
+  roster: Str,
+  options: Str = "",
+  clear: Str = "",
+  widths: Str = even_widths,
+) -> CommandResult {
+  write_file("layout", layout)
+  write_file("roster", roster)
+  write_file("widths", widths)
+  write_file("clear", clear)
+  run_command("{inputs}{options}")
+}
+
+fn listed(exit_code: u8, lines: [Str]) -> CommandResult {
+  CommandResult { exit_code, stdout: "{lines.join("\n")}\n" }
+}
+
 fn refused(message: Str) -> CommandResult {
   CommandResult { exit_code: 2, stderr: "overlay-check: {message}\n" }
 }
+
+fn saved_drawing() -> Text { read_file("out.svg") else panic("no drawing was saved") }
 
 test "each scene's problems are listed" with scenarios {
   with_tool(() => {
@@ -195,7 +227,7 @@ test "a mistake is reported with its file and line" with scenarios {
 test "the drawing has each scene that was checked" with scenarios {
   with_tool(() => {
     _ = run_command(inputs)
-    both = read_file("out.svg") else panic("it was written")
+    both = saved_drawing()
     expect both.contains("game: no problems") and both.contains("pause: 2 problems")
 
     _ = run_command("{inputs} --scene game")
@@ -264,9 +296,9 @@ test "the example's two faults are found" with scenarios {
 test "the tip over a name in the example gives its size and position" with scenarios {
   with_example(example_roster, () => {
     _ = run_command("{inputs} --scene gameplay")
-    drawing = read_file("out.svg") else panic("it was written")
+    drawing = saved_drawing()
     tip = `red_lineup > WanderingWombat > card > name: 183x28 at 1746,517, "WanderingWombat"`
-    expect drawing.replace("&gt;", ">").replace("&quot;", "\"").contains("<title>{tip}</title>")
+    expect svg_reader.unescaped(drawing).contains("<title>{tip}</title>")
     expect not drawing.contains("<title>WanderingWombat</title>")
   })
 }
@@ -332,14 +364,10 @@ fn Versus.expect_list(self, exit_code: u8, lines: [Str]) {
     }
     scene intro
     """
-  write_file("layout", layout)
-  write_file("roster", @roster)
-  write_file("widths", `font body height=20 { range " " "~" 10; range 가 힣 20 }`)
-  write_file("clear", "")
-  expect run_command(inputs) == CommandResult { exit_code, stdout: "{lines.join("\n  ")}\n" }
+  expect run_on(layout, @roster) == listed(exit_code, lines)
 
   // The drawing shows the same names as the list.
-  drawing = read_file("out.svg") else panic("it was written")
+  drawing = saved_drawing()
   for player in @roster.lines()[1..] {
     [_, full, short] = player.split(',').list() else panic("the roster has three columns")
     is_short = lines.any(line => line.ends_with("for \"{full}\""))
@@ -352,13 +380,13 @@ test "names that fit stay whole when their row overflows" with scenarios {
   with_tool(() => {
     Versus { panel: "anchor=center width=400" }.expect_list(1, [
       "intro: 1 problem",
-      "1. overflow, line 2: versus needs 450 px of width but has 400",
+      "  1. overflow, line 2: versus needs 450 px of width but has 400",
     ])
 
     card = "row gap=6 \{ box width=24 height=20; name }"
     Versus { panel: "anchor=center width=..420", card }.expect_list(1, [
       "intro: 1 problem",
-      "1. overflow, line 2: versus needs 510 px of width but has 420",
+      "  1. overflow, line 2: versus needs 510 px of width but has 420",
     ])
   })
 }
@@ -367,15 +395,15 @@ test "a lineup that crosses an edge has only the part inside" with scenarios {
   with_tool(() => {
     Versus { panel: "anchor=center width=260", logo: "" }.expect_list(1, [
       "intro: 1 problem",
-      `1. overflow, line 2: versus needs 310 px of width but has 260, which clips "GraniteGolem"`,
-      `short name, line 5: "바람" for "바람의나그네"`,
-      `short name, line 5: "Pixel" for "Pixel요정"`,
+      `  1. overflow, line 2: versus needs 310 px of width but has 260, which clips "GraniteGolem"`,
+      `  short name, line 5: "바람" for "바람의나그네"`,
+      `  short name, line 5: "Pixel" for "Pixel요정"`,
     ])
 
     Versus { panel: "anchor=right", screen_width: 260, logo: "" }.expect_list(1, [
       "intro: 1 problem",
-      "1. overflow, line 2: versus sticks out of screen by 50 px at the left",
-      `short name, line 4: "Night" for "Nightingale"`,
+      "  1. overflow, line 2: versus sticks out of screen by 50 px at the left",
+      `  short name, line 4: "Night" for "Nightingale"`,
     ])
   })
 }
@@ -384,15 +412,15 @@ test "padding cuts a lineup off, and an exact fit counts" with scenarios {
   with_tool(() => {
     Versus { panel: "anchor=center width=300 padding=10" }.expect_list(1, [
       "intro: 1 problem",
-      `1. overflow, line 2: versus needs 470 px of width but has 300, which clips "GraniteGolem"`,
-      `short name, line 5: "바람" for "바람의나그네"`,
+      `  1. overflow, line 2: versus needs 470 px of width but has 300, which clips "GraniteGolem"`,
+      `  short name, line 5: "바람" for "바람의나그네"`,
     ])
 
     Versus { panel: "anchor=center width=299 padding=10" }.expect_list(1, [
       "intro: 1 problem",
-      `1. overflow, line 2: versus needs 470 px of width but has 299, which clips "GraniteGolem"`,
-      `short name, line 5: "바람" for "바람의나그네"`,
-      `short name, line 5: "Pixel" for "Pixel요정"`,
+      `  1. overflow, line 2: versus needs 470 px of width but has 299, which clips "GraniteGolem"`,
+      `  short name, line 5: "바람" for "바람의나그네"`,
+      `  short name, line 5: "Pixel" for "Pixel요정"`,
     ])
   })
 }
@@ -402,36 +430,15 @@ test "a full name doesn't widen a row beyond its room, or one that overflows" wi
   with_tool(() => {
     Versus { panel: "anchor=center width=400", roster }.expect_list(1, [
       "intro: 1 problem",
-      "1. overflow, line 2: versus needs 450 px of width but has 400",
-      `short name, line 4: "Marauder" for "MidnightMarauder"`,
+      "  1. overflow, line 2: versus needs 450 px of width but has 400",
+      `  short name, line 4: "Marauder" for "MidnightMarauder"`,
     ])
 
     Versus { panel: "anchor=center width=459", roster }.expect_list(0, [
       "intro: no problems",
-      `short name, line 4: "Marauder" for "MidnightMarauder"`,
+      `  short name, line 4: "Marauder" for "MidnightMarauder"`,
     ])
   })
-}
-
-const even_widths = `font body height=20 { range " " "~" 10; range 가 힣 20 }`
-
-// Runs the tool on these files.
-fn run_on(
-  layout: Str,
-  roster: Str,
-  options: Str = "",
-  clear: Str = "",
-  widths: Str = even_widths,
-) -> CommandResult {
-  write_file("layout", layout)
-  write_file("roster", roster)
-  write_file("widths", widths)
-  write_file("clear", clear)
-  run_command("{inputs}{options}")
-}
-
-fn listed(exit_code: u8, lines: [Str]) -> CommandResult {
-  CommandResult { exit_code, stdout: "{lines.join("\n")}\n" }
 }
 
 test "a player that no repeat picks is listed as not checked" with scenarios {
@@ -552,8 +559,6 @@ fn cannot_show(line: Int, id: Str) -> CommandResult {
   )
 }
 
-const one_player = "name,short_name\nNightingale,Night"
-
 test "a scene can't show what's inside something hidden, even if it isn't checked" with scenarios {
   layout = `
     screen width=1920 height=1080 font=body {
@@ -601,7 +606,7 @@ test "a scene of any layout is refused, or has each id that it shows unless a re
     }
 
     _ = run_on(sketches.layout_source(body, possible, unused), roster, options)
-    drawing = read_file("out.svg") else panic("it's accepted without the missing ids")
+    drawing = saved_drawing()
     for id in possible[asked].ids(:show) {
       expect drawing.contains("i{id}: ")
         == body.any(sketch => sketch.has_id(id, possible[asked], copy rows[..]))
@@ -631,9 +636,6 @@ test "a child that crosses an edge has the space within its padding that isn't c
     ])
   })
 }
-
-const as_league = " --league blue,red"
-const by_role = " --league blue,red --one-per role"
 
 test "a league lists each problem once, with its worst match" with scenarios {
   layout = `
@@ -848,7 +850,7 @@ test "a team's name can't add a line to the list, or markup to the drawing" with
   with_tool(() => {
     expect run_on(blue_lineup, roster, as_league).stdout.lines().last()
       == "     in 1 match, worst in <A>\u{fffd}\u{fffd}B vs Waves"
-    drawing = read_file("out.svg") else panic("it was written")
+    drawing = saved_drawing()
     expect drawing.contains(">gameplay: &lt;A&gt;") and not drawing.contains("\u{1}")
   })
 }
@@ -859,7 +861,7 @@ test "any league's list and drawing are what its matches give alone" (sample: le
     sections = ["game", "pause"].map(scene => {
       matches = sample.matches().map(one => {
         list = run_on(sample.layout(), one.roster, " --scene {scene}", sample.clear()).stdout
-        Alone { name: one.name, list, drawing: read_file("out.svg") else panic("it was written") }
+        Alone { name: one.name, list, drawing: saved_drawing() }
       })
 
       Section { scene, matches }
@@ -870,13 +872,10 @@ test "any league's list and drawing are what its matches give alone" (sample: le
     exit_code: u8 = if stdout.contains("\n  1. ") { 1 } else { 0 }
     expect run_on(sample.layout(), sample.roster(), options, sample.clear())
       == CommandResult { exit_code, stdout }
-    expect league_model.pictures_in(read_file("out.svg") else panic("it was written"))
+    expect svg_reader.pictures_in(saved_drawing())
       == sections.flat_map(section => section.pictures())
   })
 }
-
-const uneven_digits =
-  `font body height=20 { range " " "~" 10; chars "1" 6; chars "4" 12; range 가 힣 20 }`
 
 test "a score is checked at its widest digits, and shown as it was written" with scenarios {
   layout = `
@@ -893,7 +892,7 @@ test "a score is checked at its widest digits, and shown as it was written" with
       `  1. overflow, line 3: score needs 78 px of width but has 60, which clips "11 : 11"`,
     ])
 
-    drawing = read_file("out.svg") else panic("it was written")
+    drawing = saved_drawing()
     expect drawing.count(`textLength="54" lengthAdjust="spacingAndGlyphs">11 : 11<`) == 1
     expect drawing.count(`textLength="78" lengthAdjust="spacingAndGlyphs">11 : 11<`) == 2
   })
