@@ -1,9 +1,7 @@
 // Compares whole generated layouts with a slow model, which hands out one pixel at a time and
 // shares no code with the program.
 import ./drawing
-import ./fonts
-import ./layout
-import ./roster
+import ./samples
 import ./svg_reader
 
 type Small = Int where 0 <= it <= 3
@@ -478,23 +476,16 @@ fn everything(placed: Placed) -> List<Placed> {
 fn inputs_for(shapes: [Shape], width: Int, scenes: Str, clear: Str) -> Inputs {
   var blocks = List<Text>()
   body = sources(shapes, edit blocks)
-  overlay = layout.read("""
+  overlay = """
     {List.filled_by(blocks.size, at => "block b{at} \{ {blocks[at]} }\n").join("")}
     screen width={width} height={screen_height} font=f \{
       each player key=nobody optional \{ box id=i1; box id=i2; box id=i3 }
       {body}
     }
     {scenes}
-    """)
-
-  Inputs {
-    layout: overlay,
-    roster: roster.read(every_player()),
-    fonts: fonts.read(
-      "font f height={line_height} \{ range 0 z {letter_width}; chars 8 {widest_digit} }"
-    ),
-    areas: areas.read(clear, overlay),
-  }
+    """
+  widths = "font f height={line_height} \{ range 0 z {letter_width}; chars 8 {widest_digit} }"
+  samples.inputs(overlay, clear, every_player(), widths)
 }
 
 fn screen_around(children: List<Shape>) -> Shape {

@@ -1,16 +1,10 @@
-import ./checking { Inputs }
-import ./fonts
-import ./layout
 import ./league { League, Sides }
-import ./roster
 import ./samples
 
 fn list_for(body: Str) -> List<Text> {
-  overlay = layout.read("screen width=200 height=100 font=body \{ {body} }; scene game")
-  players = roster.read(samples.players)
-  inputs = Inputs { layout: overlay, roster: players, fonts: fonts.read(samples.widths), areas: [] }
+  inputs = samples.inputs(samples.layout_with(body))
   sides = Sides.read("blue,red") else panic("they're two sides")
-  text(season.check(inputs, League(players, sides, none), overlay.scenes))
+  text(season.check(inputs, League(inputs.roster, sides, none), inputs.layout.scenes))
     .lines()
     .map(line => Text(line))
 }
@@ -19,9 +13,9 @@ test "a league's list has its counts, each scene's section, and who wasn't check
   expect list_for("each player side=red role=top \{ name width=15 }") == [
     "league: 2 teams, 2 matches",
     "game: 1 problem",
-    `  1. overflow, line 1: Alexander > name needs 20 px of width but has 15, which clips "Alex"`,
+    `  1. overflow, line 2: Alexander > name needs 20 px of width but has 15, which clips "Alex"`,
     "     in 1 match, worst in GEN vs T1",
-    `  short name, line 1: "Alex" for "Alexander"`,
+    `  short name, line 2: "Alex" for "Alexander"`,
     `not checked: "이상혁", roster line 3`,
   ]
 }

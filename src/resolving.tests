@@ -6,16 +6,13 @@ const widths = `
   font large height=20 { range " " "~" 8 }
   `
 
+fn screen_of(overlay: Str) -> Node {
+  samples.resolved(samples.inputs(overlay, widths_text: widths))
+}
+
 // Returns the screen's first child. The body is on line 2.
 fn resolved(body: Str, scene: Str = "", screen: Str = "font=body") -> Node {
-  read = layout.read("screen width=900 height=900 {screen} \{\n{body}\n}\nscene s {scene}")
-  resolve(
-    read,
-    read.scenes[0],
-    roster.read(samples.players),
-    fonts.read(widths),
-    :at_widest,
-  ).flow[0]
+  screen_of("screen width=900 height=900 {screen} \{\n{body}\n}\nscene s {scene}").flow[0]
 }
 
 test "a font is inherited from the nearest element that has one" {
@@ -77,11 +74,6 @@ test "a filter that finds nobody is refused, unless it's optional" {
 test "a column or a name that can't be filled in is refused" {
   body = each(`name`, `text "{team}"`, `text "{tema}"`, `each tema`, `each player tema=T1 optional`)
   expect texts(body) fails Mistake { line: 2, .. }
-}
-
-fn screen_of(text: Str) -> Node {
-  read = layout.read(text)
-  resolve(read, read.scenes[0], roster.read(samples.players), fonts.read(widths), :at_widest)
 }
 
 test "a block takes its player and its font from where it's used" {

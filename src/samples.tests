@@ -2,10 +2,11 @@
 import ./areas
 import ./checking { Checked, Inputs }
 import ./fonts
-import ./layout { Layout }
+import ./layout
 import ./placing { Placed }
 import ./resolving
 import ./roster
+import ./sizing { Node }
 
 // Latin characters are 5 px wide, and Korean ones 9.
 pub const widths = `font body height=10 { range " " "~" 5; range 가 힣 9 }`
@@ -17,27 +18,38 @@ pub const players = """
   GEN,top,Bo,
   """
 
-fn layout_with(body: Str) -> Layout {
-  layout.read("screen width=200 height=100 font=body \{\n{body}\n}\nscene game")
+// Reads the four files from their texts.
+pub fn inputs(
+  overlay: Str,
+  clear: Str = "",
+  roster_text: Str = players,
+  widths_text: Str = widths,
+) -> Inputs {
+  read = layout.read(overlay)
+  Inputs {
+    layout: read,
+    roster: roster.read(roster_text),
+    fonts: fonts.read(widths_text),
+    areas: areas.read(clear, read),
+  }
 }
 
-// Places these elements on a screen of 200 by 100.
+// Returns the screen of the first scene.
+pub fn resolved(given: Inputs) -> Node {
+  resolving.resolve(given.layout, given.layout.scenes[0], given.roster, given.fonts, :at_widest)
+}
+
+// Has these elements, from line 2, on a screen of 200 by 100.
+pub fn layout_with(body: Str) -> Text {
+  "screen width=200 height=100 font=body \{\n{body}\n}\nscene game"
+}
+
 pub fn screen_with(body: Str) -> Placed {
-  read = layout_with(body)
-  placing.place_screen(
-    resolving.resolve(read, read.scenes[0], roster.read(players), fonts.read(widths), :at_widest)
-  )
+  placing.place_screen(resolved(inputs(layout_with(body))))
 }
 
 // Checks that screen against the areas in `clear`.
 pub fn checked(body: Str, clear: Str) -> Checked {
-  read = layout_with(body)
-  inputs = Inputs {
-    layout: read,
-    roster: roster.read(players),
-    fonts: fonts.read(widths),
-    areas: areas.read(clear, read),
-  }
-
-  checking.check(inputs, read.scenes[0])
+  given = inputs(layout_with(body), clear)
+  checking.check(given, given.layout.scenes[0])
 }
