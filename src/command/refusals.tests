@@ -1,8 +1,9 @@
 // Wrong input, which ends the run with exit code 2.
 import server/scenarios { CommandResult, read_file, run_command, write_file }
+import ./leagues { blue_lineup, two_teams }
 import ../main {
-  blue_lineup, two_teams, as_league, by_role, inputs, listed, one_player, refused, run_on,
-  sample_layout, saved_drawing, with_tool,
+  as_league, by_role, inputs, listed, one_player, refused, run_on, sample_layout, saved_drawing,
+  with_tool,
 }
 import ../sketches { Row, Sketch }
 
