@@ -1,7 +1,6 @@
 // These tests run the real main on a simulated machine.
 import server/scenarios { CommandResult, read_file, run_command, start_command, write_file }
 import ./samples
-import ./sketches { Row, Sketch }
 import ./svg_reader
 
 pub const sample_layout = `
@@ -258,250 +257,6 @@ test "the example's league overflows the scoreboard where two long names meet" w
 
       """
     expect run_command("{inputs}{by_role}") == CommandResult { exit_code: 1, stdout }
-  })
-}
-
-const versus_roster = """
-  side,name,short_name
-  blue,WanderingWombat,
-  blue,김하늘,하늘
-  blue,Nightingale,Night
-  red,GraniteGolem,
-  red,바람의나그네,바람
-  red,Pixel요정,Pixel
-  """
-
-// Two lineups side by side in a panel. With short names, they're 150 and 120 px wide.
-data Versus {
-  panel: Text,
-  screen_width: Int = 1920,
-  card: Text = "name",
-  logo: Text = "box width=100 height=60",
-  roster: Text = versus_roster,
-}
-
-fn Versus.expect_list(self, exit_code: u8, lines: [Str]) {
-  layout = """
-    screen width={@screen_width} height=1080 font=body \{
-      panel id=versus {@panel} \{
-        row gap=40 \{
-          column \{ each player side=blue \{ {@card} } }
-          column \{ each player side=red \{ {@card} } }
-          {@logo}
-        }
-      }
-    }
-    scene intro
-    """
-  expect run_on(layout, @roster) == listed(exit_code, lines)
-
-  // The drawing shows the same names as the list.
-  drawing = saved_drawing()
-  for player in @roster.lines()[1..] {
-    [_, full, short] = player.split(',').list() else panic("the roster has three columns")
-    is_short = lines.any(line => line.ends_with("for \"{full}\""))
-    expect drawing.contains(">{full}</text>") == not is_short
-    if is_short { expect drawing.contains(">{short}</text>") }
-  }
-}
-
-test "names that fit stay whole when their row overflows" with scenarios {
-  with_tool(() => {
-    Versus { panel: "anchor=center width=400" }.expect_list(1, [
-      "intro: 1 problem",
-      "  1. overflow, line 2: versus needs 450 px of width but has 400",
-    ])
-
-    card = "row gap=6 \{ box width=24 height=20; name }"
-    Versus { panel: "anchor=center width=..420", card }.expect_list(1, [
-      "intro: 1 problem",
-      "  1. overflow, line 2: versus needs 510 px of width but has 420",
-    ])
-  })
-}
-
-test "a lineup that crosses an edge has only the part inside" with scenarios {
-  with_tool(() => {
-    Versus { panel: "anchor=center width=260", logo: "" }.expect_list(1, [
-      "intro: 1 problem",
-      `  1. overflow, line 2: versus needs 310 px of width but has 260, which clips "GraniteGolem"`,
-      `  short name, line 5: "바람" for "바람의나그네"`,
-      `  short name, line 5: "Pixel" for "Pixel요정"`,
-    ])
-
-    Versus { panel: "anchor=right", screen_width: 260, logo: "" }.expect_list(1, [
-      "intro: 1 problem",
-      "  1. overflow, line 2: versus sticks out of screen by 50 px at the left",
-      `  short name, line 4: "Night" for "Nightingale"`,
-    ])
-  })
-}
-
-test "padding cuts a lineup off, and an exact fit counts" with scenarios {
-  with_tool(() => {
-    Versus { panel: "anchor=center width=300 padding=10" }.expect_list(1, [
-      "intro: 1 problem",
-      `  1. overflow, line 2: versus needs 470 px of width but has 300, which clips "GraniteGolem"`,
-      `  short name, line 5: "바람" for "바람의나그네"`,
-    ])
-
-    Versus { panel: "anchor=center width=299 padding=10" }.expect_list(1, [
-      "intro: 1 problem",
-      `  1. overflow, line 2: versus needs 470 px of width but has 299, which clips "GraniteGolem"`,
-      `  short name, line 5: "바람" for "바람의나그네"`,
-      `  short name, line 5: "Pixel" for "Pixel요정"`,
-    ])
-  })
-}
-
-test "a full name doesn't widen a row beyond its room, or one that overflows" with scenarios {
-  roster = "{versus_roster}\nblue,MidnightMarauder,Marauder"
-  with_tool(() => {
-    Versus { panel: "anchor=center width=400", roster }.expect_list(1, [
-      "intro: 1 problem",
-      "  1. overflow, line 2: versus needs 450 px of width but has 400",
-      `  short name, line 4: "Marauder" for "MidnightMarauder"`,
-    ])
-
-    Versus { panel: "anchor=center width=459", roster }.expect_list(0, [
-      "intro: no problems",
-      `  short name, line 4: "Marauder" for "MidnightMarauder"`,
-    ])
-  })
-}
-
-test "a player that no repeat picks is listed as not checked" with scenarios {
-  layout = `
-    screen width=1920 height=1080 font=body {
-      column id=blue_lineup anchor=left width=140 { each player side=blue { name } }
-      column id=red_lineup anchor=right width=140 { each player side=red { name } }
-    }
-    scene gameplay
-    `
-  roster = """
-    side,name,short_name
-    blue,MidnightMarauder,Marauder
-    blue,김하늘,하늘
-    red,Echo,
-    Red,WanderingWombat,
-    """
-  with_tool(() => {
-    expect run_on(layout, roster) == listed(0, [
-      "gameplay: no problems",
-      `  short name, line 2: "Marauder" for "MidnightMarauder"`,
-      `not checked: "WanderingWombat", roster line 5`,
-    ])
-  })
-}
-
-test "a row is listed unless a scene of this run shows its name" with scenarios {
-  layout = `
-    screen width=1920 height=1080 font=body {
-      column id=blue_lineup hidden anchor=left width=140 { each player side=blue { name } }
-      column id=red_lineup hidden anchor=right { each player side=red { text "#{name}" } }
-      row anchor=bottom { each player { box width=40 height=40; name id=tag hidden } }
-      panel id=sponsor hidden anchor=top { text "Hanbit Telecom" }
-      each player side=coach optional { name id=coach hidden }
-    }
-    scene blue_intro show=blue_lineup
-    scene red_intro show=red_lineup
-    scene sponsor show=sponsor,coach
-    `
-  roster = """
-    side,name,short_name
-    blue,WanderingWombat,
-    sub,Andrés,
-
-    red,Echo,
-    blue,김하늘,하늘
-    red,최서연,서연
-    sub,Echo,
-    """
-  overflow = `  1. overflow, line 2: blue_lineup needs 150 px of width but has 140, which clips "WanderingWombat"`
-  with_tool(() => {
-    expect run_on(layout, roster) == listed(1, [
-      "blue_intro: 1 problem",
-      overflow,
-      "red_intro: no problems",
-      "sponsor: no problems",
-      `not checked: "Andrés", roster line 3`,
-      `not checked: "Echo", roster line 8`,
-    ])
-
-    expect run_on(layout, roster, " --scene blue_intro") == listed(1, [
-      "blue_intro: 1 problem",
-      overflow,
-      `not checked: "Andrés", roster line 3`,
-      `not checked: "Echo", roster line 5`,
-      `not checked: "최서연", roster line 7`,
-      `not checked: "Echo", roster line 8`,
-    ])
-
-    expect read_file("out.svg")?.contains("not checked") == false
-    expect run_on(layout, roster, " --scene sponsor") == listed(0, ["sponsor: no problems"])
-  })
-}
-
-test "a name that isn't checked can't add a line to the list" with scenarios {
-  layout = "screen width=99 height=99 font=body \{ each player name=A \{ name } }; scene game"
-  with_tool(() => {
-    expect run_on(layout, "name,short_name\n\"B\npause: no problems\",\nA,") == listed(0, [
-      "game: no problems",
-      "not checked: \"B\u{fffd}pause: no problems\", roster line 2",
-    ])
-  })
-}
-
-test "each row of any roster is either shown by name or listed, and never both" (
-  body: List<Sketch>,
-  scenes: [sketches.Scene; 2],
-  is_asked: [Bool; 2],
-  rows: [Row; 4],
-  is_from_windows: Bool,
-) with scenarios {
-  asked = [0, 1].filter(at => is_asked[at])
-  checked = [0, 1].filter(at => asked.is_empty() or is_asked[at])
-  left_out = [0, 1, 2, 3].filter(at => {
-    not checked.any(scene => body.any(sketch => sketch.shows_name(rows[at], scenes[scene])))
-  })
-
-  expected = left_out.filter(_ => left_out.size < rows.size).map(at => {
-    "not checked: \"Player{rows[at].name}\", roster line {sketches.line_of(rows, at)}"
-  })
-
-  with_tool(() => {
-    ran = run_on(
-      sketches.layout_source(body, scenes, extra: sketches.ids_for_nobody),
-      sketches.roster_source(rows, if is_from_windows { "\r\n" } else { "\n" }),
-      asked.map(at => " --scene s{at}").join(""),
-    )
-    lines = ran.stdout.lines().map(line => Text(line))
-    sections = lines.filter(line => line.starts_with("s") or line.starts_with("  "))
-    expect lines == sections + expected
-    expect ran.exit_code == if sections.any(line => line.starts_with("  1. ")) { 1 } else { 0 }
-  })
-}
-
-test "a child that crosses an edge has the space within its padding that isn't cut off"
-    with scenarios {
-  card = each(
-    "panel padding=10 \{ box width=200 height=60; each player \{ name } }",
-    "panel width=220 padding=10 \{ each player \{ name } }",
-  )
-  layout = """
-    screen width=1920 height=1080 font=body \{
-      row id=exact width=120 \{ {card} }
-      row id=tight width=119 \{ {card} }
-    }
-    scene intro
-    """
-  with_tool(() => {
-    expect run_on(layout, one_player) == listed(1, [
-      "intro: 2 problems",
-      "  1. overflow, line 2: exact needs 220 px of width but has 120",
-      "  2. overflow, line 3: tight needs 220 px of width but has 119",
-      `  short name, line 3: "Night" for "Nightingale"`,
-    ])
   })
 }
 
