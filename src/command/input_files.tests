@@ -1,6 +1,6 @@
 // What the files can have in them.
 import server/scenarios { CommandResult, run_command, write_file }
-import ../main { inputs, listed, run_on, uneven_digits, with_tool }
+import ../main { inputs, listed, one_player, run_on, uneven_digits, with_tool }
 
 test "a comment doesn't swallow the areas after it, if lines end in CR alone" with scenarios {
   with_tool(() => {
@@ -51,6 +51,24 @@ test "widths for compatibility hanja and the Kelvin sign leave Hangul and K alon
       "gameplay: 2 problems",
       `  1. overflow, line 2: 김하늘 > name needs 61 px of width but has 50, which clips "김하늘"`,
       `  2. overflow, line 2: KKKK > name needs 56 px of width but has 50, which clips "KKKK"`,
+    ])
+  })
+}
+
+test "chars takes A-Z as three characters" with scenarios {
+  layout = `
+    screen width=1920 height=1080 font=body {
+      text WOLF width=39
+      text "A-Z" width=44
+    }
+    scene gameplay
+    `
+  widths = `font body height=20 { range " " "~" 10; chars A-Z 15 }`
+  with_tool(() => {
+    expect run_on(layout, one_player, widths: widths) == listed(1, [
+      "gameplay: 2 problems",
+      `  1. overflow, line 2: text needs 40 px of width but has 39, which clips "WOLF"`,
+      `  2. overflow, line 3: text needs 45 px of width but has 44, which clips "A-Z"`,
     ])
   })
 }

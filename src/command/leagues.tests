@@ -203,3 +203,22 @@ test "any league's list and drawing are what its matches give alone" (sample: le
       == sections.flat_map(section => section.pictures())
   })
 }
+
+test "a slip in a team's name makes another team" with scenarios {
+  layout = `
+    screen width=1920 height=1080 font=body {
+      each team { text "{team}" width=60 }
+    }
+    scene gameplay
+    `
+  roster = """
+    team,name,short_name
+    Waves,Echo,
+    waves,Lumi,
+    Tigers,Ash,
+    """
+  with_tool(() => {
+    expect run_on(layout, roster, as_league)
+      == listed(0, ["league: 3 teams, 6 matches", "gameplay: no problems"])
+  })
+}

@@ -1,6 +1,6 @@
 // The list, the drawing and the exit code, for the scenes that were asked for.
 import server/scenarios { CommandResult, read_file, run_command, start_command, write_file }
-import ../main { inputs, refused, saved_drawing, with_tool }
+import ../main { inputs, listed, one_player, refused, run_on, saved_drawing, with_tool }
 
 test "each scene's problems are listed" with scenarios {
   with_tool(() => {
@@ -91,5 +91,47 @@ test "a reader that goes away ends the tool with 141" with scenarios {
     process = start_command(inputs)
     process.close_output()
     expect process.wait_for_exit(1m) == 141
+  })
+}
+
+test "the list has odd pixels in the earliest child or gap, and centering rounded left"
+    with scenarios {
+  layout = `
+    screen width=101 height=60 font=body {
+      row width=fill { box id=first width=fill height=10; box id=second width=fill height=10 }
+      row width=fill align-x=spread { box width=10 height=10; box id=middle width=10 height=10; box width=10 height=10 }
+      box id=centered anchor=bottom width=10 height=10
+    }
+    scene gameplay
+    `
+  clear = "area lane x=40 y=0 width=20 height=60"
+  with_tool(() => {
+    expect run_on(layout, one_player, clear: clear) == listed(1, [
+      "gameplay: 4 problems",
+      "  1. obstruction, line 2: first covers 11x10 px of lane, at 40,0",
+      "  2. obstruction, line 2: second covers 9x10 px of lane, at 51,0",
+      "  3. obstruction, line 3: middle covers 10x10 px of lane, at 46,10",
+      "  4. obstruction, line 4: centered covers 10x10 px of lane, at 45,50",
+    ])
+  })
+}
+
+test "overlaps, panels that never appear and blank short names aren't listed" with scenarios {
+  layout = `
+    screen width=1920 height=1080 font=body {
+      each player { panel { name; box anchor=right width=20 height=20 } }
+      each player side=red role=mid { panel id=mvp hidden width=1 { name } }
+      panel id=spare hidden width=10 font=nope { text "{nmae}" }
+      each player side=red { text "{short_name}" width=0 }
+    }
+    scene gameplay show=mvp
+    `
+  roster = """
+    side,role,name,short_name
+    blue,mid,Nightingale,Night
+    red,Mid,Echo,
+    """
+  with_tool(() => {
+    expect run_on(layout, roster) == listed(0, ["gameplay: no problems"])
   })
 }

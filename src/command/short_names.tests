@@ -133,3 +133,48 @@ test "a child that crosses an edge has the space within its padding that isn't c
     ])
   })
 }
+
+test "in a child that's cut off, an anchored name has the padding too" with scenarios {
+  layout = `
+    screen width=1920 height=1080 font=body {
+      row id=lined width=110 { panel width=220 height=60 padding=10 { each player { name } } }
+      row id=exact width=110 { panel width=220 height=60 padding=10 { each player { name anchor=left } } }
+      row id=tight width=109 { panel width=220 height=60 padding=10 { each player { name anchor=left } } }
+    }
+    scene gameplay
+    `
+  with_tool(() => {
+    expect run_on(layout, one_player) == listed(1, [
+      "gameplay: 3 problems",
+      "  1. overflow, line 2: lined needs 220 px of width but has 110",
+      "  2. overflow, line 3: exact needs 220 px of width but has 110",
+      "  3. overflow, line 4: tight needs 220 px of width but has 109",
+      `  short name, line 2: "Night" for "Nightingale"`,
+      `  short name, line 4: "Night" for "Nightingale"`,
+    ])
+  })
+}
+
+test "a row shortens only the names that it has to, and lists five of the texts that it clips"
+    with scenarios {
+  layout = `
+    screen width=1920 height=1080 font=body {
+      row id=lineup width=190 { each player { name } }
+      row id=ticker width=10 { text a; text b; text c; text d; text e; text f; text g; text h }
+    }
+    scene gameplay
+    `
+  roster = """
+    name,short_name
+    Nightingale,Night
+    Wanderlust,Wand
+    Ash,Ashley
+    """
+  with_tool(() => {
+    expect run_on(layout, roster) == listed(1, [
+      "gameplay: 1 problem",
+      `  1. overflow, line 3: ticker needs 80 px of width but has 10, which clips "b", "c", "d", "e", "f" and 2 more`,
+      `  short name, line 2: "Wand" for "Wanderlust"`,
+    ])
+  })
+}

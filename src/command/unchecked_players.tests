@@ -1,6 +1,6 @@
 // The players whose names no checked scene shows.
 import server/scenarios { read_file }
-import ../main { listed, run_on, with_tool }
+import ../main { as_league, listed, refused, run_on, with_tool }
 import ../sketches { Row, Sketch }
 
 test "a player that no repeat picks is listed as not checked" with scenarios {
@@ -112,5 +112,36 @@ test "each row of any roster is either shown by name or listed, and never both" 
     sections = lines.filter(line => line.starts_with("s") or line.starts_with("  "))
     expect lines == sections + expected
     expect ran.exit_code == if sections.any(line => line.starts_with("  1. ")) { 1 } else { 0 }
+  })
+}
+
+test "a league lists rows that aren't checked, even if another row has the same name"
+    with scenarios {
+  layout = `
+    screen width=1920 height=1080 font=body {
+      each player side=blue job=player { name }
+      each player side=red job=coach { text "{short_name}" }
+    }
+    scene gameplay
+    `
+  roster = """
+    team,job,name,short_name
+    Tigers,coach,Echo,E
+    Tigers,player,Ash,
+
+    Waves,player,Echo,
+    Waves,coach,Lumi,L
+    """
+  with_tool(() => {
+    expect run_on(layout, roster, as_league) == listed(0, [
+      "league: 2 teams, 2 matches",
+      "gameplay: no problems",
+      `not checked: "Echo", roster line 2`,
+      `not checked: "Lumi", roster line 6`,
+    ])
+
+    // A value that nobody in the league has is refused.
+    expect run_on(layout.replace("job=player", "job=Player"), roster, as_league)
+      == refused("layout:2: no player has job=Player. If that's expected, add the word optional")
   })
 }
