@@ -1,6 +1,7 @@
 // Compares whole generated layouts with a slow model, which hands out one pixel at a time and
 // shares no code with the program.
 import ./drawing
+import ./layout_writer { Blocks, Id, Switches, Writable, list_setting, sources }
 import ./samples
 import ./svg_reader
 
@@ -24,7 +25,7 @@ data Shape {
   full: Letters,
   short: Letters,  // 0 if there's no short name.
   shown: Letters,
-  id: Small = 0,  // 0 if it has none.
+  id: Id = 0,
   digits: Digits? = none,
   wants_score: Bool = false,
   is_in_block: Bool = false,
@@ -56,35 +57,27 @@ fn Shape.keyword(self) -> Str {
   if @children.is_empty() { "box" } else { "column" }
 }
 
-// A shape that's in a block is added to `blocks`, unless the same one is there already.
-fn sources(shapes: [Shape], edit blocks: List<Text>) -> Text {
-  var text = ""
-  for shape in shapes {
-    source = shape.source(edit blocks)
-    if shape.is_in_block { blocks.push_unique(source) }
-    text.add(if blocks.find(source) is some(at) { "use b{at}\n" } else { source })
+Shape is Writable {
+  fn wants_block(self) -> Bool { @is_in_block }
+
+  fn source(self, edit blocks: Blocks) -> Text {
+    (x, y) = (@along[0], @along[1])
+    var text = "{@keyword()} padding={y.before},{x.after},{y.after},{x.before}"
+    for axis in 0..2 { text.add(@axis_source(axis)) }
+    if @is_hidden() { text.add(" hidden") }
+    if @id > 0 { text.add(" id=i{@id}") }
+    if @digits is some(digits) { text.add(" digits={digits.name}") }
+    if @is_anchored() {
+      edges = [side_word(y.edge, 1), side_word(x.edge, 0)].filter(word => word != "center")
+      text.add(
+        " anchor={if edges.is_empty() { "center" } else { edges.join("-") }} x={x.offset} y={y.offset}"
+      )
+    }
+
+    if @sort is :name { return "each player key={@full}_{@short} \{ {text} }" }
+    if @keyword() == "box" { return text }
+    "{text} gap={@gap} \{\n{sources(@children, edit blocks)}}"
   }
-
-  text
-}
-
-fn Shape.source(self, edit blocks: List<Text>) -> Text {
-  (x, y) = (@along[0], @along[1])
-  var text = "{@keyword()} padding={y.before},{x.after},{y.after},{x.before}"
-  for axis in 0..2 { text.add(@axis_source(axis)) }
-  if @is_hidden() { text.add(" hidden") }
-  if @id > 0 { text.add(" id=i{@id}") }
-  if @digits is some(digits) { text.add(" digits={digits.name}") }
-  if @is_anchored() {
-    edges = [side_word(y.edge, 1), side_word(x.edge, 0)].filter(word => word != "center")
-    text.add(
-      " anchor={if edges.is_empty() { "center" } else { edges.join("-") }} x={x.offset} y={y.offset}"
-    )
-  }
-
-  if @sort is :name { return "each player key={@full}_{@short} \{ {text} }\n" }
-  if @keyword() == "box" { return "{text}\n" }
-  "{text} gap={@gap} \{\n{sources(@children, edit blocks)}}\n"
 }
 
 fn Shape.axis_source(self, axis: Int) -> Text {
@@ -129,12 +122,8 @@ fn every_player() -> Text {
 
 // The model
 
-// What a scene does with each id, from i1 to i3.
-type Switch = leave | show | hide
-type Switches = [Switch; 3]
-
-fn Shape.is_in_scene(self, switches: Switches) -> Bool {
-  match if @id == 0 { Switch.leave } else { switches[@id - 1] } {
+fn Shape.is_in_scene(self, scene: Switches) -> Bool {
+  match if @id == 0 { layout_writer.Switch.leave } else { scene.by_id[@id - 1] } {
     :leave => not @is_hidden()
     :show => true
     :hide => false
@@ -143,21 +132,13 @@ fn Shape.is_in_scene(self, switches: Switches) -> Bool {
 
 // Deletes what's hidden, hands `digits` down, and puts anchored children last, as the program lists
 // them.
-fn visible(
-  shapes: [Shape],
-  switches: Switches = [:leave; 3],
-  digits: Digits? = none,
-) -> List<Shape> {
+fn visible(shapes: [Shape], scene: Switches = Switches {}, digits: Digits? = none) -> List<Shape> {
   shapes
-    .filter(shape => shape.is_in_scene(switches))
+    .filter(shape => shape.is_in_scene(scene))
     .map(shape => Shape { ..shape, digits: shape.digits else digits })
     .map(shape => Shape {
       ..shape,
-      children: if shape.sort is :name {
-        []
-      } else {
-        visible(shape.children, switches, shape.digits)
-      },
+      children: if shape.sort is :name { [] } else { visible(shape.children, scene, shape.digits) },
       is_panel: shape.keyword() != "column",  // A box is as visible as a panel.
     })
     .sorted_by(shape => shape.is_anchored())
@@ -472,17 +453,16 @@ fn everything(placed: Placed) -> List<Placed> {
   [placed] + placed.flow.flat_map(everything) + placed.anchored.flat_map(everything)
 }
 
-// The repeat that finds nobody lets a scene name any id.
-fn inputs_for(shapes: [Shape], width: Int, scenes: Str, clear: Str) -> Inputs {
-  var blocks = List<Text>()
+fn inputs_for(shapes: [Shape], width: Int, scenes: [Switches], clear: Str) -> Inputs {
+  var blocks = Blocks {}
   body = sources(shapes, edit blocks)
   overlay = """
-    {List.filled_by(blocks.size, at => "block b{at} \{ {blocks[at]} }\n").join("")}
+    {blocks.source()}
     screen width={width} height={screen_height} font=f \{
-      each player key=nobody optional \{ box id=i1; box id=i2; box id=i3 }
+      {layout_writer.ids_for_nobody}
       {body}
     }
-    {scenes}
+    {layout_writer.scene_sources(scenes)}
     """
   widths = "font f height={line_height} \{ range 0 z {letter_width}; chars 8 {widest_digit} }"
   samples.inputs(overlay, clear, every_player(), widths)
@@ -508,7 +488,7 @@ fn Checked.which_are_short(self) -> List<Bool> {
 }
 
 fn compare(shapes: [Shape], width: Int) {
-  inputs = inputs_for(shapes, width, "scene s", "")
+  inputs = inputs_for(shapes, width, [Switches {}], "")
   checked = check_trial(inputs, inputs.layout.scenes[0], :at_widest)
   compare_scene(checked, screen_around(visible(shapes)), width)
 }
@@ -665,20 +645,6 @@ fn Zone.source(self, name: Str, runs: [Run; 2]) -> Text {
   "area {name} {place}{list_setting("scenes", listed)}\n"
 }
 
-fn scene_source(name: Str, switches: Switches) -> Text {
-  var text = "scene {name}"
-  for switch in [Switch.show, :hide] {
-    ids = [1, 2, 3].filter(id => switches[id - 1] == switch).map(id => "i{id}")
-    text.add(list_setting(switch.name, ids))
-  }
-
-  "{text}\n"
-}
-
-fn list_setting(key: Str, items: [Text]) -> Text {
-  if items.is_empty() { "" } else { " {key}={items.join(",")}" }
-}
-
 fn pixels_of(runs: [Run; 2]) -> List<(Int, Int)> {
   (xs, ys) = (runs[0], runs[1])
   List.filled_by(xs.1 * ys.1, at => (xs.0 + at % xs.1, ys.0 + at / xs.1))
@@ -738,7 +704,7 @@ test "each scene of a layout with blocks and clear areas matches the model" (
   width = length + 1
   twice = Shape { ..first, is_in_block: true }
   shapes = [twice] + others.first_items(3) + [twice]
-  screens = scenes.map(switches => screen_around(visible(shapes, switches)))
+  screens = scenes.map(scene => screen_around(visible(shapes, scene)))
   places = [0, 1, 2].map(at => {
     zones[at].runs(modeled(screens[at], width, screens[at].names().map(_ => false)).runs, width)
   })
@@ -746,7 +712,7 @@ test "each scene of a layout with blocks and clear areas matches the model" (
   inputs = inputs_for(
     shapes,
     width,
-    [0, 1, 2].map(at => scene_source("s{at}", scenes[at])).join(""),
+    scenes,
     [0, 1, 2].map(at => zones[at].source("a{at}", places[at])).join(""),
   )
   for scene, screen in screens {

@@ -1,6 +1,7 @@
 // Wrong input, which ends the run with exit code 2.
 import server/scenarios { CommandResult, read_file, run_command, write_file }
 import ./leagues { blue_lineup, two_teams }
+import ../layout_writer { Switches }
 import ../main {
   as_league, by_role, inputs, listed, one_player, refused, run_on, sample_layout, saved_drawing,
   with_tool,
@@ -129,14 +130,15 @@ test "a scene can't show what's in a block that the screen never uses" with scen
 test "a scene of any layout is refused, or has each id that it shows unless a repeat found nobody" (
   body: List<Sketch>,
   unused: List<Sketch>,
-  scenes: [sketches.Scene; 2],
+  scenes: [Switches; 2],
   is_second_asked: Bool,
   rows: [Row; 2],
 ) with scenarios {
   asked = if is_second_asked { 1 } else { 0 }
-  missing =
-    [0, 1].flat_map(at => scenes[at].missing_ids(body).map(id => cannot_show(at + 1, "i{id}")))
-  possible = scenes.map(scene => scene.without_missing_ids(body))
+  missing = [0, 1].flat_map(
+    at => sketches.missing_ids(scenes[at], body).map(id => cannot_show(at + 1, "i{id}"))
+  )
+  possible = scenes.map(scene => sketches.without_missing_ids(scene, body))
   with_tool(() => {
     (roster, options) = (sketches.roster_source(rows, "\n"), " --scene s{asked}")
     if missing.first() is some(refusal) {

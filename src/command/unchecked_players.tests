@@ -1,5 +1,6 @@
 // The players whose names no checked scene shows.
 import server/scenarios { read_file }
+import ../layout_writer { Switches }
 import ../main { as_league, listed, refused, run_on, with_tool }
 import ../sketches { Row, Sketch }
 
@@ -87,7 +88,7 @@ test "a name that isn't checked can't add a line to the list" with scenarios {
 
 test "each row of any roster is either shown by name or listed, and never both" (
   body: List<Sketch>,
-  scenes: [sketches.Scene; 2],
+  scenes: [Switches; 2],
   is_asked: [Bool; 2],
   rows: [Row; 4],
   is_from_windows: Bool,
@@ -104,7 +105,7 @@ test "each row of any roster is either shown by name or listed, and never both" 
 
   with_tool(() => {
     ran = run_on(
-      sketches.layout_source(body, scenes, extra: sketches.ids_for_nobody),
+      sketches.layout_source(body, scenes, extra: layout_writer.ids_for_nobody),
       sketches.roster_source(rows, if is_from_windows { "\r\n" } else { "\n" }),
       asked.map(at => " --scene s{at}").join(""),
     )
