@@ -2,8 +2,7 @@
 // shares no code with the program.
 import ./drawing
 import ./layout_writer { Blocks, Id, Switches, Writable, list_setting, sources }
-import ./samples
-import ./svg_reader
+import ./samples { everything }
 
 type Small = Int where 0 <= it <= 3
 type Letters = Int where 0 <= it <= 8
@@ -449,10 +448,6 @@ fn Shape.shortfalls(self, runs: [Run; 2]) -> List<Text> {
 
 // The comparison
 
-fn everything(placed: Placed) -> List<Placed> {
-  [placed] + placed.flow.flat_map(everything) + placed.anchored.flat_map(everything)
-}
-
 fn inputs_for(shapes: [Shape], width: Int, scenes: [Switches], clear: Str) -> Inputs {
   var blocks = Blocks {}
   body = sources(shapes, edit blocks)
@@ -662,37 +657,6 @@ fn Checked.covered_pixels(self, area: Str) -> Set<(Int, Int)> {
   }))
 }
 
-// After its background, the drawing has each element and its text, each area and each problem.
-fn Checked.expect_all_drawn(self) {
-  elements = everything(@screen).flat_map(placed => {
-    if placed.text is some(text) { [placed.rect, text.rect] } else { [placed.rect] }
-  })
-
-  rects = elements + @areas.map(area => area.rect) + @problems.map(problem => problem.rect)
-  drawn = drawing.svg(@screen.rect, [self]).split_text("<rect ").map(tag => Text(tag.cut('>').0))
-  expect drawn[2..] == rects.map(rect => {
-    "x=\"{rect.x.start}\" y=\"{rect.y.start}\" width=\"{rect.x.size}\" height=\"{rect.y.size}\""
-  })
-}
-
-// Whichever of an element's shapes the pointer is on, it gives that element's size and position.
-// A text has three, which are its outline, its shading and its letters.
-fn Checked.expect_tips(self) {
-  expected = everything(@screen).flat_map(placed => {
-    (x, y) = (placed.rect.x, placed.rect.y)
-    tip = "{placed.origin.title}: {x.size}x{y.size} at {x.start},{y.start}"
-    if placed.text is some(text) {
-      List.filled(3, "{tip}, \"{text.label.full.text}\"")
-    } else {
-      [tip]
-    }
-  })
-
-  // The background and the heading come first.
-  expect svg_reader.tips_in(drawing.svg(@screen.rect, [self]))[2..].first_items(expected.size)
-    == expected
-}
-
 test "each scene of a layout with blocks and clear areas matches the model" (
   first: Shape,
   others: List<Shape>,
@@ -722,8 +686,8 @@ test "each scene of a layout with blocks and clear areas matches the model" (
       == if widest.problems.size == 0 and typed.problems.size > 0 { typed } else { widest }
 
     for (checked, shape) in [(widest, screen), (typed, screen.as_typed())] {
-      checked.expect_all_drawn()
-      checked.expect_tips()
+      drawing.expect_all_drawn(checked)
+      drawing.expect_tips(checked)
       overflowing = checked.problems.filter(problem => problem.kind is :overflow)
       compare_scene(Checked { ..checked, problems: overflowing }, shape, width)
 

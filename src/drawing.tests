@@ -1,6 +1,7 @@
 import ./checking { ProblemKind }
 import ./geometry { rect }
-import ./samples { screen_with }
+import ./samples { everything, screen_with }
+import ./svg_reader
 
 fn drawn(body: Str, areas: [Area] = [], problems: [Problem] = []) -> Text {
   screen = screen_with(body)
@@ -81,4 +82,38 @@ test "numbers that have room stay at their problems' corners" {
 
 test "a number is still drawn when its line of the screen is full" {
   expect number_discs(List.filled(40, (ProblemKind.overflow, rect(0, 0, 5, 5)))).size == 40
+}
+
+// checking.tests runs these two checks on every generated scene.
+
+// After its background, the drawing has each element and its text, each area and each problem.
+pub fn expect_all_drawn(checked: Checked) {
+  elements = everything(checked.screen).flat_map(placed => {
+    if placed.text is some(text) { [placed.rect, text.rect] } else { [placed.rect] }
+  })
+
+  rects =
+    elements + checked.areas.map(area => area.rect) + checked.problems.map(problem => problem.rect)
+  tags = svg(checked.screen.rect, [checked]).split_text("<rect ").map(tag => Text(tag.cut('>').0))
+  expect tags[2..] == rects.map(rect => {
+    "x=\"{rect.x.start}\" y=\"{rect.y.start}\" width=\"{rect.x.size}\" height=\"{rect.y.size}\""
+  })
+}
+
+// Whichever of an element's shapes the pointer is on, it gives that element's size and position.
+// A text has three, which are its outline, its shading and its letters.
+pub fn expect_tips(checked: Checked) {
+  expected = everything(checked.screen).flat_map(placed => {
+    (x, y) = (placed.rect.x, placed.rect.y)
+    tip = "{placed.origin.title}: {x.size}x{y.size} at {x.start},{y.start}"
+    if placed.text is some(text) {
+      List.filled(3, "{tip}, \"{text.label.full.text}\"")
+    } else {
+      [tip]
+    }
+  })
+
+  // The background and the heading come first.
+  expect svg_reader.tips_in(svg(checked.screen.rect, [checked]))[2..].first_items(expected.size)
+    == expected
 }

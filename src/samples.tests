@@ -53,3 +53,8 @@ pub fn checked(body: Str, clear: Str) -> Checked {
   given = inputs(layout_with(body), clear)
   checking.check(given, given.layout.scenes[0])
 }
+
+// This element and all those inside it, in the order that they're drawn.
+pub fn everything(placed: Placed) -> List<Placed> {
+  [placed] + placed.flow.flat_map(everything) + placed.anchored.flat_map(everything)
+}
