@@ -1,166 +1,91 @@
 // Compares whole generated layouts with a slow model, which hands out one pixel at a time and
 // shares no code with the program.
 import ./drawing
-import ./layout_writer { Blocks, Id, Switches, Writable, list_setting, sources }
+import ./layout_writer { Switch, Switches, list_setting }
 import ./samples { everything }
-
-type Small = Int where 0 <= it <= 3
-type Letters = Int where 0 <= it <= 8
-type Length = Int where 0 <= it <= 120
-type Offset = Int where -3 <= it <= 3
-type Rule = contents | fill | exactly(Length) | at_least(Length) | at_most(Length)
-type Side = start | center | end | spread
-type Sort = panel | row | name
-type Digits = exact | widest
-
-data Along { rule: Rule, before: Small, after: Small, align: Side, edge: Side, offset: Offset }
-
-// Each array has the horizontal value and then the vertical one.
-data Shape {
-  sort: Sort,
-  along: [Along; 2],
-  gap: Small,
-  oddity: Small,
-  full: Letters,
-  short: Letters,  // 0 if there's no short name.
-  shown: Letters,
-  id: Id = 0,
-  digits: Digits? = none,
-  wants_score: Bool = false,
-  is_in_block: Bool = false,
-  is_panel: Bool = true,  // Or else a panel is written as a column, or as a box if it's empty.
-  children: List<Shape>,
-}
-
-fn Shape.is_hidden(self) -> Bool { @oddity == 2 and @gap > 1 }
-fn Shape.is_anchored(self) -> Bool { @oddity == 3 }
-
-// A name with no short form can be written as a text, with a score of 1 after it.
-fn Shape.has_score(self) -> Bool { @sort is :name and @short == 0 and @wants_score }
-
-fn Shape.main_axis(self) -> Int {
-  if @sort is :row { 0 } else { 1 }
-}
-
-fn Shape.flow(self) -> List<Shape> { @children.filter(child => not child.is_anchored()) }
-
-const letter_width = 4  // The 1 that ends each name has this width too.
-const widest_digit = 7
-const line_height = 2
-
-// Writing a shape in the notation
-
-fn Shape.keyword(self) -> Str {
-  if @has_score() { return `text "{name}1"` }
-  if @sort is not :panel or @is_panel { return @sort.name }
-  if @children.is_empty() { "box" } else { "column" }
-}
-
-Shape is Writable {
-  fn wants_block(self) -> Bool { @is_in_block }
-
-  fn source(self, edit blocks: Blocks) -> Text {
-    (x, y) = (@along[0], @along[1])
-    var text = "{@keyword()} padding={y.before},{x.after},{y.after},{x.before}"
-    for axis in 0..2 { text.add(@axis_source(axis)) }
-    if @is_hidden() { text.add(" hidden") }
-    if @id > 0 { text.add(" id=i{@id}") }
-    if @digits is some(digits) { text.add(" digits={digits.name}") }
-    if @is_anchored() {
-      edges = [side_word(y.edge, 1), side_word(x.edge, 0)].filter(word => word != "center")
-      text.add(
-        " anchor={if edges.is_empty() { "center" } else { edges.join("-") }} x={x.offset} y={y.offset}"
-      )
-    }
-
-    if @sort is :name { return "each player key={@full}_{@short} \{ {text} }" }
-    if @keyword() == "box" { return text }
-    "{text} gap={@gap} \{\n{sources(@children, edit blocks)}}"
-  }
-}
-
-fn Shape.axis_source(self, axis: Int) -> Text {
-  along = @along[axis]
-  key = ["width", "height"][axis]
-  size: Text = match along.rule {
-    :contents => ""
-    :fill => " {key}=fill"
-    :exactly(length) => " {key}={length}"
-    :at_least(length) => " {key}={length}.."
-    :at_most(length) => " {key}=..{length}"
-  }
-
-  is_container = @sort is not :name and @keyword() != "box"
-  spreads = along.align is :spread and is_container and axis == @main_axis()
-  "{size} align-{["x", "y"][axis]}={if spreads { "spread" } else { side_word(along.align, axis) }}"
-}
-
-fn side_word(side: Side, axis: Int) -> Text {
-  match side {
-    :start | :spread => ["left", "top"][axis]
-    :center => "center"
-    :end => ["right", "bottom"][axis]
-  }
-}
-
-fn name_of(letter: Str, size: Int) -> Text {
-  if size == 0 { "" } else { "{letter.repeat(size - 1)}1" }
-}
-
-// A full name has one letter more than its number, since it can't be empty.
-fn every_player() -> Text {
-  var text = "key,name,short_name\n"
-  for full in 0..=8 {
-    for short in 0..=8 {
-      text.add("{full}_{short},{name_of("f", full + 1)},{name_of("s", short)}\n")
-    }
-  }
-
-  text
+import ./shapes {
+  Along, Digits, FullLetters, Length, Offset, Shape, ShortLetters, Small, Sort, inputs_for,
+  letter_width, line_height, screen_height, widest_digit,
 }
 
 // The model
 
-fn Shape.is_in_scene(self, scene: Switches) -> Bool {
-  match if @id == 0 { layout_writer.Switch.leave } else { scene.by_id[@id - 1] } {
+// A shape as one scene has it.
+data Element {
+  sort: Sort,
+  along: [Along; 2],
+  gap: Int = 0,
+  is_anchored: Bool = false,
+  is_painted: Bool = false,
+  full_name: Text = "",
+  short_name: Text = "",
+  is_short: Bool = false,  // Whether the short name is the one that's shown.
+  score: Digits? = none,   // How the score after the name is measured, if there is one.
+  children: List<Element> = [],
+}
+
+fn screen_of(shapes: [Shape], scene: Switches = Switches {}) -> Element {
+  plain = Along { rule: :contents, before: 0, after: 0, align: :start, edge: :start, offset: 0 }
+  Element { sort: :panel, along: [plain, plain], children: elements_of(shapes, scene, :exact) }
+}
+
+// Leaves out what's hidden, hands `digits` down, and puts anchored children last, as the program
+// lists them.
+fn elements_of(shapes: [Shape], scene: Switches, outer_digits: Digits) -> List<Element> {
+  elements = shapes.filter(shape => shape.is_in(scene)).map(shape => {
+    digits = shape.digits else outer_digits
+    Element {
+      sort: shape.sort,
+      along: shape.along,
+      gap: shape.gap,
+      is_anchored: shape.is_anchored(),
+      is_painted: shape.keyword() is "panel" | "box",
+      full_name: shape.full_name(),
+      short_name: shape.short_name(),
+      score: if shape.has_score() { digits } else { none },
+      children: if shape.sort is :name { [] } else { elements_of(shape.children, scene, digits) },
+    }
+  })
+
+  elements.sorted_by(element => element.is_anchored)
+}
+
+fn Shape.is_in(self, scene: Switches) -> Bool {
+  match if @id == 0 { Switch.leave } else { scene.by_id[@id - 1] } {
     :leave => not @is_hidden()
     :show => true
     :hide => false
   }
 }
 
-// Deletes what's hidden, hands `digits` down, and puts anchored children last, as the program lists
-// them.
-fn visible(shapes: [Shape], scene: Switches = Switches {}, digits: Digits? = none) -> List<Shape> {
-  shapes
-    .filter(shape => shape.is_in_scene(scene))
-    .map(shape => Shape { ..shape, digits: shape.digits else digits })
-    .map(shape => Shape {
-      ..shape,
-      children: if shape.sort is :name { [] } else { visible(shape.children, scene, shape.digits) },
-      is_panel: shape.keyword() != "column",  // A box is as visible as a panel.
-    })
-    .sorted_by(shape => shape.is_anchored())
+fn Element.as_typed(self) -> Element {
+  score = @score.map(_ => Digits.exact)
+  Element { ..self, score, children: @children.map(child => child.as_typed()) }
 }
 
-fn Shape.as_typed(self) -> Shape {
-  Shape { ..self, digits: none, children: @children.map(child => child.as_typed()) }
+fn Element.flow(self) -> List<Element> { @children.filter(child => not child.is_anchored) }
+
+fn Element.shown_name(self) -> Str {
+  if @is_short { @short_name } else { @full_name }
 }
 
-// `shown` is 1 for a short name and 0 for a full one.
-fn Shape.text_size(self, axis: Int) -> Int {
+fn Element.text_size(self, axis: Int) -> Int {
   if axis == 1 { return line_height }
 
-  name = letter_width * if @shown == 1 { @short } else { @full + 1 }
-  if not @has_score() { return name }
-  name + if @digits is some(:widest) { widest_digit } else { letter_width }
+  score_width = match @score {
+    none => 0
+    some(:exact) => letter_width
+    some(:widest) => widest_digit
+  }
+
+  letter_width * @shown_name().size + score_width
 }
 
-fn Shape.needs(self, axis: Int) -> Int {
+fn Element.needs(self, axis: Int) -> Int {
   sizes = @flow().map(child => child.size(axis))
   contents = if @sort is :name {
     @text_size(axis)
-  } else if axis == @main_axis() {
+  } else if axis == @sort.main_axis() {
     sizes.sum() + @gap * max(sizes.size - 1, 0)
   } else {
     sizes.max() else 0
@@ -169,7 +94,7 @@ fn Shape.needs(self, axis: Int) -> Int {
   @along[axis].before + contents + @along[axis].after
 }
 
-fn Shape.size(self, axis: Int) -> Int {
+fn Element.size(self, axis: Int) -> Int {
   match @along[axis].rule {
     :contents | :fill => @needs(axis)
     :exactly(length) => length
@@ -181,7 +106,7 @@ fn Shape.size(self, axis: Int) -> Int {
 // A start and a size.
 type Run = (Int, Int)
 
-fn Shape.lined_up(self, run: Run, axis: Int, children: [Shape]) -> List<Run> {
+fn Element.lined_up(self, run: Run, axis: Int, children: [Element]) -> List<Run> {
   along = @along[axis]
   var sizes = children.map(child => child.size(axis)), lead: Int = along.before
   var gaps = List.filled(max(children.size - 1, 0), Int(@gap))
@@ -200,7 +125,7 @@ fn Shape.lined_up(self, run: Run, axis: Int, children: [Shape]) -> List<Run> {
   List.filled_by(sizes.size, at => (run.0 + lead + sizes[..at].sum() + gaps[..at].sum(), sizes[at]))
 }
 
-fn Shape.pinned_at(self, run: Run, axis: Int, size: Int) -> Int {
+fn Element.pinned_at(self, run: Run, axis: Int, size: Int) -> Int {
   along = @along[axis]
   match along.edge {
     :start | :spread => run.0 + along.offset
@@ -210,7 +135,7 @@ fn Shape.pinned_at(self, run: Run, axis: Int, size: Int) -> Int {
 }
 
 // One that fills grows until it would cross an edge that it isn't anchored to.
-fn Shape.pinned(self, run: Run, axis: Int) -> Run {
+fn Element.pinned(self, run: Run, axis: Int) -> Run {
   edge = @along[axis].edge
   var size = @size(axis)
   while @along[axis].rule is :fill {
@@ -223,8 +148,8 @@ fn Shape.pinned(self, run: Run, axis: Int) -> Run {
   (@pinned_at(run, axis, size), size)
 }
 
-fn Shape.child_runs(self, run: Run, axis: Int) -> List<Run> {
-  flow = if axis == @main_axis() {
+fn Element.child_runs(self, run: Run, axis: Int) -> List<Run> {
+  flow = if axis == @sort.main_axis() {
     @lined_up(run, axis, @flow())
   } else {
     @flow().map(child => @lined_up(run, axis, [child])[0])
@@ -234,16 +159,16 @@ fn Shape.child_runs(self, run: Run, axis: Int) -> List<Run> {
 }
 
 // Where a name's letters are in its element.
-fn Shape.ink(self, run: Run, axis: Int) -> Run {
+fn Element.ink(self, run: Run, axis: Int) -> Run {
   along = Along { ..@along[axis], rule: :exactly(@text_size(axis)) }
-  @lined_up(run, axis, [Shape { ..self, along: [along, along] }])[0]
+  @lined_up(run, axis, [Element { ..self, along: [along, along] }])[0]
 }
 
 data Outcome { runs: List<[Run; 2]> = [], painted: List<[Run; 2]> = [], overflows: Int = 0 }
 
-fn Shape.lay_out(self, runs: [Run; 2], edit outcome: Outcome) {
+fn Element.lay_out(self, runs: [Run; 2], edit outcome: Outcome) {
   outcome.runs.push(runs)
-  if @sort is :panel and @is_panel { outcome.painted.push(runs) }
+  if @is_painted { outcome.painted.push(runs) }
   if @sort is :name { outcome.painted.push([@ink(runs[0], 0), @ink(runs[1], 1)]) }
   outcome.overflows += [0, 1].count(axis => @needs(axis) > runs[axis].1)
 
@@ -254,31 +179,29 @@ fn Shape.lay_out(self, runs: [Run; 2], edit outcome: Outcome) {
       inner[axis].0 < runs[axis].0 or inner[axis].0 + inner[axis].1 > runs[axis].0 + runs[axis].1
     })
 
-    if child.is_anchored() and is_out { outcome.overflows += 1 }
+    if child.is_anchored and is_out { outcome.overflows += 1 }
     child.lay_out(inner, edit outcome)
   }
 }
 
-fn Shape.choose_names(edit self, is_short: [Bool], edit next: Int) {
+fn Element.choose_names(edit self, is_short: [Bool], edit next: Int) {
   if @sort is :name {
-    @shown = if is_short[next] { 1 } else { 0 }
+    @is_short = is_short[next]
     next += 1
   }
 
   for edit child in @children { child.choose_names(is_short, edit next) }
 }
 
-fn Shape.names(self) -> List<Shape> {
+fn Element.names(self) -> List<Element> {
   if @sort is :name { [self] } else { @children.flat_map(child => child.names()) }
 }
 
-fn Shape.has_anchors(self) -> Bool {
-  @children.any(child => child.is_anchored() or child.has_anchors())
+fn Element.has_anchors(self) -> Bool {
+  @children.any(child => child.is_anchored or child.has_anchors())
 }
 
-const screen_height = 400
-
-fn modeled(screen: Shape, width: Int, is_short: [Bool]) -> Outcome {
+fn modeled(screen: Element, width: Int, is_short: [Bool]) -> Outcome {
   var outcome = Outcome {}
   screen.with_names(is_short).lay_out([(0, width), (0, screen_height)], edit outcome)
   outcome
@@ -286,14 +209,14 @@ fn modeled(screen: Shape, width: Int, is_short: [Bool]) -> Outcome {
 
 // The model of which names give way
 
-fn Shape.with_names(take self, is_short: [Bool]) -> Shape {
+fn Element.with_names(take self, is_short: [Bool]) -> Element {
   var next = 0
   @choose_names(is_short, edit next)
   self
 }
 
-fn Shape.can_shorten(self) -> Bool { 0 < @short <= @full }
-fn Shape.shortest(self) -> Shape { @with_names(@names().map(name => name.can_shorten())) }
+fn Element.can_shorten(self) -> Bool { 0 < @short_name.size < @full_name.size }
+fn Element.shortest(self) -> Element { @with_names(@names().map(name => name.can_shorten())) }
 
 // How many of a run's pixels are in all of `bounds`.
 fn pixels_inside(run: Run, bounds: [Run]) -> Int {
@@ -312,12 +235,12 @@ data Room {
   contents_limit: Int? = none,
 }
 
-fn Shape.within_padding(self, run: Run) -> Run {
+fn Element.within_padding(self, run: Run) -> Run {
   (run.0 + @along[0].before, max(run.1 - @along[0].before - @along[0].after, 0))
 }
 
 // Says for each name whether it has to be short, given the names before it as they're shown.
-fn Shape.must_be_short(self, run: Run, room: Room) -> List<Bool> {
+fn Element.must_be_short(self, run: Run, room: Room) -> List<Bool> {
   along = @along[0]
   allowed = match along.rule {
     :contents | :fill => room.width
@@ -340,7 +263,7 @@ fn Shape.must_be_short(self, run: Run, room: Room) -> List<Bool> {
   for at, child in @children {
     least = child.shortest().size(0)
     inside = pixels_inside(runs[at], bounds)
-    given = if child.is_anchored() {
+    given = if child.is_anchored {
       child.anchored_room(run, room)
     } else if @sort is not :row {
       Room { ..room, width: width - padding, bounds }
@@ -361,26 +284,26 @@ fn Shape.must_be_short(self, run: Run, room: Room) -> List<Bool> {
 }
 
 // It has what it would take if it filled, or the part of it that's inside if that's more.
-fn Shape.anchored_room(self, container: Run, room: Room) -> Room {
+fn Element.anchored_room(self, container: Run, room: Room) -> Room {
   bounds = room.bounds + [container]
   filler = Along { ..@along[0], rule: :fill, before: 0, after: 0 }
-  empty = Shape { ..self, sort: :panel, along: [filler, filler], children: [] }
+  empty = Element { ..self, sort: :panel, along: [filler, filler], children: [] }
   width = max(empty.pinned(container, 0).1, pixels_inside(@pinned(container, 0), bounds))
   Room { ..room, width, bounds, contents_limit: room.anchored_limit }
 }
 
 // The harm, whatever the rule: a short name in a row's child that's wholly inside, though the full
 // one would make nothing in that child overflow.
-fn Shape.expect_no_needless_short_name(self, run: Run, outer: [Run]) {
+fn Element.expect_no_needless_short_name(self, run: Run, outer: [Run]) {
   along = @along[0]
   runs = @child_runs(run, 0)
   for at, child in @children {
     padded = (run.0 + along.before, run.1 - along.before - along.after)
-    bounds = outer + [if child.is_anchored() { run } else { padded }]
+    bounds = outer + [if child.is_anchored { run } else { padded }]
     child.expect_no_needless_short_name(runs[at], bounds)
     if @sort is not :row or pixels_inside(runs[at], bounds) < runs[at].1 { continue }
 
-    is_short = child.names().map(name => name.shown == 1)
+    is_short = child.names().map(name => name.is_short)
     for name, was_short in is_short {
       var restored = copy is_short
       restored[name] = false
@@ -389,7 +312,7 @@ fn Shape.expect_no_needless_short_name(self, run: Run, outer: [Run]) {
   }
 }
 
-fn Shape.overflows_width(self, run: Run) -> Bool {
+fn Element.overflows_width(self, run: Run) -> Bool {
   if @needs(0) > run.1 { return true }
 
   for at, inner in @child_runs(run, 0) {
@@ -400,7 +323,7 @@ fn Shape.overflows_width(self, run: Run) -> Bool {
 }
 
 // By how many pixels each element's contents are too wide for it.
-fn Shape.excess_widths(self, run: Run) -> List<Int> {
+fn Element.excess_widths(self, run: Run) -> List<Int> {
   var excess = List.filled(1, max(@needs(0) - run.1, 0))
   for at, inner in @child_runs(run, 0) { excess.append(@children[at].excess_widths(inner)) }
   excess
@@ -408,33 +331,32 @@ fn Shape.excess_widths(self, run: Run) -> List<Int> {
 
 // The model of what the list says
 
-fn Shape.shown_text(self) -> Text {
-  name = if @shown == 1 { name_of("s", @short) } else { name_of("f", @full + 1) }
-  if @has_score() { "{name}1" } else { name }
+fn Element.shown_text(self) -> Text {
+  if @score is none { @shown_name() } else { "{@shown_name()}1" }
 }
 
-fn Shape.placed_children(self, runs: [Run; 2]) -> List<(Shape, [Run; 2])> {
+fn Element.placed_children(self, runs: [Run; 2]) -> List<(Element, [Run; 2])> {
   (xs, ys) = (@child_runs(runs[0], 0), @child_runs(runs[1], 1))
   List.filled_by(@children.size, at => (@children[at], [xs[at], ys[at]]))
 }
 
 // Every name in this shape, with where its letters are on one axis.
-fn Shape.letters(self, runs: [Run; 2], axis: Int) -> List<(Text, Run)> {
+fn Element.letters(self, runs: [Run; 2], axis: Int) -> List<(Text, Run)> {
   if @sort is :name { return [(@shown_text(), @ink(runs[axis], axis))] }
   @placed_children(runs).flat_map(((child, inner)) => child.letters(inner, axis))
 }
 
 // An overflow clips each name that ends past the padding, apart from those in the element's own
 // anchored children, which ignore that padding.
-fn Shape.clipped(self, runs: [Run; 2], axis: Int) -> List<Text> {
+fn Element.clipped(self, runs: [Run; 2], axis: Int) -> List<Text> {
   end = runs[axis].0 + runs[axis].1 - @along[axis].after
-  Shape { ..self, children: @flow() }.letters(runs, axis)
+  Element { ..self, children: @flow() }.letters(runs, axis)
     .filter(((_, ink)) => ink.0 + ink.1 > end)
     .map(((text, _)) => "\"{text}\"")
 }
 
 // What's said of each element that's too small.
-fn Shape.shortfalls(self, runs: [Run; 2]) -> List<Text> {
+fn Element.shortfalls(self, runs: [Run; 2]) -> List<Text> {
   own = [0, 1].filter(axis => @needs(axis) > runs[axis].1).map(axis => {
     names = @clipped(runs, axis)
     var line = "needs {@needs(axis)} px of {["width", "height"][axis]} but has {runs[axis].1}"
@@ -448,36 +370,6 @@ fn Shape.shortfalls(self, runs: [Run; 2]) -> List<Text> {
 
 // The comparison
 
-fn inputs_for(shapes: [Shape], width: Int, scenes: [Switches], clear: Str) -> Inputs {
-  var blocks = Blocks {}
-  body = sources(shapes, edit blocks)
-  overlay = """
-    {blocks.source()}
-    screen width={width} height={screen_height} font=f \{
-      {layout_writer.ids_for_nobody}
-      {body}
-    }
-    {layout_writer.scene_sources(scenes)}
-    """
-  widths = "font f height={line_height} \{ range 0 z {letter_width}; chars 8 {widest_digit} }"
-  samples.inputs(overlay, clear, every_player(), widths)
-}
-
-fn screen_around(children: List<Shape>) -> Shape {
-  plain = Along { rule: :contents, before: 0, after: 0, align: :start, edge: :start, offset: 0 }
-  Shape {
-    sort: :panel,
-    along: [plain, plain],
-    gap: 0,
-    oddity: 0,
-    full: 0,
-    short: 0,
-    shown: 0,
-    is_panel: false,
-    children,
-  }
-}
-
 fn Checked.which_are_short(self) -> List<Bool> {
   everything(@screen).filter_map(placed => placed.text.map(text => text.is_short()))
 }
@@ -485,10 +377,10 @@ fn Checked.which_are_short(self) -> List<Bool> {
 fn compare(shapes: [Shape], width: Int) {
   inputs = inputs_for(shapes, width, [Switches {}], "")
   checked = check_trial(inputs, inputs.layout.scenes[0], :at_widest)
-  compare_scene(checked, screen_around(visible(shapes)), width)
+  compare_scene(checked, screen_of(shapes), width)
 }
 
-fn compare_scene(checked: Checked, screen: Shape, width: Int) {
+fn compare_scene(checked: Checked, screen: Element, width: Int) {
   elements = everything(checked.screen)
   is_short = checked.which_are_short()
 
@@ -536,7 +428,9 @@ test "any layout matches the model" (shapes: List<Shape>, width: Length) {
 // Generated layouts mostly overflow somewhere, which would excuse any short name. These ones have
 // only one bound, which is tried at several widths below what the full names need.
 fn loosened(shape: Shape) -> Shape {
-  var loose = Shape { ..shape, oddity: 0, children: shape.children.map(loosened) }
+  var loose = Shape { ..shape, children: shape.children.map(loosened) }
+  loose.set_anchored(false)
+  loose.unhide()
   for edit along in loose.along {
     if along.rule is not :fill { along.rule = :contents }
   }
@@ -549,9 +443,7 @@ type Squeeze = screen | fixed_width | max_width | anchor
 test "names give way as their room narrows" (squeeze: Squeeze, shape: Shape, more: List<Shape>) {
   set_time_limit(120s)
   var row = loosened(Shape { ..shape, sort: :row, children: shape.children + more.first_items(4) })
-  var widest = copy visible([row])[0], next = 0
-  widest.choose_names(widest.names().map(_ => false), edit next)
-  natural = widest.size(0)
+  natural = screen_of([row]).children[0].size(0)
   for step in 0..6 {
     room = max(natural - step * step, 1)
     length = min(room, 120)
@@ -559,7 +451,7 @@ test "names give way as their room narrows" (squeeze: Squeeze, shape: Shape, mor
       :screen => {}
       :fixed_width => row.along[0].rule = :exactly(length)
       :max_width => row.along[0].rule = :at_most(length)
-      :anchor => row.oddity = 3
+      :anchor => row.set_anchored(true)
     }
 
     compare([row], if squeeze is (:screen | :anchor) { room } else { natural + 9 })
@@ -569,21 +461,24 @@ test "names give way as their room narrows" (squeeze: Squeeze, shape: Shape, mor
 // A lineup is a column of cards, each a row of names, beside a name that can't be shortened.
 // Most of its names have room, so that it matters where it's cut off.
 data Lineup { shape: Shape, cards: List<Card> }
-data Card { shape: Shape, names: List<(Letters, Letters)> }
+data Card { shape: Shape, names: List<(FullLetters, ShortLetters)> }
 
 fn Lineup.column(self, keeps_widths: Bool) -> Shape {
-  (full, gap) = (@shape.full, @shape.gap % 2)
   blank = Shape { ..loosened(@shape), sort: :name, children: [] }
   cards = @cards.first_items(3).map(card => {
-    names = card.names.first_items(2)
-      .map(((letters, short)) => { Shape { ..blank, full: letters, short: 1 + short % 3 } })
+    var shape = if keeps_widths { card.shape } else { loosened(card.shape) }
+    if shape.sort is :name { shape.sort = :row }
+    shape.gap = @shape.gap % 2
+    shape.unhide()
+    shape.children = card.names.first_items(2).map(((full_letters, short_letters)) => {
+      Shape { ..blank, full_letters, short_letters: 1 + short_letters % 3 }
+    })
 
-    base = if keeps_widths { card.shape } else { loosened(card.shape) }
-    Shape { ..base, sort: if base.sort is :panel { :panel } else { :row }, gap, children: names }
+    shape
   })
 
-  base = if keeps_widths { @shape } else { blank }
-  Shape { ..base, sort: :panel, oddity: 0, children: cards + [Shape { ..blank, full, short: 0 }] }
+  along = if keeps_widths { @shape.along } else { blank.along }
+  Shape { ..blank, sort: :panel, along, children: cards + [Shape { ..blank, short_letters: 0 }] }
 }
 
 test "names in lineups that are cut off at either side" (
@@ -597,7 +492,7 @@ test "names in lineups that are cut off at either side" (
   row = Shape { ..loosened(lineups[0].shape), sort: :row, children: columns }
   var panel = Shape { ..row, sort: :panel, children: [row] }
   panel.along[0] = Along { ..frame, rule: :contents }
-  least = visible([panel])[0].shortest().size(0)
+  least = screen_of([panel]).children[0].shortest().size(0)
   for step in 1..8 {
     room = max(least * step / 8, 1)
     length = min(room, 120)
@@ -605,7 +500,7 @@ test "names in lineups that are cut off at either side" (
       :screen => {}
       :fixed_width => panel.along[0].rule = :exactly(length)
       :max_width => panel.children[0].along[0].rule = :at_most(length)
-      :anchor => panel.oddity = 3
+      :anchor => panel.set_anchored(true)
     }
 
     compare([panel], if squeeze is (:screen | :anchor) { room } else { least + 9 })
@@ -614,9 +509,11 @@ test "names in lineups that are cut off at either side" (
 
 // Scenes and clear areas
 
+type Position = Int where 1 <= it <= 9
+
 // A small area near a corner of some element, so that it's often covered or only just clear.
 data Zone {
-  element: Letters,
+  element: Position,
   at_end: [Bool; 2],
   offsets: [Offset; 2],
   sizes: [Small; 2],
@@ -624,7 +521,7 @@ data Zone {
 }
 
 fn Zone.runs(self, elements: [[Run; 2]], width: Int) -> [Run; 2] {
-  near = elements[(@element + 1) % elements.size]
+  near = elements[@element % elements.size]
   [@run(near[0], 0, width), @run(near[1], 1, screen_height)]
 }
 
@@ -668,7 +565,7 @@ test "each scene of a layout with blocks and clear areas matches the model" (
   width = length + 1
   twice = Shape { ..first, is_in_block: true }
   shapes = [twice] + others.first_items(3) + [twice]
-  screens = scenes.map(scene => screen_around(visible(shapes, scene)))
+  screens = scenes.map(scene => screen_of(shapes, scene))
   places = [0, 1, 2].map(at => {
     zones[at].runs(modeled(screens[at], width, screens[at].names().map(_ => false)).runs, width)
   })
