@@ -103,16 +103,21 @@ fn Element.size(self, axis: Int) -> Int {
   }
 }
 
-// A start and a size.
-type Run = (Int, Int)
+// Some pixels in a line along one axis.
+data Stretch { start: Int, size: Int }
 
-fn Element.lined_up(self, run: Run, axis: Int, children: [Element]) -> List<Run> {
+fn Stretch.end(self) -> Int { @start + @size }
+fn Stretch.has(self, pixel: Int) -> Bool { @start <= pixel < @end() }
+
+type Place = [Stretch; 2]
+
+fn Element.lined_up(self, stretch: Stretch, axis: Int, children: [Element]) -> List<Stretch> {
   along = @along[axis]
   var sizes = children.map(child => child.size(axis)), lead: Int = along.before
   var gaps = List.filled(max(children.size - 1, 0), Int(@gap))
   fillers =
     List.filled_by(children.size, at => at).filter(at => children[at].along[axis].rule is :fill)
-  for pixel in 0..run.1 - lead - sizes.sum() - gaps.sum() - along.after {
+  for pixel in 0..stretch.size - lead - sizes.sum() - gaps.sum() - along.after {
     if fillers.min_by(at => sizes[at]) is some(smallest) {
       sizes[smallest] += 1
     } else if along.align is :spread and gaps.size > 0 {
@@ -122,61 +127,63 @@ fn Element.lined_up(self, run: Run, axis: Int, children: [Element]) -> List<Run>
     }
   }
 
-  List.filled_by(sizes.size, at => (run.0 + lead + sizes[..at].sum() + gaps[..at].sum(), sizes[at]))
+  List.filled_by(sizes.size, at => {
+    Stretch { start: stretch.start + lead + sizes[..at].sum() + gaps[..at].sum(), size: sizes[at] }
+  })
 }
 
-fn Element.pinned_at(self, run: Run, axis: Int, size: Int) -> Int {
+fn Element.pinned_at(self, stretch: Stretch, axis: Int, size: Int) -> Int {
   along = @along[axis]
   match along.edge {
-    :start | :spread => run.0 + along.offset
-    :center => run.0 + (run.1 - size).floor_div(2) + along.offset
-    :end => run.0 + run.1 - size - along.offset
+    :start | :spread => stretch.start + along.offset
+    :center => stretch.start + (stretch.size - size).floor_div(2) + along.offset
+    :end => stretch.end() - size - along.offset
   }
 }
 
 // One that fills grows until it would cross an edge that it isn't anchored to.
-fn Element.pinned(self, run: Run, axis: Int) -> Run {
+fn Element.pinned(self, stretch: Stretch, axis: Int) -> Stretch {
   edge = @along[axis].edge
   var size = @size(axis)
   while @along[axis].rule is :fill {
-    start = @pinned_at(run, axis, size + 1)
-    if start < run.0 and edge is (:center | :end) { break }
-    if start + size + 1 > run.0 + run.1 and edge is not :end { break }
+    start = @pinned_at(stretch, axis, size + 1)
+    if start < stretch.start and edge is (:center | :end) { break }
+    if start + size + 1 > stretch.end() and edge is not :end { break }
     size += 1
   }
 
-  (@pinned_at(run, axis, size), size)
+  Stretch { start: @pinned_at(stretch, axis, size), size }
 }
 
-fn Element.child_runs(self, run: Run, axis: Int) -> List<Run> {
+fn Element.child_stretches(self, stretch: Stretch, axis: Int) -> List<Stretch> {
   flow = if axis == @sort.main_axis() {
-    @lined_up(run, axis, @flow())
+    @lined_up(stretch, axis, @flow())
   } else {
-    @flow().map(child => @lined_up(run, axis, [child])[0])
+    @flow().map(child => @lined_up(stretch, axis, [child])[0])
   }
 
-  flow + @children[flow.size..].map(child => child.pinned(run, axis))
+  flow + @children[flow.size..].map(child => child.pinned(stretch, axis))
 }
 
 // Where a name's letters are in its element.
-fn Element.ink(self, run: Run, axis: Int) -> Run {
+fn Element.ink(self, stretch: Stretch, axis: Int) -> Stretch {
   along = Along { ..@along[axis], rule: :exactly(@text_size(axis)) }
-  @lined_up(run, axis, [Element { ..self, along: [along, along] }])[0]
+  @lined_up(stretch, axis, [Element { ..self, along: [along, along] }])[0]
 }
 
-data Outcome { runs: List<[Run; 2]> = [], painted: List<[Run; 2]> = [], overflows: Int = 0 }
+data Outcome { places: List<Place> = [], painted: List<Place> = [], overflows: Int = 0 }
 
-fn Element.lay_out(self, runs: [Run; 2], edit outcome: Outcome) {
-  outcome.runs.push(runs)
-  if @is_painted { outcome.painted.push(runs) }
-  if @sort is :name { outcome.painted.push([@ink(runs[0], 0), @ink(runs[1], 1)]) }
-  outcome.overflows += [0, 1].count(axis => @needs(axis) > runs[axis].1)
+fn Element.lay_out(self, place: Place, edit outcome: Outcome) {
+  outcome.places.push(place)
+  if @is_painted { outcome.painted.push(place) }
+  if @sort is :name { outcome.painted.push([@ink(place[0], 0), @ink(place[1], 1)]) }
+  outcome.overflows += [0, 1].count(axis => @needs(axis) > place[axis].size)
 
-  (xs, ys) = (@child_runs(runs[0], 0), @child_runs(runs[1], 1))
+  (xs, ys) = (@child_stretches(place[0], 0), @child_stretches(place[1], 1))
   for at, child in @children {
     inner = [xs[at], ys[at]]
     is_out = [0, 1].any(axis => {
-      inner[axis].0 < runs[axis].0 or inner[axis].0 + inner[axis].1 > runs[axis].0 + runs[axis].1
+      inner[axis].start < place[axis].start or inner[axis].end() > place[axis].end()
     })
 
     if child.is_anchored and is_out { outcome.overflows += 1 }
@@ -201,9 +208,13 @@ fn Element.has_anchors(self) -> Bool {
   @children.any(child => child.is_anchored or child.has_anchors())
 }
 
+fn screen_place(width: Int) -> Place {
+  [Stretch { start: 0, size: width }, Stretch { start: 0, size: screen_height }]
+}
+
 fn modeled(screen: Element, width: Int, is_short: [Bool]) -> Outcome {
   var outcome = Outcome {}
-  screen.with_names(is_short).lay_out([(0, width), (0, screen_height)], edit outcome)
+  screen.with_names(is_short).lay_out(screen_place(width), edit outcome)
   outcome
 }
 
@@ -218,11 +229,11 @@ fn Element.with_names(take self, is_short: [Bool]) -> Element {
 fn Element.can_shorten(self) -> Bool { 0 < @short_name.size < @full_name.size }
 fn Element.shortest(self) -> Element { @with_names(@names().map(name => name.can_shorten())) }
 
-// How many of a run's pixels are in all of `bounds`.
-fn pixels_inside(run: Run, bounds: [Run]) -> Int {
+// How many of a stretch's pixels are in all of `bounds`.
+fn pixels_inside(stretch: Stretch, bounds: [Stretch]) -> Int {
   List
-    .filled_by(run.1, at => run.0 + at)
-    .count(pixel => bounds.all(bound => bound.0 <= pixel < bound.0 + bound.1))
+    .filled_by(stretch.size, at => stretch.start + at)
+    .count(pixel => bounds.all(bound => bound.has(pixel)))
 }
 
 // How wide an element may be, and what cuts it off. Anywhere in a child of an overflowing row that
@@ -230,17 +241,21 @@ fn pixels_inside(run: Run, bounds: [Run]) -> Int {
 // is how much of that is within the child's padding, which what's anchored ignores.
 data Room {
   width: Int,
-  bounds: List<Run>,
+  bounds: List<Stretch>,
   anchored_limit: Int? = none,
   contents_limit: Int? = none,
 }
 
-fn Element.within_padding(self, run: Run) -> Run {
-  (run.0 + @along[0].before, max(run.1 - @along[0].before - @along[0].after, 0))
+fn Element.within_padding(self, stretch: Stretch) -> Stretch {
+  along = @along[0]
+  Stretch {
+    start: stretch.start + along.before,
+    size: max(stretch.size - along.before - along.after, 0),
+  }
 }
 
 // Says for each name whether it has to be short, given the names before it as they're shown.
-fn Element.must_be_short(self, run: Run, room: Room) -> List<Bool> {
+fn Element.must_be_short(self, stretch: Stretch, room: Room) -> List<Bool> {
   along = @along[0]
   allowed = match along.rule {
     :contents | :fill => room.width
@@ -252,31 +267,31 @@ fn Element.must_be_short(self, run: Run, room: Room) -> List<Bool> {
   padding = along.before + along.after
   width = min(allowed, (room.contents_limit else allowed) + padding)
   if @sort is :name {
-    own = if along.rule is :fill { run.1 } else { @shortest().size(0) }
+    own = if along.rule is :fill { stretch.size } else { @shortest().size(0) }
     return [@can_shorten() and @with_names([false]).needs(0) > max(width, own)]
   }
 
-  bounds = room.bounds + [(run.0 + along.before, run.1 - padding)]
-  runs = @child_runs(run, 0)
+  bounds = room.bounds + [@within_padding(stretch)]
+  stretches = @child_stretches(stretch, 0)
   var spare = width - @shortest().needs(0), answers = List<Bool>()
   overflows = spare < 0
   for at, child in @children {
     least = child.shortest().size(0)
-    inside = pixels_inside(runs[at], bounds)
+    inside = pixels_inside(stretches[at], bounds)
     given = if child.is_anchored {
-      child.anchored_room(run, room)
+      child.anchored_room(stretch, room)
     } else if @sort is not :row {
       Room { ..room, width: width - padding, bounds }
-    } else if overflows and inside < runs[at].1 {
-      contents_limit = pixels_inside(child.within_padding(runs[at]), bounds)
-      Room { width: runs[at].1, bounds, anchored_limit: inside, contents_limit }
+    } else if overflows and inside < stretches[at].size {
+      contents_limit = pixels_inside(child.within_padding(stretches[at]), bounds)
+      Room { width: stretches[at].size, bounds, anchored_limit: inside, contents_limit }
     } else if overflows {
       Room { width: inside, bounds }
     } else {
       Room { ..room, width: least + spare, bounds }
     }
 
-    answers.append(child.must_be_short(runs[at], given))
+    answers.append(child.must_be_short(stretches[at], given))
     spare -= child.size(0) - least
   }
 
@@ -284,48 +299,53 @@ fn Element.must_be_short(self, run: Run, room: Room) -> List<Bool> {
 }
 
 // It has what it would take if it filled, or the part of it that's inside if that's more.
-fn Element.anchored_room(self, container: Run, room: Room) -> Room {
+fn Element.anchored_room(self, container: Stretch, room: Room) -> Room {
   bounds = room.bounds + [container]
   filler = Along { ..@along[0], rule: :fill, before: 0, after: 0 }
   empty = Element { ..self, sort: :panel, along: [filler, filler], children: [] }
-  width = max(empty.pinned(container, 0).1, pixels_inside(@pinned(container, 0), bounds))
+  width = max(empty.pinned(container, 0).size, pixels_inside(@pinned(container, 0), bounds))
   Room { ..room, width, bounds, contents_limit: room.anchored_limit }
 }
 
 // The harm, whatever the rule: a short name in a row's child that's wholly inside, though the full
 // one would make nothing in that child overflow.
-fn Element.expect_no_needless_short_name(self, run: Run, outer: [Run]) {
-  along = @along[0]
-  runs = @child_runs(run, 0)
+fn Element.expect_no_needless_short_name(self, stretch: Stretch, outer: [Stretch]) {
+  stretches = @child_stretches(stretch, 0)
   for at, child in @children {
-    padded = (run.0 + along.before, run.1 - along.before - along.after)
-    bounds = outer + [if child.is_anchored { run } else { padded }]
-    child.expect_no_needless_short_name(runs[at], bounds)
-    if @sort is not :row or pixels_inside(runs[at], bounds) < runs[at].1 { continue }
+    bounds = outer + [if child.is_anchored { stretch } else { @within_padding(stretch) }]
+    child.expect_no_needless_short_name(stretches[at], bounds)
+    if @sort is not :row or pixels_inside(stretches[at], bounds) < stretches[at].size { continue }
 
     is_short = child.names().map(name => name.is_short)
     for name, was_short in is_short {
       var restored = copy is_short
       restored[name] = false
-      if was_short { expect child.with_names(restored).overflows_width(runs[at]) }
+      if was_short {
+        expect child.with_names(restored).overflows_width(stretches[at])
+      }
     }
   }
 }
 
-fn Element.overflows_width(self, run: Run) -> Bool {
-  if @needs(0) > run.1 { return true }
+fn Element.overflows_width(self, stretch: Stretch) -> Bool {
+  if @needs(0) > stretch.size { return true }
 
-  for at, inner in @child_runs(run, 0) {
-    if pixels_inside(inner, [run]) < inner.1 or @children[at].overflows_width(inner) { return true }
+  for at, inner in @child_stretches(stretch, 0) {
+    if pixels_inside(inner, [stretch]) < inner.size or @children[at].overflows_width(inner) {
+      return true
+    }
   }
 
   false
 }
 
 // By how many pixels each element's contents are too wide for it.
-fn Element.excess_widths(self, run: Run) -> List<Int> {
-  var excess = List.filled(1, max(@needs(0) - run.1, 0))
-  for at, inner in @child_runs(run, 0) { excess.append(@children[at].excess_widths(inner)) }
+fn Element.excess_widths(self, stretch: Stretch) -> List<Int> {
+  var excess = List.filled(1, max(@needs(0) - stretch.size, 0))
+  for at, inner in @child_stretches(stretch, 0) {
+    excess.append(@children[at].excess_widths(inner))
+  }
+
   excess
 }
 
@@ -335,40 +355,47 @@ fn Element.shown_text(self) -> Text {
   if @score is none { @shown_name() } else { "{@shown_name()}1" }
 }
 
-fn Element.placed_children(self, runs: [Run; 2]) -> List<(Element, [Run; 2])> {
-  (xs, ys) = (@child_runs(runs[0], 0), @child_runs(runs[1], 1))
+fn Element.placed_children(self, place: Place) -> List<(Element, Place)> {
+  (xs, ys) = (@child_stretches(place[0], 0), @child_stretches(place[1], 1))
   List.filled_by(@children.size, at => (@children[at], [xs[at], ys[at]]))
 }
 
 // Every name in this shape, with where its letters are on one axis.
-fn Element.letters(self, runs: [Run; 2], axis: Int) -> List<(Text, Run)> {
-  if @sort is :name { return [(@shown_text(), @ink(runs[axis], axis))] }
-  @placed_children(runs).flat_map(((child, inner)) => child.letters(inner, axis))
+fn Element.letters(self, place: Place, axis: Int) -> List<(Text, Stretch)> {
+  if @sort is :name { return [(@shown_text(), @ink(place[axis], axis))] }
+  @placed_children(place).flat_map(((child, inner)) => child.letters(inner, axis))
 }
 
 // An overflow clips each name that ends past the padding, apart from those in the element's own
 // anchored children, which ignore that padding.
-fn Element.clipped(self, runs: [Run; 2], axis: Int) -> List<Text> {
-  end = runs[axis].0 + runs[axis].1 - @along[axis].after
-  Element { ..self, children: @flow() }.letters(runs, axis)
-    .filter(((_, ink)) => ink.0 + ink.1 > end)
+fn Element.clipped(self, place: Place, axis: Int) -> List<Text> {
+  end = place[axis].end() - @along[axis].after
+  Element { ..self, children: @flow() }.letters(place, axis)
+    .filter(((_, ink)) => ink.end() > end)
     .map(((text, _)) => "\"{text}\"")
 }
 
 // What's said of each element that's too small.
-fn Element.shortfalls(self, runs: [Run; 2]) -> List<Text> {
-  own = [0, 1].filter(axis => @needs(axis) > runs[axis].1).map(axis => {
-    names = @clipped(runs, axis)
-    var line = "needs {@needs(axis)} px of {["width", "height"][axis]} but has {runs[axis].1}"
+fn Element.shortfalls(self, place: Place) -> List<Text> {
+  own = [0, 1].filter(axis => @needs(axis) > place[axis].size).map(axis => {
+    names = @clipped(place, axis)
+    var line = "needs {@needs(axis)} px of {["width", "height"][axis]} but has {place[axis].size}"
     if names.size > 0 { line.add(", which clips {names.first_items(5).join(", ")}") }
     if names.size > 5 { line.add(" and {names.size - 5} more") }
     line
   })
 
-  own + @placed_children(runs).flat_map(((child, inner)) => child.shortfalls(inner))
+  own + @placed_children(place).flat_map(((child, inner)) => child.shortfalls(inner))
 }
 
 // The comparison
+
+fn place_of(rect: Rect) -> Place {
+  [
+    Stretch { start: rect.x.start, size: rect.x.size },
+    Stretch { start: rect.y.start, size: rect.y.size },
+  ]
+}
 
 fn Checked.which_are_short(self) -> List<Bool> {
   everything(@screen).filter_map(placed => placed.text.map(text => text.is_short()))
@@ -386,9 +413,7 @@ fn compare_scene(checked: Checked, screen: Element, width: Int) {
 
   // With the names that the program chose, and with what's hidden deleted, it's all in its place.
   expected = modeled(screen, width, is_short)
-  expect elements.map(
-    placed => [placed.rect.x, placed.rect.y].map(span => (span.start, Int(span.size)))
-  ) == expected.runs.map(runs => [runs[0], runs[1]].map(run => run))
+  expect elements.map(placed => place_of(placed.rect)) == expected.places
   expect checked.problems.size == expected.overflows
 
   // Putting back any one full name would overflow.
@@ -400,17 +425,18 @@ fn compare_scene(checked: Checked, screen: Element, width: Int) {
 
   // Where there's an overflow, too, a name gives way exactly when it has to.
   chosen = screen.with_names(is_short)
-  chosen.expect_no_needless_short_name((0, width), [])
-  expect is_short == chosen.must_be_short((0, width), Room { width, bounds: [] })
+  across = screen_place(width)[0]
+  chosen.expect_no_needless_short_name(across, [])
+  expect is_short == chosen.must_be_short(across, Room { width, bounds: [] })
 
   // Each element that's too small is listed with its sizes, and with all the names that it clips.
   expect checked.problems
       .map(problem => problem.description)
       .filter(description => description.starts_with("needs "))
-    == chosen.shortfalls([(0, width), (0, screen_height)])
+    == chosen.shortfalls(screen_place(width))
 
   // No full name causes an overflow, or adds to one.
-  expect chosen.excess_widths((0, width)) == screen.shortest().excess_widths((0, width))
+  expect chosen.excess_widths(across) == screen.shortest().excess_widths(across)
 
   // If short names can make it fit, it fits. Names don't give way to what's anchored in a
   // container.
@@ -520,38 +546,35 @@ data Zone {
   scenes: [Bool; 3],  // If it lists none, it applies to all.
 }
 
-fn Zone.runs(self, elements: [[Run; 2]], width: Int) -> [Run; 2] {
+fn Zone.place(self, elements: [Place], width: Int) -> Place {
   near = elements[@element % elements.size]
-  [@run(near[0], 0, width), @run(near[1], 1, screen_height)]
+  [@stretch(near[0], 0, width), @stretch(near[1], 1, screen_height)]
 }
 
-fn Zone.run(self, near: Run, axis: Int, screen: Int) -> Run {
+fn Zone.stretch(self, near: Stretch, axis: Int, screen: Int) -> Stretch {
   size = min(@sizes[axis] + 1, screen)
-  corner = near.0 + if @at_end[axis] { near.1 } else { 0 }
-  ((corner + @offsets[axis]).clamp(0, screen - size), size)
+  corner = near.start + if @at_end[axis] { near.size } else { 0 }
+  Stretch { start: (corner + @offsets[axis]).clamp(0, screen - size), size }
 }
 
-fn Zone.source(self, name: Str, runs: [Run; 2]) -> Text {
+fn Zone.source(self, name: Str, place: Place) -> Text {
   listed = [0, 1, 2].filter(scene => @scenes[scene]).map(scene => "s{scene}")
-  place = "x={runs[0].0} y={runs[1].0} width={runs[0].1} height={runs[1].1}"
-  "area {name} {place}{list_setting("scenes", listed)}\n"
+  settings = "x={place[0].start} y={place[1].start} width={place[0].size} height={place[1].size}"
+  "area {name} {settings}{list_setting("scenes", listed)}\n"
 }
 
-fn pixels_of(runs: [Run; 2]) -> List<(Int, Int)> {
-  (xs, ys) = (runs[0], runs[1])
-  List.filled_by(xs.1 * ys.1, at => (xs.0 + at % xs.1, ys.0 + at / xs.1))
+fn pixels_of(place: Place) -> List<(Int, Int)> {
+  (xs, ys) = (place[0], place[1])
+  List.filled_by(xs.size * ys.size, at => (xs.start + at % xs.size, ys.start + at / xs.size))
 }
 
-fn holds_pixel(runs: [Run; 2], pixel: (Int, Int)) -> Bool {
-  0 <= pixel.0 - runs[0].0 < runs[0].1 and 0 <= pixel.1 - runs[1].0 < runs[1].1
+fn holds_pixel(place: Place, pixel: (Int, Int)) -> Bool {
+  place[0].has(pixel.0) and place[1].has(pixel.1)
 }
 
 fn Checked.covered_pixels(self, area: Str) -> Set<(Int, Int)> {
   found = @problems.filter(problem => problem.description.contains(" px of {area}, at "))
-  Set.of(found.flat_map(problem => {
-    (x, y) = (problem.rect.x, problem.rect.y)
-    pixels_of([(x.start, x.size), (y.start, y.size)])
-  }))
+  Set.of(found.flat_map(problem => pixels_of(place_of(problem.rect))))
 }
 
 test "each scene of a layout with blocks and clear areas matches the model" (
@@ -567,7 +590,7 @@ test "each scene of a layout with blocks and clear areas matches the model" (
   shapes = [twice] + others.first_items(3) + [twice]
   screens = scenes.map(scene => screen_of(shapes, scene))
   places = [0, 1, 2].map(at => {
-    zones[at].runs(modeled(screens[at], width, screens[at].names().map(_ => false)).runs, width)
+    zones[at].place(modeled(screens[at], width, screens[at].names().map(_ => false)).places, width)
   })
 
   inputs = inputs_for(
@@ -592,7 +615,7 @@ test "each scene of a layout with blocks and clear areas matches the model" (
       for at, zone in zones {
         applies = zone.scenes[scene] or not zone.scenes.has(true)
         covered =
-          pixels_of(places[at]).filter(pixel => painted.any(runs => holds_pixel(runs, pixel)))
+          pixels_of(places[at]).filter(pixel => painted.any(place => holds_pixel(place, pixel)))
         expect checked.covered_pixels("a{at}") == if applies { Set.of(covered) } else { Set() }
       }
     }
