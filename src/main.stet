@@ -90,24 +90,24 @@ fn check_scenes(inputs: Inputs, options: Options) -> List<Checked> {
   })
 }
 
-fn chosen_league(players: Roster, options: Options) -> League {
-  sides = Sides.read(options.sides else "")
+fn chosen_league(players: Roster, side_names: Str, options: Options) -> League {
+  sides = Sides.read(side_names)
     else fail Failure.wrong_input("--league needs two different sides, such as blue,red")
   one_per = options.one_per.map(column => unicode.nfc(column))
   League(players, sides, one_per) catch mistake { fail located(options.roster, mistake) }
 }
 
-spec fn is_season_for(checked: Season, inputs: Inputs, options: Options) -> Bool {
+spec fn is_season_for(checked: Season, inputs: Inputs, side_names: Str, options: Options) -> Bool {
   asked = asked_scenes(inputs.layout, options.scene_names())
   has_each_name(asked, options.scene_names())
-    and chosen_league(inputs.roster, options) returns teams
+    and chosen_league(inputs.roster, side_names, options) returns teams
     and checked.is_result_for(inputs, teams, asked)
 }
 
-fn check_league(inputs: Inputs, options: Options) -> Season {
-  claim if succeeds { is_season_for(result, inputs, options) }
+fn check_league(inputs: Inputs, side_names: Str, options: Options) -> Season {
+  claim if succeeds { is_season_for(result, inputs, side_names, options) }
 
-  teams = chosen_league(inputs.roster, options)
+  teams = chosen_league(inputs.roster, side_names, options)
   scenes = chosen_scenes(inputs.layout, options.scene_names())
   season.check(inputs, teams, scenes) catch mistake { fail located(options.layout, mistake) }
 }
@@ -136,13 +136,17 @@ fn save_drawing(options: Options, svg: Str) {
   claim never uses Stdout except [io.save_or_print]
 
   path = options.drawing.path()
-  for input in [options.layout, options.roster, options.widths, options.clear] {
-    if io.is_same_file(path, input.path()) {
-      fail Failure.wrong_input("the drawing would replace {input.path()}")
+  {
+    for input in [options.layout, options.roster, options.widths, options.clear] {
+      if io.is_same_file(path, input.path()) {
+        fail Failure.wrong_input("the drawing would replace {input.path()}")
+      }
     }
-  }
 
-  io.save_or_print(path, add => add(svg))
+    io.save_or_print(path, add => add(svg))
+  } catch io.Error(e) {
+    fail Failure.write_failed(e.unquoted())
+  }
 }
 
 fn print_list(scenes: [Checked], players: Roster) {
@@ -169,29 +173,31 @@ fn print(list: Str) {
 
 // Whether the scenes that were asked for have been checked and listed, and this is their exit code.
 spec fn has_listed(options: Options, exit_code: u8) -> Bool {
-  if options.sides is none {
-    has_listed_match(options, exit_code)
-  } else {
-    has_listed_league(options, exit_code)
-  }
-}
-
-spec fn has_listed_match(options: Options, exit_code: u8) -> Bool {
   any load_inputs(loaded) returned inputs {
-    identical(loaded, options) and any print_list(scenes, players) returned _ {
-      are_results_for(scenes, inputs, options.scene_names())
-        and identical(players, inputs.roster)
-        and exit_code == if any checked in scenes { checked.problems.size > 0 } { 1 } else { 0 }
+    identical(loaded, options) and match options.sides {
+      none => has_listed_match(inputs, options, exit_code)
+      some(side_names) => has_listed_league(inputs, side_names, options, exit_code)
     }
   }
 }
 
-spec fn has_listed_league(options: Options, exit_code: u8) -> Bool {
-  any load_inputs(loaded) returned inputs {
-    identical(loaded, options) and any print_league_list(checked) returned _ {
-      is_season_for(checked, inputs, options)
-        and exit_code == if checked.has_match_with_problem() { 1 } else { 0 }
-    }
+spec fn has_listed_match(inputs: Inputs, options: Options, exit_code: u8) -> Bool {
+  any print_list(scenes, players) returned _ {
+    are_results_for(scenes, inputs, options.scene_names())
+      and identical(players, inputs.roster)
+      and exit_code == if any checked in scenes { checked.problems.size > 0 } { 1 } else { 0 }
+  }
+}
+
+spec fn has_listed_league(
+  inputs: Inputs,
+  side_names: Str,
+  options: Options,
+  exit_code: u8,
+) -> Bool {
+  any print_league_list(checked) returned _ {
+    is_season_for(checked, inputs, side_names, options)
+      and exit_code == if checked.has_match_with_problem() { 1 } else { 0 }
   }
 }
 
@@ -204,30 +210,27 @@ fn run(options: Options) -> u8 {
     print_list never called and print_league_list never called and io.save_or_print never called
   }
 
-  if options.sides is none { run_match(options) } else { run_league(options) }
+  inputs = load_inputs(options)
+  match options.sides {
+    none => run_match(inputs, options)
+    some(side_names) => run_league(inputs, side_names, options)
+  }
 }
 
-fn run_match(options: Options) -> u8 {
-  claim if succeeds { has_listed_match(options, result) }
+fn run_match(inputs: Inputs, options: Options) -> u8 {
+  claim if succeeds { has_listed_match(inputs, options, result) }
 
-  inputs = load_inputs(options)
   scenes = check_scenes(inputs, options)
-  save_drawing(options, drawing.svg(inputs.layout.screen_rect(), scenes)) catch io.Error(e) {
-    fail Failure.write_failed(e.unquoted())
-  }
-
+  save_drawing(options, drawing.svg(inputs.layout.screen_rect(), scenes))
   print_list(scenes, inputs.roster)
   if scenes.all(checked => checked.problems.is_empty()) { 0 } else { 1 }
 }
 
-fn run_league(options: Options) -> u8 {
-  claim if succeeds { has_listed_league(options, result) }
+fn run_league(inputs: Inputs, side_names: Str, options: Options) -> u8 {
+  claim if succeeds { has_listed_league(inputs, side_names, options, result) }
 
-  inputs = load_inputs(options)
-  checked = check_league(inputs, options)
-  svg = drawing.league_svg(inputs.layout.screen_rect(), checked)
-  save_drawing(options, svg) catch io.Error(e) { fail Failure.write_failed(e.unquoted()) }
-
+  checked = check_league(inputs, side_names, options)
+  save_drawing(options, drawing.league_svg(inputs.layout.screen_rect(), checked))
   print_league_list(checked)
   if checked.has_problems() { 1 } else { 0 }
 }
