@@ -174,7 +174,7 @@ The proofs start from the four files as they were read, and cover every run that
 - Each scene that was asked for is checked in each match that the list counts, just as it would be with that match's roster alone. Which matches a league has, and their rosters and names, is only tested.
 - Each problem of each match is counted under a line that's at least as bad, and a line's count is exactly the matches that have its problem. Telling which problems are one, and how bad each is, is only tested.
 - Each line shown is a real problem of the match named under it.
-- The list has the counts, then each scene's heading, its problems and exactly the short-name lines that some match has, once each. Then come exactly the players whose names no match shows, unless none shows any, and there's nothing else. A player is known here by their line of the roster, which is only tested.
+- The list has the counts, then each scene's heading, its problems and exactly the short-name lines that some match has, once each. Then come exactly the players whose names no match shows, unless none shows any, and there's nothing else. Which row of the league's roster each player of a match comes from is only tested.
 
 ## What's only tested
 - Reading the four files and the command line, that anything misspelled is refused, and that valid input isn't. That includes a widths entry changing only the characters that it gives.

@@ -144,8 +144,19 @@ fn League.lineups_in(self, number: Int) -> [Lineup; 2] {
   [@teams[first].lineup(pairing / other_lineups), @teams[second].lineup(pairing % other_lineups)]
 }
 
-pub fn League.match_name(self, number: Int) -> Text {
-  @lineups_in(number).map(lineup => @lineup_name(lineup)).join(" vs ")
+pub data Match {
+  name: Text,
+  roster: Roster,          // The first side's lineup and then the second's.
+  league_rows: List<Int>,  // Where each of those players is in the league's roster.
+}
+
+pub fn League.match_at(self, number: Int) -> Match {
+  lineups = @lineups_in(number)
+  Match {
+    name: lineups.map(lineup => @lineup_name(lineup)).join(" vs "),
+    roster: @roster_of(lineups),
+    league_rows: lineups[0].rows + lineups[1].rows,
+  }
 }
 
 fn League.lineup_name(self, lineup: Lineup) -> Text {
@@ -153,10 +164,9 @@ fn League.lineup_name(self, lineup: Lineup) -> Text {
   "{lineup.team} (with {lineup.substitutes.map(row => @roster.players[row].name()).join(", ")})"
 }
 
-// The first side's lineup and then the second's. Each player keeps their line in the league's file.
-pub fn League.match_roster(self, number: Int) -> Roster {
+fn League.roster_of(self, lineups: [Lineup; 2]) -> Roster {
   var players = List<Player>()
-  for side, lineup in @lineups_in(number) {
+  for side, lineup in lineups {
     for row in lineup.rows {
       var player = @roster.players[row]
       player.cells["side"] = @sides.names[side]

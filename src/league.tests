@@ -7,7 +7,7 @@ fn league_of(rows: Str, one_per: Text? = "role") -> League {
 }
 
 fn League.match_names(self) -> List<Text> {
-  List.filled_by(@match_count, number => @match_name(number))
+  List.filled_by(@match_count, number => @match_at(number).name)
 }
 
 test "each team meets each other team on either side, as they first appear" {
@@ -106,13 +106,15 @@ const three_teams = "A,top,Ash,\nA,mid,Elm,\nB,mid,Echo,\nA,top,Moss,\nC,coach,L
 
 test "a match's roster has the first side and then the second, with substitutes in place" {
   league = league_of(three_teams)
-  expect league.match_name(5) == "B vs A (with Moss)"
-  expect league.match_roster(5).players.map(each => "{each.cell("side")} {each.name()} {each.line}")
+  expect league.match_at(5).name == "B vs A (with Moss)"
+  expect league.match_at(5).roster.players
+      .map(each => "{each.cell("side")} {each.name()} {each.line}")
     == ["blue Echo 4", "red Moss 5", "red Elm 3"]
+  expect league.match_at(5).league_rows == [2, 3, 1]
 }
 
 test "a match's roster knows the values of the whole league" {
-  first = league_of(three_teams).match_roster(0)
+  first = league_of(three_teams).match_at(0).roster
   expect first.knows("role", "coach") and first.knows("name", "Moss") and first.knows("side", "red")
   expect not first.knows("role", "Moss") and not first.knows("side", "green")
 }
@@ -122,7 +124,9 @@ test "any league has the model's matches, in its order" (sample: Sample) {
   league = League(roster.read(sample.roster()), blue_and_red(), one_per)
   expect league.match_names() == sample.matches().map(expected => expected.name)
   for number, expected in sample.matches() {
-    expect league.match_roster(number).players.map(player => player.cells)
-      == roster.read(expected.roster).players.map(player => player.cells)
+    (played, players) = (league.match_at(number), roster.read(expected.roster).players)
+    expect played.roster.players.map(player => player.cells) == players.map(player => player.cells)
+    expect played.league_rows.map(row => league.roster.players[row].name())
+      == players.map(player => player.name())
   }
 }

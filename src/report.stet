@@ -13,7 +13,9 @@ pub spec fn is_list_of(output: [u8], scenes: [Checked], roster: Roster) -> Bool 
 }
 
 spec fn not_checked(roster: Roster, scenes: [Checked]) -> [[u8]] {
-  unchecked.left_out(roster, scenes).map(row => player_entry(roster.players[row]))
+  unchecked
+    .left_out(roster, row => unchecked.is_named(row, scenes))
+    .map(row => player_entry(roster.players[row]))
 }
 
 pub spec fn player_entry(player: Player) -> [u8] {
@@ -114,7 +116,8 @@ pub fn short_name_lines(placed: Placed) -> List<Text> {
 fn not_checked_lines(roster: Roster, scenes: [Checked]) -> List<Text> {
   claim result.map(line => line.bytes) == not_checked(roster, scenes)
 
-  unchecked.rows(roster, scenes).map(row => describe_player(roster.players[row]))
+  rows = unchecked.rows(roster, unchecked.named_rows(scenes))
+  rows.map(row => describe_player(roster.players[row]))
 }
 
 pub fn describe_player(player: Player) -> Text {

@@ -1,8 +1,8 @@
 // Checks every match of a league.
 import ./checking { Checked, Inputs }
 import ./layout { Scene }
-import ./league { League }
-import ./roster { Player, Roster }
+import ./league { League, Match }
+import ./roster { Player }
 import ./tally { CheckedMatch, Tally }
 import ./unchecked
 
@@ -15,15 +15,11 @@ pub data Season {
 
 // Whether each scene's tally has every match, and those left out are the players that none names.
 pub spec fn Season.is_result_for(self, inputs: Inputs, league: League, scenes: [Scene]) -> Bool {
+  left_out = unchecked.left_out(league.roster, row => some_match_names(row, @tallies, league))
   @team_count == league.team_count()
     and @match_count == league.match_count
     and are_tallies_of(@tallies, league.match_count, inputs, league, scenes)
-    and identical(@not_checked, left_out(@tallies, league))
-}
-
-spec fn left_out(tallies: [Tally], league: League) -> [Player] {
-  if not any line: Int { is_named(line, tallies, league) } { return [] }
-  league.roster.players.filter(player => not is_named(player.line, tallies, league))
+    and identical(@not_checked, left_out.map(row => league.roster.players[row]))
 }
 
 spec fn are_tallies_of(
@@ -42,24 +38,26 @@ spec fn are_tallies_of(
 
 // Whether this is what the match gives when it's checked alone.
 spec fn is_as_alone(added: CheckedMatch, inputs: Inputs, league: League, scene: Scene) -> Bool {
-  roster = league.match_roster(added.number)
-  checking.check(Inputs { ..inputs, roster }, scene) returns alone
-    and added.name == league.match_name(added.number)
+  played = league.match_at(added.number)
+  checking.check(Inputs { ..inputs, roster: played.roster }, scene) returns alone
+    and added.name == played.name
     and identical(added.checked, alone)
 }
 
-// Whether some scene of some match shows the name that's on this line of the league's roster.
-spec fn is_named(line: Int, tallies: [Tally], league: League) -> Bool {
+// Whether some scene of some match shows the name that's in this row of the league's roster.
+spec fn some_match_names(league_row: Int, tallies: [Tally], league: League) -> Bool {
   opaque
 
   any tally in tallies {
-    any each in tally.added { names(each.checked, league.match_roster(each.number), line) }
+    any each in tally.added {
+      names_league_row(each.checked, league.match_at(each.number).league_rows, league_row)
+    }
   }
 }
 
-spec fn names(checked: Checked, roster: Roster, line: Int) -> Bool {
-  any row, player in roster.players {
-    player.line == line and unchecked.names(checked.screen.outline(), row)
+spec fn names_league_row(checked: Checked, league_rows: [Int], league_row: Int) -> Bool {
+  any row, each in league_rows {
+    each == league_row and unchecked.names(checked.screen.outline(), row)
   }
 }
 
@@ -67,29 +65,35 @@ spec fn names(checked: Checked, roster: Roster, line: Int) -> Bool {
 pub fn check(take inputs: Inputs, league: League, scenes: [Scene]) -> Season {
   claim if succeeds { result.is_result_for(old inputs, league, scenes) }
 
-  var tallies = scenes.map(scene => Tally(scene.name)), named_lines = Set<Int>()
+  var tallies = scenes.map(scene => Tally(scene.name)), named = Set<Int>()
   for number in 0..league.match_count {
     invariant identical(inputs, Inputs { ..old inputs, roster: inputs.roster })
     invariant are_tallies_of(tallies, number, old inputs, league, scenes)
-    invariant every line: Int { named_lines.has(line) == is_named(line, tallies, league) }
+    invariant every row: Int { named.has(row) == some_match_names(row, tallies, league) }
 
-    inputs.roster = league.match_roster(number)
+    Match { name, roster, league_rows } = league.match_at(number)
+    inputs.roster = roster
     results = scenes.map(scene => checking.check(inputs, scene))
-    add_named_lines(edit named_lines, results, inputs.roster)
-    add_match(edit tallies, league.match_name(number), results)
+    add_league_rows(edit named, results, league_rows)
+    add_match(edit tallies, name, results)
   }
 
-  not_checked = players_outside(named_lines, league, proof_only(tallies))
+  not_checked = unchecked.rows(league.roster, named).map(row => league.roster.players[row])
   Season { team_count: league.team_count(), match_count: league.match_count, tallies, not_checked }
 }
 
-fn add_named_lines(edit lines: Set<Int>, results: [Checked], roster: Roster) {
-  claim every line: Int {
-    lines.has(line)
-      == ((old lines).has(line) or any checked in results { names(checked, roster, line) })
+// Adds the league's row for each player whom one match's scenes name.
+fn add_league_rows(edit named: Set<Int>, results: [Checked], league_rows: [Int]) {
+  claim every row: Int {
+    named.has(row)
+      == ((old named).has(row)
+        or any checked in results { names_league_row(checked, league_rows, row) })
   }
 
-  for row in unchecked.named_rows(results) { lines.add(roster.players[row].line) }
+  named_here = unchecked.named_rows(results)
+  for row, league_row in league_rows {
+    if named_here.has(row) { named.add(league_row) }
+  }
 }
 
 fn add_match(edit tallies: List<Tally>, name: Str, take results: List<Checked>) {
@@ -98,18 +102,6 @@ fn add_match(edit tallies: List<Tally>, name: Str, take results: List<Checked>) 
     and every at, tally in tallies { tally.follows((old tallies)[at], name, results[at]) }
 
   for at, checked in take results { tallies[at].add(name, checked) }
-}
-
-fn players_outside(
-  named_lines: Set<Int>,
-  league: League,
-  tallies: ProofOnly<List<Tally>>,
-) -> List<Player> {
-  proved require every line: Int { named_lines.has(line) == is_named(line, tallies, league) }
-  claim identical(result, left_out(tallies, league))
-
-  if named_lines.is_empty() { return [] }
-  league.roster.players.filter(player => not named_lines.has(player.line))
 }
 
 pub spec fn Season.has_match_with_problem(self) -> Bool {

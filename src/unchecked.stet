@@ -5,13 +5,13 @@ import ./outlines { Outline }
 import ./placing { Placed }
 import ./roster { Roster }
 
-// Their positions in the roster. There are none if the scenes show nobody's name.
-pub spec fn left_out(roster: Roster, scenes: [Checked]) -> [Int] {
-  if not any row: Int { is_named(row, scenes) } { return [] }
-  range_list(0, roster.players.size).filter(row => not is_named(row, scenes))
+// Their positions in the roster. There are none if nobody's name is shown.
+pub spec fn left_out(roster: Roster, is_row_named: fn(Int) -> Bool) -> [Int] {
+  if not any row: Int { is_row_named(row) } { return [] }
+  range_list(0, roster.players.size).filter(row => not is_row_named(row))
 }
 
-spec fn is_named(row: Int, scenes: [Checked]) -> Bool {
+pub spec fn is_named(row: Int, scenes: [Checked]) -> Bool {
   any checked in scenes { names(checked.screen.outline(), row) }
 }
 
@@ -21,10 +21,9 @@ pub spec fn names(outline: Outline, row: Int) -> Bool {
     or (any child in outline.anchored { names(child, row) })
 }
 
-pub fn rows(roster: Roster, scenes: [Checked]) -> List<Int> {
-  claim result == left_out(roster, scenes)
+pub fn rows(roster: Roster, named: Set<Int>) -> List<Int> {
+  claim result == left_out(roster, row => named.has(row))
 
-  named = named_rows(scenes)
   if named.is_empty() { return [] }
   List.filled_by(roster.players.size, row => row).filter(row => not named.has(row))
 }
