@@ -8,11 +8,27 @@ import ./obstructions { has_pixel, is_to_blame, paints }
 import ./overflows
 import ./placing { Placed }
 import ./resolving
-import ./roster { Roster }
+import ./roster { Filter, Roster }
 import ./showing { Showing, trials_agree }
 import ./sizing { Origin }
 
-pub data Inputs { layout: Layout, roster: Roster, fonts: Map<Text, Font>, areas: List<Area> }
+pub data Inputs {
+  layout: Layout,
+  roster: Roster,
+  fonts: Map<Text, Font>,
+  areas: List<Area>,
+  known_filters: Set<Filter>,  // Any other is taken for a slip, unless its repeat is optional.
+}
+
+pub fn Inputs.new(
+  take layout: Layout,
+  take roster: Roster,
+  take fonts: Map<Text, Font>,
+  take areas: List<Area>,
+) -> Inputs {
+  known_filters = Set.of(layout.filters.keys().filter(filter => roster.knows(filter)))
+  Inputs { layout, roster, fonts, areas, known_filters }
+}
 
 pub type ProblemKind = overflow | obstruction
 
@@ -115,7 +131,9 @@ fn check_trial(inputs: Inputs, scene: Scene, trial: Trial) -> Checked {
   claim if succeeds { result.is_trial_of(inputs, scene, trial) }
 
   screen = placing.place_screen(
-    resolving.resolve(inputs.layout, scene, inputs.roster, inputs.fonts, trial)
+    resolving.resolve(
+      inputs.layout, scene, inputs.roster, inputs.known_filters, inputs.fonts, trial,
+    )
   )
   areas = inputs.areas.filter(area => area.applies_to(scene.name))
   Checked { scene: scene.name, screen, areas, problems: problems_in(screen, areas) }

@@ -2,6 +2,7 @@
 import ./fonts { Digits }
 import ./geometry { Rect, rect }
 import ./notation { Mistake, Statement }
+import ./roster { Filter }
 import ./style { Kind, Style }
 import ./style_settings { take_style }
 import ./template { Piece }
@@ -10,6 +11,7 @@ pub type Layout {
   pub readonly screen: Element,
   pub readonly blocks: Map<Text, List<Part>>,
   pub readonly scenes: List<Scene>,
+  pub readonly filters: Set<Filter>,     // Those of all its repeats.
   pub readonly has_widest_digits: Bool,  // Whether any element has digits=widest.
 }
   claim @has_widest_digits
@@ -19,9 +21,10 @@ fn Layout.new(
   take screen: Element,
   take blocks: Map<Text, List<Part>>,
   take scenes: List<Scene>,
+  take filters: Set<Filter>,
 ) -> Layout {
   has_widest_digits = screen.has_widest() or blocks.any((_, body) => has_widest(body))
-  Layout { screen, blocks, scenes, has_widest_digits }
+  Layout { screen, blocks, scenes, filters, has_widest_digits }
 }
 
 // The two ways to lay out a scene. As typed, every `digits=` is ignored.
@@ -102,6 +105,7 @@ type Reader {
   blocks: Map<Text, List<Part>> = Map(),
   scenes: List<Scene> = [],
   ids: Set<Text> = Set(),
+  filters: Set<Filter> = Set(),
 }
 
 pub fn read(text: Str) -> Layout {
@@ -118,7 +122,7 @@ pub fn read(text: Str) -> Layout {
   screen = reader.screen else fail Mistake { line: 1, message: "the layout has no screen" }
   if reader.scenes.is_empty() { fail Mistake { line: 1, message: "the layout has no scene" } }
 
-  layout = Layout(screen, reader.blocks, reader.scenes)
+  layout = Layout(screen, reader.blocks, reader.scenes, reader.filters)
   for scene in layout.scenes {
     for id in scene.shows + scene.hides {
       if not reader.ids.has(id) {
@@ -258,6 +262,8 @@ fn Reader.repeat(edit self, take statement: Statement) -> Repeat {
   over = statement.need_argument("the word player, or a column of the roster")
   column: Text? = if over == "player" { none } else { over }
   filters = statement.take_settings()
+  for filtered, value in filters { @filters.add(Filter { column: filtered, value }) }
+
   is_optional = statement.take_word("optional")
   body = @body(edit statement)
   statement.finish()

@@ -1,7 +1,7 @@
 // A league: its teams, the lineups that they can field, and the matches between those. A match is
 // known by its number, from 0, and is worked out only when it's asked for.
 import ./notation { Mistake }
-import ./roster { ColumnValues, Player, Roster }
+import ./roster { Filter, Player, Roster }
 
 const max_matches = 1_000_000
 
@@ -24,7 +24,6 @@ pub type League {
   pub readonly roster: Roster,
   pub readonly match_count: Size,
   sides: Sides,
-  values: Frozen<ColumnValues>,
   teams: List<Team>,
   before: List<Before>,  // One for each team.
 }
@@ -65,8 +64,7 @@ pub fn League.new(take roster: Roster, take sides: Sides, one_per: Text?) -> Lea
     if total.matches > max_matches { fail too_many_matches() }
   }
 
-  values = Frozen.of(column_values(roster, sides))
-  League { roster, match_count: total.matches, sides, values, teams, before }
+  League { roster, match_count: total.matches, sides, teams, before }
 }
 
 fn require_filled(roster: Roster, column: Str, option: Str) {
@@ -86,15 +84,6 @@ fn grouped(roster: Roster, rows: [Int], column: Str) -> Map<Text, List<Int>> {
   rows.group_by(row => Text(roster.players[row].cell(column)))
 }
 
-fn column_values(roster: Roster, sides: Sides) -> ColumnValues {
-  var values = Map.of(roster.columns, column => {
-    (column, Set.of(roster.players.map(player => Text(player.cell(column)))))
-  })
-
-  values["side"] = Set.of(sides.names)
-  values
-}
-
 // Every lineup plays, so counting stops at the limit on matches, long before it could overflow.
 fn Team.new(name: Str, take places: List<List<Int>>) -> Team {
   var lineup_count = 1
@@ -111,6 +100,11 @@ fn too_many_matches() -> Mistake {
 }
 
 pub fn League.team_count(self) -> Size { @teams.size }
+
+// Every match has both sides, though the league's roster has neither.
+pub fn League.side_filters(self) -> Set<Filter> {
+  Set.of(@sides.names.map(side => Filter { column: "side", value: side }))
+}
 
 data Lineup { team: Str, rows: List<Int>, substitutes: List<Int> }
 
@@ -175,5 +169,5 @@ fn League.roster_of(self, lineups: [Lineup; 2]) -> Roster {
   }
 
   columns = @roster.columns + ["side"]
-  Roster { heading_line: @roster.heading_line, columns, players, league_values: @values }
+  Roster { heading_line: @roster.heading_line, columns, players }
 }

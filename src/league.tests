@@ -1,9 +1,13 @@
 import ./league_model { Sample }
+import ./samples
+import ./season
+
+const headings = "team,role,name,short_name"
 
 fn blue_and_red() -> Sides { Sides { names: ["blue", "red"] } }
 
 fn league_of(rows: Str, one_per: Text? = "role") -> League {
-  League(roster.read("team,role,name,short_name\n{rows}"), blue_and_red(), one_per)
+  League(roster.read("{headings}\n{rows}"), blue_and_red(), one_per)
 }
 
 fn League.match_names(self) -> List<Text> {
@@ -113,10 +117,17 @@ test "a match's roster has the first side and then the second, with substitutes 
   expect league.match_at(5).league_rows == [2, 3, 1]
 }
 
-test "a match's roster knows the values of the whole league" {
-  first = league_of(three_teams).match_at(0).roster
-  expect first.knows("role", "coach") and first.knows("name", "Moss") and first.knows("side", "red")
-  expect not first.knows("role", "Moss") and not first.knows("side", "green")
+fn check_with_filter(filter: Str) {
+  overlay = samples.layout_with("each player {filter} \{ name }")
+  inputs = samples.inputs(overlay, roster_text: "{headings}\n{three_teams}")
+  _ = season.check(inputs, league_of(three_teams), inputs.layout.scenes)
+}
+
+test "each match knows the values of the whole league" {
+  for filter in ["role=coach", "name=Moss", "side=red"] { check_with_filter(filter) }
+  for filter in ["role=Moss", "side=green"] {
+    expect check_with_filter(filter) fails Mistake { line: 2, .. }
+  }
 }
 
 test "any league has the model's matches, in its order" (sample: Sample) {

@@ -114,12 +114,10 @@ fn check_league(inputs: Inputs, side_names: Str, options: Options) -> Season {
 
 fn load_inputs(options: Options) -> Inputs {
   overlay = load(options.layout, layout.read)
-  Inputs {
-    layout: overlay,
-    roster: load(options.roster, roster.read),
-    fonts: load(options.widths, fonts.read),
-    areas: load(options.clear, text => areas.read(text, overlay)),
-  }
+  players = load(options.roster, roster.read)
+  widths = load(options.widths, fonts.read)
+  clear = load(options.clear, text => areas.read(text, overlay))
+  Inputs(overlay, players, widths, clear)
 }
 
 fn save_drawing(options: Options, svg: Str) {

@@ -4,7 +4,7 @@ import ./fonts { Digits, Font, NoWidth, Run }
 import ./layout { Element, Layout, Part, Repeat, Scene, Trial }
 import ./notation { Mistake, max_nesting }
 import ./outlines { Outline }
-import ./roster { Player, Roster }
+import ./roster { Filter, Player, Roster }
 import ./showing { Around, Showing }
 import ./sizing { Label, Line, Node, Origin }
 import ./template { Piece }
@@ -13,6 +13,7 @@ type Resolver {
   layout: read Layout,
   scene: read Scene,
   roster: read Roster,
+  known_filters: read Set<Filter>,
   fonts: read Map<Text, Font>,
   trial: Trial,
 }
@@ -41,6 +42,7 @@ pub fn resolve(
   layout: Layout,
   scene: Scene,
   roster: Roster,
+  known_filters: Set<Filter>,
   fonts: Map<Text, Font>,
   trial: Trial,
 ) -> Node {
@@ -49,7 +51,7 @@ pub fn resolve(
   }
 
   everyone = Scope { rows: Frozen.of(List.filled_by(roster.players.size, row => row)) }
-  Resolver { layout, scene, roster, fonts, trial }.node(layout.screen, everyone)
+  Resolver { layout, scene, roster, known_filters, fonts, trial }.node(layout.screen, everyone)
 }
 
 fn Resolver.add(self, edit nodes: List<Node>, part: Part, scope: Scope) {
@@ -118,7 +120,7 @@ fn Resolver.rows_for(self, repeat: Repeat, scope: Scope) -> List<Int> {
 
   for column, value in repeat.filters {
     @require_column(column, repeat.line)
-    if not repeat.is_optional and not @roster.knows(column, value) {
+    if not repeat.is_optional and not @known_filters.has(Filter { column, value }) {
       fail Mistake {
         line: repeat.line,
         message: "no player has {column}={value}. If that's expected, add the word optional",

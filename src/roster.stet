@@ -7,19 +7,14 @@ import ./notation { Mistake }
 // `line` is where the player's row begins in the file.
 pub data Player { line: Int, cells: Map<Text, Text> }
 
-pub data Roster {
-  heading_line: Int,
-  columns: List<Text>,
-  players: List<Player>,
-  league_values: Frozen<ColumnValues>? = none,  // The whole league's, if this is one match of it.
-}
+pub data Roster { heading_line: Int, columns: List<Text>, players: List<Player> }
 
-pub type ColumnValues = Map<Text, Set<Text>>
+// What a repeat can ask of a player, such as side=blue.
+pub data Filter { column: Text, value: Text }
 
-// Whether anybody has this value, here or elsewhere in the league. The column has to exist.
-pub fn Roster.knows(self, column: Str, value: Str) -> Bool {
-  if @league_values is some(values) { return values[column].has(value) }
-  @players.any(player => player.cell(column) == value)
+// Whether anybody has the filter's value.
+pub fn Roster.knows(self, filter: Filter) -> Bool {
+  @columns.has(filter.column) and @players.any(player => player.cell(filter.column) == filter.value)
 }
 
 // The column has to be one of the roster's.

@@ -26,17 +26,13 @@ pub fn inputs(
   widths_text: Str = widths,
 ) -> Inputs {
   read = layout.read(overlay)
-  Inputs {
-    layout: read,
-    roster: roster.read(roster_text),
-    fonts: fonts.read(widths_text),
-    areas: areas.read(clear, read),
-  }
+  Inputs(read, roster.read(roster_text), fonts.read(widths_text), areas.read(clear, read))
 }
 
 // Returns the screen of the first scene.
 pub fn resolved(given: Inputs) -> Node {
-  resolving.resolve(given.layout, given.layout.scenes[0], given.roster, given.fonts, :at_widest)
+  scene = given.layout.scenes[0]
+  resolving.resolve(given.layout, scene, given.roster, given.known_filters, given.fonts, :at_widest)
 }
 
 // Has these elements, from line 2, on a screen of 200 by 100.

@@ -39,7 +39,8 @@ spec fn are_tallies_of(
 // Whether this is what the match gives when it's checked alone.
 spec fn is_as_alone(added: CheckedMatch, inputs: Inputs, league: League, scene: Scene) -> Bool {
   played = league.match_at(added.number)
-  checking.check(Inputs { ..inputs, roster: played.roster }, scene) returns alone
+  known_filters = inputs.known_filters.union(league.side_filters())
+  checking.check(Inputs { ..inputs, roster: played.roster, known_filters }, scene) returns alone
     and added.name == played.name
     and identical(added.checked, alone)
 }
@@ -65,9 +66,13 @@ spec fn names_league_row(checked: Checked, league_rows: [Int], league_row: Int) 
 pub fn check(take inputs: Inputs, league: League, scenes: [Scene]) -> Season {
   claim if succeeds { result.is_result_for(old inputs, league, scenes) }
 
+  // A filter's value has to occur somewhere in the league, but needn't in each match.
+  inputs.known_filters = inputs.known_filters.union(league.side_filters())
+  spec known_filters = inputs.known_filters
+
   var tallies = scenes.map(scene => Tally(scene.name)), named = Set<Int>()
   for number in 0..league.match_count {
-    invariant identical(inputs, Inputs { ..old inputs, roster: inputs.roster })
+    invariant identical(inputs, Inputs { ..old inputs, roster: inputs.roster, known_filters })
     invariant are_tallies_of(tallies, number, old inputs, league, scenes)
     invariant every row: Int { named.has(row) == some_match_names(row, tallies, league) }
 
