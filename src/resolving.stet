@@ -32,7 +32,7 @@ spec fn Resolver.showing(self) -> Showing {
 }
 
 spec fn Scope.around(self) -> Around {
-  Around { rows: @rows[..], font: @font, digits: @digits, depth: @depth }
+  Around { rows: @rows[..], font: @font, digits: @digits, levels_left: max_nesting - @depth }
 }
 
 spec fn outlines(nodes: [Node]) -> [Outline] { nodes.map(node => node.outline()) }

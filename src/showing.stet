@@ -17,16 +17,22 @@ pub spec data Showing {
   trial: Trial,
 }
 
-// The roster's rows that are seen at some place in the layout, and how text is measured there.
-pub spec data Around { rows: List<Int>, font: Text?, digits: Digits, depth: Int }
+// The resolver has its own constant, so that the proof checks it against this one.
+const max_levels = 200
 
-pub spec fn Showing.screen(self) -> Outline {
+// The roster's rows that are seen at some place in the layout, how text is measured there, and how
+// much deeper things may be nested.
+pub spec data Around { rows: List<Int>, font: Text?, digits: Digits, levels_left: Int }
+
+pub spec fn Showing.screen(self) -> Outline { @element(@layout.screen, @around_screen()) }
+
+spec fn Showing.around_screen(self) -> Around {
   everyone = range_list(0, @roster.players.size)
-  @element(@layout.screen, Around { rows: everyone, font: none, digits: :exact, depth: 0 })
+  Around { rows: everyone, font: none, digits: :exact, levels_left: max_levels }
 }
 
 pub spec fn Showing.element(self, element: Element, outer: Around) -> Outline {
-  decreases (max(200 - outer.depth, 0), 1)
+  decreases (max(outer.levels_left, 0), 1)
 
   around = Around {
     ..outer,
@@ -48,14 +54,14 @@ pub spec fn Showing.element(self, element: Element, outer: Around) -> Outline {
 }
 
 pub spec fn Showing.body(self, body: [Part], around: Around) -> [Outline] {
-  decreases (max(200 - around.depth, 0), 0)
+  decreases (max(around.levels_left, 0), 0)
 
-  if around.depth >= 200 { return body.map(_ => too_deep()) }
-  body.flat_map(part => @part(part, Around { ..around, depth: around.depth + 1 }))
+  if around.levels_left <= 0 { return body.map(_ => too_deep()) }
+  body.flat_map(part => @part(part, Around { ..around, levels_left: around.levels_left - 1 }))
 }
 
 pub spec fn Showing.part(self, part: Part, around: Around) -> [Outline] {
-  decreases (max(200 - around.depth, 0), 2)
+  decreases (max(around.levels_left, 0), 2)
 
   match part {
     :element(element) => if @shows(element) { [@element(element, around)] } else { [] }
@@ -65,7 +71,7 @@ pub spec fn Showing.part(self, part: Part, around: Around) -> [Outline] {
 }
 
 pub spec fn Showing.repeated(self, body: [Part], groups: [[Int]], around: Around) -> [Outline] {
-  decreases (max(200 - around.depth, 0), 1)
+  decreases (max(around.levels_left, 0), 1)
 
   groups.flat_map(rows => @body(body, Around { ..around, rows }))
 }
@@ -172,13 +178,7 @@ pub proof fn trials_agree(typed: Showing) {
   require typed.trial is :as_typed, not typed.layout.has_widest_digits
   claim typed.screen() == typed.at_widest().screen()
 
-  everyone = range_list(0, typed.roster.players.size)
-  element_agrees(typed, typed.layout.screen, Around {
-    rows: everyone,
-    font: none,
-    digits: :exact,
-    depth: 0,
-  })
+  element_agrees(typed, typed.layout.screen, typed.around_screen())
 }
 
 spec fn Showing.at_widest(self) -> Showing { Showing { ..self, trial: :at_widest } }

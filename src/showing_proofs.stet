@@ -4,7 +4,7 @@ part of showing
 proof fn element_agrees(typed: Showing, element: Element, outer: Around) {
   require not typed.layout.has_widest_digits, not element.mentions_widest(), outer.digits is :exact
   claim typed.element(element, outer) == typed.at_widest().element(element, outer)
-  decreases (max(200 - outer.depth, 0), 1, 0)
+  decreases (max(outer.levels_left, 0), 1, 0)
 
   body_agrees(typed, element.body, Around { ..outer, font: element.font else outer.font })
 }
@@ -14,10 +14,10 @@ proof fn body_agrees(typed: Showing, body: [Part], around: Around) {
     not layout.mentions_widest(body),
     around.digits is :exact
   claim typed.body(body, around) == typed.at_widest().body(body, around)
-  decreases (max(200 - around.depth, 0), 0, 0)
+  decreases (max(around.levels_left, 0), 0, 0)
 
-  if around.depth >= 200 { return }
-  inner = Around { ..around, depth: around.depth + 1 }
+  if around.levels_left <= 0 { return }
+  inner = Around { ..around, levels_left: around.levels_left - 1 }
   prove every part in body {
     typed.part(part, inner) == typed.at_widest().part(part, inner)
   } by {
@@ -28,7 +28,7 @@ proof fn body_agrees(typed: Showing, body: [Part], around: Around) {
 proof fn part_agrees(typed: Showing, part: Part, around: Around) {
   require not typed.layout.has_widest_digits, not part.mentions_widest(), around.digits is :exact
   claim typed.part(part, around) == typed.at_widest().part(part, around)
-  decreases (max(200 - around.depth, 0), 2, 0)
+  decreases (max(around.levels_left, 0), 2, 0)
 
   match part {
     :element(element) => element_agrees(typed, element, around)
@@ -45,7 +45,7 @@ proof fn repeated_agrees(typed: Showing, body: [Part], groups: [[Int]], around: 
     not layout.mentions_widest(body),
     around.digits is :exact
   claim typed.repeated(body, groups, around) == typed.at_widest().repeated(body, groups, around)
-  decreases (max(200 - around.depth, 0), 1, groups.size)
+  decreases (max(around.levels_left, 0), 1, groups.size)
 
   rows = groups.last() else return
   body_agrees(typed, body, Around { ..around, rows })
