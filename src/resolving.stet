@@ -222,11 +222,13 @@ fn Resolver.text_label(self, element: Element, scope: Scope) -> Label {
 
 fn Resolver.name_label(self, element: Element, scope: Scope) -> Label {
   [row] = scope.rows[..] else fail mistake(element, "name has to be inside `each player`")
-  player = @player(row)
+  full = @measure([@cell_run(row, "name", scope)], element, scope)
+  var label = Label { full, named_rows: scope.rows }
+  if @player(row).short_name() is not none {
+    label.short = @measure([@cell_run(row, "short_name", scope)], element, scope)
+  }
 
-  full = @measure([Run { text: player.name(), digits: :exact }], element, scope)
-  short = player.short_name().map(text => @measure([Run { text, digits: :exact }], element, scope))
-  Label { full, short, named_rows: scope.rows }
+  label
 }
 
 // A column can be shown wherever the players agree on it, as a team's do on its name.
@@ -240,18 +242,20 @@ fn Resolver.filled_in(self, piece: Piece, element: Element, scope: Scope) -> Run
     :literal(text) => Run { text, digits: scope.digits }
     :column(column) => {
       @require_column(column, element.line)
-      value = @player(scope.rows[0]).cell(column)
-      if scope.rows.any(row => @player(row).cell(column) != value) {
+      run = @cell_run(scope.rows[0], column, scope)
+      if scope.rows.any(row => @player(row).cell(column) != run.text) {
         fail mistake(element, "the players here differ in {column}, so put this inside an each")
       }
 
-      // A name's digits never change on air.
-      Run {
-        text: value,
-        digits: if column is "name" | "short_name" { :exact } else { scope.digits },
-      }
+      run
     }
   }
+}
+
+// A name's digits never change on air, so it's always measured as written.
+fn Resolver.cell_run(self, row: Int, column: Str, scope: Scope) -> Run {
+  is_name = column is "name" | "short_name"
+  Run { text: @player(row).cell(column), digits: if is_name { :exact } else { scope.digits } }
 }
 
 fn Resolver.measure(self, runs: [Run], element: Element, scope: Scope) -> Line {
