@@ -3,22 +3,25 @@ import ./areas { Area }
 import ./fonts { Font }
 import ./full_names
 import ./geometry { Rect }
-import ./layout { Layout, Scene, Trial }
+import ./layout { Layout, Scene }
 import ./obstructions { has_pixel, is_to_blame, paints }
 import ./overflows
 import ./placing { Placed }
 import ./resolving
 import ./roster { Filter, Roster }
-import ./showing { Showing, trials_agree }
+import ./showing { Showing }
 import ./sizing { Origin }
+import ./trials { Trial }
 
-pub data Inputs {
-  layout: Layout,
-  roster: Roster,
-  fonts: Map<Text, Font>,
-  areas: List<Area>,
-  known_filters: Set<Filter>,  // Any other is taken for a slip, unless its repeat is optional.
+pub type Inputs {
+  pub readonly layout: Layout,
+  pub roster: Roster,
+  pub readonly fonts: Map<Text, Font>,
+  pub readonly areas: List<Area>,
+  pub known_filters: Set<Filter>,  // Any other is taken for a slip, unless its repeat is optional.
+  needs_both_trials: Bool,
 }
+  claim @needs_both_trials == trials.can_differ(@layout)
 
 pub fn Inputs.new(
   take layout: Layout,
@@ -27,7 +30,12 @@ pub fn Inputs.new(
   take areas: List<Area>,
 ) -> Inputs {
   known_filters = Set.of(layout.filters.keys().filter(filter => roster.knows(filter)))
-  Inputs { layout, roster, fonts, areas, known_filters }
+  needs_both_trials = trials.are_both_needed(layout)
+  Inputs { layout, roster, fonts, areas, known_filters, needs_both_trials }
+}
+
+pub spec fn Inputs.with_roster(self, roster: Roster, known_filters: Set<Filter>) -> Inputs {
+  Inputs { ..self, roster, known_filters }
 }
 
 pub type ProblemKind = overflow | obstruction
@@ -50,8 +58,8 @@ pub fn Problem.key(self) -> ProblemKey {
 
 pub data Checked { scene: Text, screen: Placed, areas: List<Area>, problems: List<Problem> }
 
-spec fn Inputs.showing(self, scene: Scene, trial: Trial) -> Showing {
-  Showing { layout: @layout, scene, roster: @roster, fonts: @fonts, trial }
+spec fn Inputs.showing(self, scene: Scene) -> Showing {
+  Showing { layout: @layout, scene, roster: @roster, fonts: @fonts }
 }
 
 // Whether this is what checking the scene has to give. It passes only at its widest digits.
@@ -62,7 +70,7 @@ pub spec fn Checked.is_result_for(self, inputs: Inputs, scene: Scene) -> Bool {
 
 spec fn Checked.is_trial_of(self, inputs: Inputs, scene: Scene, trial: Trial) -> Bool {
   @scene == scene.name
-    and @screen.outline() == inputs.showing(scene, trial).screen()
+    and @screen.outline() == inputs.showing(scene).screen(trial)
     and @screen.rect.x.start == 0
     and @screen.rect.y.start == 0
     and full_names.are_kept_on(@screen)
@@ -114,8 +122,9 @@ pub fn check(inputs: Inputs, scene: Scene) -> Checked {
     check_trial(inputs, scene, :as_typed) returns typed and typed.problems.is_empty()
   }
 
-  if not inputs.layout.has_widest_digits {
-    proof trials_agree(inputs.showing(scene, :as_typed))
+  // This is only to save time. With no digits=widest, the code below would give the same answer.
+  if not inputs.needs_both_trials {
+    proof trials.show_the_same(inputs.showing(scene))
     return check_trial(inputs, scene, :as_typed)
   }
 

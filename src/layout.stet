@@ -11,24 +11,8 @@ pub type Layout {
   pub readonly screen: Element,
   pub readonly blocks: Map<Text, List<Part>>,
   pub readonly scenes: List<Scene>,
-  pub readonly filters: Set<Filter>,     // Those of all its repeats.
-  pub readonly has_widest_digits: Bool,  // Whether any element has digits=widest.
+  pub readonly filters: Set<Filter>,  // Those of all its repeats.
 }
-  claim @has_widest_digits
-    == (@screen.mentions_widest() or any _, body in @blocks { mentions_widest(body) })
-
-fn Layout.new(
-  take screen: Element,
-  take blocks: Map<Text, List<Part>>,
-  take scenes: List<Scene>,
-  take filters: Set<Filter>,
-) -> Layout {
-  has_widest_digits = screen.has_widest() or blocks.any((_, body) => has_widest(body))
-  Layout { screen, blocks, scenes, filters, has_widest_digits }
-}
-
-// The two ways to lay out a scene. As typed, every `digits=` is ignored.
-pub type Trial = at_widest | as_typed
 
 pub fn Layout.screen_rect(self) -> Rect {
   rect(0, 0, @screen.style.extents.x.least, @screen.style.extents.y.least)
@@ -58,38 +42,6 @@ pub data Repeat {
   filters: Map<Text, Text>,  // The values that a player's columns have to have.
   is_optional: Bool,         // Whether a filter's value may be absent from the roster.
   body: List<Part>,
-}
-
-pub spec fn Element.mentions_widest(self) -> Bool {
-  @digits is some(:widest) or mentions_widest(@body)
-}
-
-pub spec fn mentions_widest(body: [Part]) -> Bool {
-  any part in body { part.mentions_widest() }
-}
-
-pub spec fn Part.mentions_widest(self) -> Bool {
-  match self {
-    :element(element) => element.mentions_widest()
-    :repeat(repeat) => mentions_widest(repeat.body)
-    :use(_, _) => false
-  }
-}
-
-fn Element.has_widest(self) -> Bool {
-  claim result == @mentions_widest()
-
-  @digits is some(:widest) or has_widest(@body)
-}
-
-fn has_widest(body: [Part]) -> Bool {
-  claim result == mentions_widest(body)
-
-  body.any(part => match part {
-    :element(element) => element.has_widest()
-    :repeat(repeat) => has_widest(repeat.body)
-    :use(_, _) => false
-  })
 }
 
 pub data Scene { name: Text, line: Int, shows: List<Text>, hides: List<Text> }
@@ -122,7 +74,7 @@ pub fn read(text: Str) -> Layout {
   screen = reader.screen else fail Mistake { line: 1, message: "the layout has no screen" }
   if reader.scenes.is_empty() { fail Mistake { line: 1, message: "the layout has no scene" } }
 
-  layout = Layout(screen, reader.blocks, reader.scenes, reader.filters)
+  layout = Layout { screen, blocks: reader.blocks, scenes: reader.scenes, filters: reader.filters }
   for scene in layout.scenes {
     for id in scene.shows + scene.hides {
       if not reader.ids.has(id) {

@@ -1,13 +1,14 @@
 // Works out what one scene shows: leaves out what's hidden, repeats blocks for the roster's
 // players, and measures the text.
 import ./fonts { Digits, Font, NoWidth, Run }
-import ./layout { Element, Layout, Part, Repeat, Scene, Trial }
+import ./layout { Element, Layout, Part, Repeat, Scene }
 import ./notation { Mistake, max_nesting }
 import ./outlines { Outline }
 import ./roster { Filter, Player, Roster }
 import ./showing { Around, Showing }
 import ./sizing { Label, Line, Node, Origin }
 import ./template { Piece }
+import ./trials { Trial }
 
 type Resolver {
   layout: read Layout,
@@ -15,7 +16,6 @@ type Resolver {
   roster: read Roster,
   known_filters: read Set<Filter>,
   fonts: read Map<Text, Font>,
-  trial: Trial,
 }
 
 // What an element inherits from those around it.
@@ -24,15 +24,22 @@ data Scope {
   path: List<Text> = [],
   font: Text? = none,
   digits: Digits = :exact,
+  trial: Trial,
   depth: Int = 0,
 }
 
 spec fn Resolver.showing(self) -> Showing {
-  Showing { layout: @layout, scene: @scene, roster: @roster, fonts: @fonts, trial: @trial }
+  Showing { layout: @layout, scene: @scene, roster: @roster, fonts: @fonts }
 }
 
 spec fn Scope.around(self) -> Around {
-  Around { rows: @rows[..], font: @font, digits: @digits, levels_left: max_nesting - @depth }
+  Around {
+    rows: @rows[..],
+    font: @font,
+    digits: @digits,
+    trial: @trial,
+    levels_left: max_nesting - @depth,
+  }
 }
 
 spec fn outlines(nodes: [Node]) -> [Outline] { nodes.map(node => node.outline()) }
@@ -47,11 +54,11 @@ pub fn resolve(
   trial: Trial,
 ) -> Node {
   claim if succeeds {
-    result.outline() == Showing { layout, scene, roster, fonts, trial }.screen()
+    result.outline() == Showing { layout, scene, roster, fonts }.screen(trial)
   }
 
-  everyone = Scope { rows: Frozen.of(List.filled_by(roster.players.size, row => row)) }
-  Resolver { layout, scene, roster, known_filters, fonts, trial }.node(layout.screen, everyone)
+  everyone = Scope { rows: Frozen.of(List.filled_by(roster.players.size, row => row)), trial }
+  Resolver { layout, scene, roster, known_filters, fonts }.node(layout.screen, everyone)
 }
 
 fn Resolver.add(self, edit nodes: List<Node>, part: Part, scope: Scope) {
@@ -179,7 +186,7 @@ fn Resolver.node(self, element: Element, take scope: Scope) -> Node {
     scope.font = font
   }
 
-  if @trial is :at_widest and element.digits is some(digits) { scope.digits = digits }
+  if scope.trial is :at_widest and element.digits is some(digits) { scope.digits = digits }
 
   // A title, such as "lineup > Faker > card > name", has the ids and repeats around the element.
   title = (scope.path + [element.id else element.kind.name]).join(" > ")

@@ -40,7 +40,7 @@ spec fn are_tallies_of(
 spec fn is_as_alone(added: CheckedMatch, inputs: Inputs, league: League, scene: Scene) -> Bool {
   played = league.match_at(added.number)
   known_filters = inputs.known_filters.union(league.side_filters())
-  checking.check(Inputs { ..inputs, roster: played.roster, known_filters }, scene) returns alone
+  checking.check(inputs.with_roster(played.roster, known_filters), scene) returns alone
     and added.name == played.name
     and identical(added.checked, alone)
 }
@@ -72,7 +72,7 @@ pub fn check(take inputs: Inputs, league: League, scenes: [Scene]) -> Season {
 
   var tallies = scenes.map(scene => Tally(scene.name)), named = Set<Int>()
   for number in 0..league.match_count {
-    invariant identical(inputs, Inputs { ..old inputs, roster: inputs.roster, known_filters })
+    invariant identical(inputs, (old inputs).with_roster(inputs.roster, known_filters))
     invariant are_tallies_of(tallies, number, old inputs, league, scenes)
     invariant every row: Int { named.has(row) == some_match_names(row, tallies, league) }
 

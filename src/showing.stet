@@ -1,34 +1,35 @@
 // What a scene has to show, in README.md's terms. This is only for claims, and shares no code with
 // the resolver that it's compared with.
-part showing_proofs
-
 import ./fonts { Digits, Font, Run }
-import ./layout { Element, Layout, Part, Repeat, Scene, Trial }
+import ./layout { Element, Layout, Part, Repeat, Scene }
 import ./outlines { Measured, Outline }
 import ./roster { Roster }
 import ./style { Style }
 import ./template { Piece }
+import ./trials { Trial }
 
-pub spec data Showing {
-  layout: Layout,
-  scene: Scene,
-  roster: Roster,
-  fonts: Map<Text, Font>,
-  trial: Trial,
-}
+pub spec data Showing { layout: Layout, scene: Scene, roster: Roster, fonts: Map<Text, Font> }
 
 // The resolver has its own constant, so that the proof checks it against this one.
 const max_levels = 200
 
 // The roster's rows that are seen at some place in the layout, how text is measured there, and how
 // much deeper things may be nested.
-pub spec data Around { rows: List<Int>, font: Text?, digits: Digits, levels_left: Int }
+pub spec data Around {
+  rows: List<Int>,
+  font: Text?,
+  digits: Digits,
+  trial: Trial,
+  levels_left: Int,
+}
 
-pub spec fn Showing.screen(self) -> Outline { @element(@layout.screen, @around_screen()) }
+pub spec fn Showing.screen(self, trial: Trial) -> Outline {
+  @element(@layout.screen, @around_screen(trial))
+}
 
-spec fn Showing.around_screen(self) -> Around {
+pub spec fn Showing.around_screen(self, trial: Trial) -> Around {
   everyone = range_list(0, @roster.players.size)
-  Around { rows: everyone, font: none, digits: :exact, levels_left: max_levels }
+  Around { rows: everyone, font: none, digits: :exact, trial, levels_left: max_levels }
 }
 
 pub spec fn Showing.element(self, element: Element, outer: Around) -> Outline {
@@ -37,7 +38,7 @@ pub spec fn Showing.element(self, element: Element, outer: Around) -> Outline {
   around = Around {
     ..outer,
     font: element.font else outer.font,
-    digits: if @trial is :as_typed { outer.digits } else { element.digits else outer.digits },
+    digits: if outer.trial is :as_typed { outer.digits } else { element.digits else outer.digits },
   }
 
   children = if element.kind.is_container { @body(element.body, around) } else { [] }
@@ -172,13 +173,3 @@ spec fn too_deep() -> Outline {
     anchored: [],
   }
 }
-
-// Without digits=widest, the two trials show the same, so one is enough.
-pub proof fn trials_agree(typed: Showing) {
-  require typed.trial is :as_typed, not typed.layout.has_widest_digits
-  claim typed.screen() == typed.at_widest().screen()
-
-  element_agrees(typed, typed.layout.screen, typed.around_screen())
-}
-
-spec fn Showing.at_widest(self) -> Showing { Showing { ..self, trial: :at_widest } }
