@@ -149,7 +149,7 @@ fn save_drawing(options: Options, svg: Str) {
 
 fn print_list(scenes: [Checked], players: Roster) {
   claim if succeeds {
-    io.printed() is some(output) and report.is_list_of(output, scenes, players)
+    io.printed() is some(output) and report.is_expected_text(output, scenes, players)
   }
 
   print(report.text(scenes, players))
@@ -157,7 +157,7 @@ fn print_list(scenes: [Checked], players: Roster) {
 
 fn print_league_list(checked: Season) {
   claim if succeeds {
-    io.printed() is some(output) and league_report.is_list_of(output, checked)
+    io.printed() is some(output) and league_report.is_expected_text(output, checked)
   }
 
   print(league_report.text(checked))

@@ -42,8 +42,9 @@ pub type Tally {
 
   // The short-name lines are exactly those that some match has.
   claim every line: Text {
-    @short_name_lines.has(line)
-      == any each in @added { report.short_names(each.checked.screen).has(line.bytes) }
+    @short_name_lines.has(line) == any each in @added {
+      report.expected_short_name_lines(each.checked.screen).has(line.bytes)
+    }
   }
 
 spec fn covers(findings: Map<ProblemKey, Finding>, problem: Problem) -> Bool {
