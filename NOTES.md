@@ -21,17 +21,15 @@ None.
 Rules 1 to 6 hold of whichever layout of a scene is reported, at its widest digits or as typed.
 
 ## Other rules
-- A text's width is the exact sum of its characters' widths, which have up to 6 decimals, rounded up once. There's no kerning or wrapping.
-- With `digits=widest`, only a text that has a digit outside a player's names needs widths for all ten. A text is refused at its first character that can't be measured, and for a digit, the lowest one that's missing is named.
+- A character's width has up to 6 decimals. There's no kerning or wrapping.
+- A text is refused at its first character that can't be measured. For a digit at its widest, the lowest one that's missing is named.
 - On `each`, `digits=` is a filter on a column of that name, as `font=` is.
 - Text is normalized to NFC, so Korean that's saved as separate letters is measured as syllables, and matches in any file and in `--scene`. Roster cells are trimmed, and blank rows of any length are skipped, above the headings too.
 - In the widths file, a character that keeps its own code joins nothing on either side. So the Kelvin sign with an accent after it is two characters, and so is `e` with the tone mark U+0341.
-- `chars` has no codes or spans, so `chars A-Z` gives three characters.
 - In all but the roster, a line may end in LF, CR LF or CR. The roster refuses a CR by itself.
 - Nothing is squeezed. Contents that don't fit keep their sizes, and spill right or down whatever the alignment. Text that reaches into the padding counts as clipped.
 - An overflow names the texts that it clips, also those that are anchored inside its lined-up children. An element that sticks out is listed with the pixels at each side, and without its texts.
 - What spills still counts as covering a clear area. Touching an area's edge doesn't.
-- One panel over another isn't an obstruction.
 - A panel that covers an area is listed once, and its contents only where they reach beyond it.
 - Spare pixels aren't reported. They go first to full names, earlier ones before later ones. The rest go to children that fill, which come out as equal as their contents allow, or else to the padding or the gaps, as the alignment says. Odd pixels go to the earliest children or gaps, and centering rounds left and up.
 - A full name that fits doesn't give way to avoid a problem elsewhere, such as a neighbor left too narrow for what's anchored in it, or a panel widened into a clear area. That problem is reported.
@@ -40,16 +38,13 @@ Rules 1 to 6 hold of whichever layout of a scene is reported, at its widest digi
   - A container further inside needs all of its padding out of that part if it's sized by its contents. One with a set width needs none, unless it's such a child itself.
   - A container's set width doesn't keep a name whole, but a name's own width or `width=fill` does.
 - Outside such a child, a row that fits in a container with a set width has that room, even if the container sticks out.
-- An anchored element that sticks out has at least the part of it that's inside for its full names.
-- A short name that's no narrower than the full name is never used. If neither fits, the narrower is shown and the overflow is reported. `{name}` in a text is always the full name, and a blank `{short_name}` is measured as nothing.
+- If neither of a player's names fits, the narrower is shown and the overflow is reported. `{name}` in a text is always the full name.
 - An anchor ignores its container's padding, and adds nothing to its size. An anchored element that leaves its container is an overflow.
 - What's inside a hidden element stays hidden, even if the scene shows its id for another element. A container whose children are all hidden keeps its own padding and gap.
 - Fonts, columns and widths are looked up only for what a checked scene shows. Both of a player's names have to be measurable.
 - Players are listed as not checked by rows, so of two rows with one name, just one may be. A `{name}` shows every row that's seen where it stands, such as both of them inside `each name`. `{short_name}` shows none.
-- A filter's value has to occur somewhere in the roster, but a combination of filters may find nobody. In a league, that's the whole league's roster, with both sides.
 - A clear area has to be wholly on the screen. The file may be empty.
 - In the drawing, a problem's number moves sideways if it would hide an earlier one, unless that line of the screen is full.
-- Numbers go up to 1,000,000 px, and nesting to 200 levels. A scene has no limit on its elements.
 - Only `--scene` can be given more than once, and its scenes are listed once each, in the layout's order.
 - Wrong input stops the run at its first mistake, which in a league is in the earliest match that has one. It leaves an earlier drawing as it was. The drawing never replaces an input.
 - The sides of `--league` are normalized and trimmed, like the roster cells that they become. The column of `--one-per` is only normalized, and can't be one with no heading.
