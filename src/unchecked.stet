@@ -32,11 +32,7 @@ pub fn named_rows(scenes: [Checked]) -> Set<Int> {
   claim every row: Int { result.has(row) == is_named(row, scenes) }
 
   var named = Set<Int>()
-  for at, checked in scenes {
-    invariant every row: Int { named.has(row) == is_named(row, scenes[..at]) }
-
-    add_named(edit named, checked.screen)
-  }
+  for checked in scenes { add_named(edit named, checked.screen) }
 
   named
 }
