@@ -76,6 +76,8 @@ spec fn has_each_name(scenes: [Scene], names: [Text]) -> Bool {
 }
 
 spec fn are_results_for(results: [Checked], inputs: Inputs, names: [Text]) -> Bool {
+  opaque
+
   asked = asked_scenes(inputs.layout, names)
   has_each_name(asked, names)
     and results.size == asked.size
@@ -98,6 +100,8 @@ fn chosen_league(players: Roster, side_names: Str, options: Options) -> League {
 }
 
 spec fn is_season_for(checked: Season, inputs: Inputs, side_names: Str, options: Options) -> Bool {
+  opaque
+
   asked = asked_scenes(inputs.layout, options.scene_names())
   has_each_name(asked, options.scene_names())
     and chosen_league(inputs.roster, side_names, options) returns teams
