@@ -37,8 +37,6 @@ After the last scene comes a line for each roster row whose name no checked scen
 
 That may be a slip or a substitute, so it isn't a problem. If the checked scenes show nobody's name, there are no such lines.
 
-Add `--scene NAME` to check only that scene. The exit code is 0 if there are no problems, 1 if there are, 2 for wrong input, and 3 if the drawing or the list can't be written. A closed pipe, as with `| head`, ends it with 141.
-
 ### The drawing
 Panels are blue, clear areas green, short names yellow, and problems red and numbered. In a browser, rest the pointer on an element to see its size and position. A name or a text gives its text too, which for a short name is the full name. A row or a column gives them only on its outline, and an obstruction's red patch has a tip of its own.
 
